@@ -1,0 +1,21 @@
+# Notes
+
+## Open questions
+- **Is an entrant in the contest before their first change?** We say no, so they have no rank and no
+  deficit until then. Ranking them at zero would put a golfer who hasn't started in the lead. A
+  caller who wants everyone ranked from the start sets each score to zero at the start.
+- **Can a change replace a score?** The spec names only additions, but ratings and corrections need
+  more, so a change can also set a score. Among simultaneous changes the set comes first, wherever
+  it's listed. Setting one entrant to two different scores at one moment is refused.
+- **Does drawing level count as leading?** We say yes, since tied leaders share the spell. So it's a
+  lead change, earns time on top and completes a comeback. But it isn't going "ahead for good".
+- **When does the last spell end?** At the last change, unless the caller gives a later end.
+
+## What must always hold
+1. The standings at any moment are what I'd get by ranking all the changes up to then afresh.
+2. The order in which I list changes makes no difference, so simultaneous ones never make up a lead change.
+3. Tied leaders share the spell, and each gets all of its time.
+4. An entrant's spells never overlap.
+5. A moment is recorded only if somebody's place changed then, and every such moment is recorded.
+6. The comeback is from a deficit that really stood, by someone who led later, and none was larger.
+7. A score is exact, or the changes are refused.
