@@ -1,0 +1,78 @@
+// Turns the caller's changes into the score that each entrant had after each moment. Nothing that
+// comes later sees a single change, so it can't depend on the order in which they were listed.
+
+import ./score { Score, total }
+
+pub data Change<E, S> { at: Moment, entrant: E, effect: Effect<S> }
+
+// An entrant's first addition starts from zero. A set comes before any simultaneous additions.
+pub type Effect<S> = add(S) | set(S)
+
+// Why an entrant's changes at one moment were refused.
+pub data Refused<E> { at: Moment, entrant: E, reason: Reason }
+
+pub table Reason   | explanation: Str {
+  out_of_range     | "the score doesn't fit its type"
+  conflicting_sets | "the score is set to two different values"
+}
+
+pub Refused<E: Shown> is Shown {
+  fn text(self) -> Text { "{@entrant} at {@at}: {@reason.explanation}" }
+}
+
+// An entrant's position in the sorted list of all of them.
+pub type Id = Size
+
+// An entrant's score, once all of their changes at a moment have been applied.
+pub data Posting<S> { at: Moment, id: Id, score: S }
+
+// The postings are in order of time, and then of entrant.
+pub data Ledger<E, S> { entrants: List<E>, postings: List<Posting<S>> }
+
+pub fn settle<E: Key + Ordered + Copy + Owned, S: Score>(changes: [Change<E, S>]) -> Ledger<E, S> {
+  var known = Set<E>()
+  for change in changes { known.add(change.entrant) }
+  entrants = known.keys().sorted()
+
+  var ids = Map<E, Id>()
+  for id, entrant in entrants { ids[entrant] = id }
+
+  var numbered = changes.map(change => Change<Id, S> {
+    at: change.at,
+    entrant: ids.get(change.entrant) else panic("every entrant has an id"),
+    effect: change.effect,
+  })
+
+  numbered.sort_by(change => (change.at, change.entrant))
+
+  var scores = List<S?>.filled(entrants.size, none), postings = List<Posting<S>>()
+  for together in numbered.chunks_by(change => (change.at, change.entrant)) {
+    at = together[0].at
+    id = together[0].entrant
+    score = apply_together(scores[id], together.map(change => change.effect)) catch reason {
+      fail Refused { at, entrant: entrants[id], reason }
+    }
+
+    scores[id] = score
+    postings.push(Posting { at, id, score })
+  }
+
+  Ledger { entrants, postings }
+}
+
+// Returns an entrant's score after some simultaneous changes, given the score before them, if any.
+fn apply_together<S: Score>(before: S?, effects: [Effect<S>]) -> S fails Reason {
+  var replacement: S? = none, amounts = List<S>()
+  for effect in effects {
+    match effect {
+      :add(amount) => amounts.push(amount)
+      :set(score) => {
+        if replacement is some(other) and other != score { fail :conflicting_sets }
+        replacement = score
+      }
+    }
+  }
+
+  if (replacement else before) is some(base) { amounts.push(base) }
+  total(amounts) else fail :out_of_range
+}

@@ -1,0 +1,57 @@
+fn day(number: Int) -> Moment { Moment.epoch() + 24h * number }
+
+fn change(on: Int, entrant: Str, effect: Effect<Int>) -> Change<Text, Int> {
+  Change { at: day(on), entrant, effect }
+}
+
+fn scores(changes: [Change<Text, Int>]) -> List<Int> {
+  settle(changes).postings.map(posting => posting.score)
+}
+
+test "changes are sorted, and those at one moment make one posting for each entrant" {
+  ledger = settle([
+    change(2, "bo", :add(1)),
+    change(1, "bo", :add(5)),
+    change(1, "ann", :add(3)),
+    change(1, "bo", :add(-1)),
+  ])
+
+  expect ledger.entrants == ["ann", "bo"]
+  expect ledger.postings == [
+    Posting { at: day(1), id: 0, score: 3 },
+    Posting { at: day(1), id: 1, score: 4 },
+    Posting { at: day(2), id: 1, score: 5 },
+  ]
+}
+
+test "a set replaces the score before simultaneous additions, wherever it's listed" {
+  earlier = change(1, "ann", :add(7))
+  expect scores([earlier, change(2, "ann", :set(20)), change(2, "ann", :add(1))]) == [7, 21]
+  expect scores([earlier, change(2, "ann", :add(1)), change(2, "ann", :set(20))]) == [7, 21]
+}
+
+test "simultaneous sets have to agree" {
+  first = change(1, "ann", :set(4))
+  expect scores([first, first]) == [4]
+  expect scores([first, change(1, "ann", :set(5))]) fails Refused {
+    at: day(1),
+    entrant: "ann",
+    reason: :conflicting_sets,
+  }
+}
+
+test "a score is refused only if it's out of range once the moment is over" {
+  most = change(1, "ann", :add(Int.max_value()))
+  over = change(2, "ann", :add(1))
+  expect scores([most, over, change(2, "ann", :add(-2))]).last() == Int.max_value() - 1
+  expect scores([most, over, change(3, "ann", :add(-2))]) fails Refused {
+    at: day(2),
+    entrant: "ann",
+    reason: :out_of_range,
+  }
+}
+
+test "a refusal says who, when and why" {
+  refused = Refused<Text> { at: day(1), entrant: "ann", reason: :out_of_range }
+  expect "{refused}" == "ann at 1970-01-02T00:00:00.000Z: the score doesn't fit its type"
+}
