@@ -1,0 +1,130 @@
+// One entrant's scores and ranks over time.
+
+import ./board { Rank }
+
+// An unbroken time at one rank, which includes `since` and not `until`. A spell that was still
+// going when the contest ended is final, and its `until` is that end.
+pub data Spell { rank: Rank, since: Moment, until: Moment, is_final: Bool }
+
+pub fn Spell.length(self) -> Duration { @until - @since }
+
+// The final standings stay as they are, so a final spell covers every later moment too.
+pub fn Spell.covers(self, at: Moment) -> Bool { @since <= at and (at < @until or @is_final) }
+
+type Dated<S> { at: Moment, score: S }
+
+// The spells are those in the top places, in order of time.
+pub type Career<E, S> {
+  pub readonly entrant: E,
+  pub readonly spells: List<Spell>,
+  scores: List<Dated<S>>,
+  ends: Moment,
+}
+  // Spells never overlap.
+  claim every later in 0..@spells.size {
+    every earlier in 0..later {
+      not @spells[earlier].is_final and @spells[earlier].until <= @spells[later].since
+    }
+  }
+
+  // Nobody holds a rank for no time, unless they reach it just as the contest ends.
+  claim every spell in @spells {
+    if spell.is_final {
+      spell.since <= spell.until and spell.until == @ends
+    } else {
+      spell.since < spell.until <= @ends
+    }
+  }
+
+  claim every later in 0..@scores.size {
+    every earlier in 0..later { @scores[earlier].at < @scores[later].at }
+  }
+
+internal fn Career.new(take entrant: E, ends: Moment) -> Career<E, S> {
+  Career { entrant, spells: [], scores: [], ends }
+}
+
+internal fn Career.record_score(edit self, at: Moment, take score: S) {
+  require if @scores.last() is some(last) { last.at < at }
+
+  @scores.push(Dated { at, score })
+}
+
+// Ends the current spell, if there is one, and starts another unless the rank is none.
+internal fn Career.record_rank(edit self, at: Moment, rank: Rank?) {
+  require at <= @ends
+  require if @spells.last() is some(last) {
+    last.since < at and (last.is_final or last.until <= at)
+  }
+
+  // The new rank holds from this moment on, and the past stays as it was.
+  claim every moment: Moment {
+    @rank_at(moment) == if moment < at { (old self).rank_at(moment) } else { rank }
+  }
+
+  if edit @spells.last() is some(last) and last.is_final {
+    last = Spell { ..last, until: at, is_final: false }
+  }
+
+  if rank is some(held) {
+    @spells.push(Spell { rank: held, since: at, until: @ends, is_final: true })
+  }
+}
+
+// The score after all the changes up to and including that moment, or none if there hadn't been
+// any.
+pub fn Career.score_at<E, S: Copy>(self, at: Moment) -> S? {
+  claim (result is none) == @scores.all(dated => dated.at > at)
+  claim every i, dated in @scores {
+    if dated.at <= at and (i == @scores.size - 1 or at < @scores[i + 1].at) {
+      identical(result, some(dated.score))
+    }
+  }
+
+  @scores.get(@scores.partition_point(dated => dated.at <= at) - 1)?.score
+}
+
+// The rank at that moment, or none if the entrant wasn't in the top places.
+pub fn Career.rank_at(self, at: Moment) -> Rank? {
+  claim (result is none) == not @spells.any(spell => spell.covers(at))
+  claim every spell in @spells {
+    if spell.covers(at) { result == spell.rank }
+  }
+
+  spell = try @spells.get(@spells.partition_point(spell => spell.since <= at) - 1)
+  if spell.covers(at) { spell.rank } else { none }
+}
+
+// None if the entrant never reached the top places.
+pub fn Career.best_rank(self) -> Rank? {
+  claim (result is none) == @spells.is_empty()
+  claim if result is some(best) {
+    @spells.any(spell => spell.rank == best) and @spells.all(spell => spell.rank >= best)
+  }
+
+  @spells.min_by(spell => spell.rank)?.rank
+}
+
+// The total time at a rank, alone or tied, up to the end of the contest.
+pub fn Career.time_at_rank(self, rank: Rank) -> Duration {
+  claim result.micros() == @spells.sum(spell => micros_at_rank(spell, rank))
+
+  // Nobody is credited with more time than there was.
+  claim if @spells.first() is some(first) { 0s <= result <= @ends - first.since }
+
+  var time = 0s
+  for done, spell in @spells {
+    invariant time.micros() == @spells[..done].sum(each => micros_at_rank(each, rank))
+    invariant if done > 0 { 0s <= time <= @spells[done - 1].until - @spells[0].since }
+
+    if spell.rank == rank { time += spell.length() }
+  }
+
+  time
+}
+
+pub fn Career.time_on_top(self) -> Duration { @time_at_rank(1) }
+
+spec fn micros_at_rank(spell: Spell, rank: Int) -> Int {
+  if spell.rank == rank { spell.until.micros() - spell.since.micros() } else { 0 }
+}
