@@ -14,6 +14,7 @@ pub data Refused<E> { at: Moment, entrant: E, reason: Reason }
 pub table Reason   | explanation: Str {
   out_of_range     | "the score doesn't fit its type"
   conflicting_sets | "the score is set to two different values"
+  after_end        | "the change comes after the end of the contest"
 }
 
 pub Refused<E: Shown> is Shown {

@@ -1,0 +1,61 @@
+// Contests whose answers were worked out by hand.
+
+import standings { Change, History, Refused, Spell }
+
+import ./model { day }
+
+// Each row is a day, an entrant and the points that they gain.
+fn gains(rows: [(Int, Str, Int)]) -> List<Change<Text, Int>> {
+  rows.map(((on, entrant, points)) => Change<Text, Int> {
+    at: day(on),
+    entrant,
+    effect: :add(points),
+  })
+}
+
+fn highest_wins(rows: [(Int, Str, Int)], places: Int = 3) -> History<Text, Int> {
+  History.of(gains(rows), (a, b) => a > b, places)
+}
+
+fn spells(history: History<Text, Int>, entrant: Str) -> List<Spell> {
+  (history.career_of(entrant) else panic("{entrant} has no career")).spells
+}
+
+test "no changes make an empty history" {
+  history = highest_wins([])
+  expect history.careers.is_empty() and history.place_changes.is_empty()
+  expect history.career_of("ann") is none
+}
+
+test "an entrant with no changes has no career" {
+  history = highest_wins([(1, "ann", 1), (1, "cy", 1)])
+  expect history.career_of(each("", "bo", "zed")) is none
+}
+
+test "a moment is recorded only if the top places change" {
+  rows = [(1, "ann", 5), (2, "bo", 1), (3, "ann", 1), (4, "cy", 2), (5, "bo", 9)]
+  expect highest_wins(rows, places: 1).place_changes == [day(1), day(5)]
+  expect highest_wins(rows, places: 2).place_changes == [day(1), day(2), day(4), day(5)]
+}
+
+test "any number of places can be followed" {
+  history = highest_wins([(1, "ann", 2), (1, "bo", 1)], places: Int.max_value())
+  expect history.careers.map(career => career.best_rank()) == [1, 2]
+}
+
+test "a leader's spell carries on through a tie, which both leaders get" {
+  history = highest_wins([(1, "ann", 2), (2, "bo", 2), (5, "ann", 1), (6, "ann", 1)], places: 1)
+  expect spells(history, "ann") == [Spell { rank: 1, since: day(1), until: day(6), is_final: true }]
+  expect spells(history, "bo") == [Spell { rank: 1, since: day(2), until: day(5), is_final: false }]
+}
+
+test "the contest can end after its last change, but not before" {
+  changes = gains([(1, "ann", 1), (3, "ann", 1)])
+  history = History.of(changes, (a, b) => a > b, places: 1, ends: day(10))
+  expect history.careers[0].time_on_top() == 24h * 9
+  expect History.of(changes, (a, b) => a > b, places: 1, ends: day(2)) fails Refused {
+    at: day(3),
+    entrant: "ann",
+    reason: :after_end,
+  }
+}

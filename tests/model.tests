@@ -1,0 +1,79 @@
+// A slow, plain version of the package, which ranks all the changes afresh for every question. It
+// uses the package's types, and none of its code.
+
+import standings { Change, Spell }
+
+pub fn day(number: Int) -> Moment { Moment.epoch() + 24h * number }
+
+pub type Rule = highest | lowest | highest_by_threes
+
+// The last rule makes different scores tie.
+pub fn Rule.is_ahead(self, a: Int, b: Int) -> Bool {
+  match self {
+    :highest => a > b
+    :lowest => a < b
+    :highest_by_threes => a.floor_div(3) > b.floor_div(3)
+  }
+}
+
+pub data Model { changes: List<Change<Int, Int>>, rule: Rule, places: Int, ends: Moment }
+
+pub fn Model.entrants(self) -> List<Int> { Set.of(@changes.map(c => c.entrant)).keys().sorted() }
+pub fn Model.moments(self) -> List<Moment> { Set.of(@changes.map(c => c.at)).keys().sorted() }
+
+// The latest set, plus everything that was added at its moment or since.
+pub fn Model.score(self, entrant: Int, at: Moment) -> Int? {
+  own = @changes.filter(change => change.entrant == entrant and change.at <= at)
+  if own.is_empty() { return none }
+
+  latest_set = own.filter(change => change.effect is :set(_)).max_by(change => change.at)
+  var score = if latest_set is some(set) and set.effect is :set(value) { value } else { 0 }
+  for change in own {
+    if latest_set is some(set) and change.at < set.at { continue }
+    if change.effect is :add(amount) { score += amount }
+  }
+
+  score
+}
+
+pub fn Model.rank(self, entrant: Int, at: Moment) -> Int? {
+  own = try @score(entrant, at)
+  ahead =
+    @entrants().count(other => @score(other, at) is some(score) and @rule.is_ahead(score, own))
+  if ahead < @places { ahead + 1 } else { none }
+}
+
+fn Model.has_moved(self, entrant: Int, at: Moment) -> Bool {
+  @rank(entrant, at) != @rank(entrant, at - 1us)
+}
+
+pub fn Model.place_changes(self) -> List<Moment> {
+  @moments().filter(at => @entrants().any(entrant => @has_moved(entrant, at)))
+}
+
+pub fn Model.spells(self, entrant: Int) -> List<Spell> {
+  moves = @moments().filter(at => @has_moved(entrant, at))
+  var spells = List<Spell>()
+  for i, since in moves {
+    rank = @rank(entrant, since) else continue
+    next = moves.get(i + 1)
+    spells.push(Spell { rank, since, until: next else @ends, is_final: next is none })
+  }
+
+  spells
+}
+
+pub fn Model.best_rank(self, entrant: Int) -> Int? {
+  @moments().filter_map(at => @rank(entrant, at)).min()
+}
+
+// Counts a day at a time, since the tests' changes come on whole days.
+pub fn Model.time_on_top(self, entrant: Int) -> Duration {
+  var time = 0s, at = day(0)
+  while at < @ends {
+    if @rank(entrant, at) == 1 { time += 24h }
+    at += 24h
+  }
+
+  time
+}
