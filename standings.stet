@@ -9,6 +9,7 @@ import ./board { Board }
 import ./career as careers
 import ./ledger { Posting }
 import ./score as scores
+import ./spell_index { SpellIndex, Tenure }
 
 pub trait Score = scores.Score
 pub type Change<E, S> = ledger.Change<E, S>
@@ -19,6 +20,8 @@ pub type Rank = board.Rank
 pub type Career<E, S> = careers.Career<E, S>
 pub type Spell = careers.Spell
 
+pub data Standing<E, S> { rank: Rank, entrant: E, score: S }
+
 // E identifies an entrant, as a Text or an Int does, and S is a Score. Wherever entrants tie,
 // they're listed in the order of E's `<`.
 pub type History<E: Key + Ordered + Copy + Owned, S: Score> {
@@ -27,6 +30,8 @@ pub type History<E: Key + Ordered + Copy + Owned, S: Score> {
 
   // The moments at which somebody entered, left or changed rank in the top places, in order.
   pub readonly place_changes: List<Moment> = [],
+
+  index: SpellIndex = SpellIndex.of([]),
 }
 
 // Works out the history from changes in any order. An entrant takes part from their first change.
@@ -54,6 +59,7 @@ pub fn History.of(
     history.record(postings, top.update(postings, is_ahead))
   }
 
+  history.index_spells()
   history
 }
 
@@ -65,8 +71,33 @@ fn History.record(edit self, postings: [Posting<S>], moves: [board.Move]) {
   if not moves.is_empty() { @place_changes.push(at) }
 }
 
+fn History.index_spells(edit self) {
+  var tenures = List<Tenure>()
+  for id, career in @careers {
+    for spell in career.spells { tenures.push(Tenure { id, spell }) }
+  }
+
+  @index = SpellIndex.of(tenures)
+}
+
 // None if the entrant has no changes.
 pub fn History.career_of(self, entrant: E) -> read Career<E, S>? {
   career = try @careers.get(@careers.partition_point(career => career.entrant < entrant))
   if career.entrant == entrant { career } else { none }
+}
+
+// The top places, best first, after all the changes up to and including that moment.
+pub fn History.standings_at(self, at: Moment) -> List<Standing<E, S>> {
+  tenures = @index.covering(at).sorted_by(tenure => (tenure.spell.rank, tenure.id))
+  tenures.map(tenure => {
+    career = @careers[tenure.id]
+    score = career.score_at(at) else panic("an entrant who has a rank has a score")
+    Standing { rank: tenure.spell.rank, entrant: career.entrant, score }
+  })
+}
+
+// Every spell at a rank, with its entrant, in order of their start.
+pub fn History.spells_at_rank(self, rank: Rank) -> List<(E, Spell)> {
+  tenures = @index.tenures.filter(tenure => tenure.spell.rank == rank)
+  tenures.map(tenure => (@careers[tenure.id].entrant, tenure.spell))
 }

@@ -33,6 +33,10 @@ fn expect_agreement(model: Model) {
   history = history_of(model)
   expect_careers_agree(history, model)
   expect history.place_changes == model.place_changes()
+  for at in probes(model) { expect history.standings_at(at) == model.standings(at) }
+  for rank in 1..=model.places + 1 {
+    expect history.spells_at_rank(rank) == model.spells_at_rank(rank)
+  }
 }
 
 // A few entrants, days and small amounts, so that ties and simultaneous changes are common.
@@ -89,5 +93,6 @@ test "the order of the changes makes no difference" (seed: u64) {
   after = history_of(model)
 
   expect after.place_changes == before.place_changes
+  for at in probes(model) { expect after.standings_at(at) == before.standings_at(at) }
   expect after.careers.map(career => career.spells) == before.careers.map(career => career.spells)
 }

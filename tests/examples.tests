@@ -21,10 +21,15 @@ fn spells(history: History<Text, Int>, entrant: Str) -> List<Spell> {
   (history.career_of(entrant) else panic("{entrant} has no career")).spells
 }
 
+fn table_on(history: History<Text, Int>, on: Int) -> Text {
+  history.standings_at(day(on)).map(row => "{row.rank} {row.entrant} {row.score}").join(", ")
+}
+
 test "no changes make an empty history" {
   history = highest_wins([])
   expect history.careers.is_empty() and history.place_changes.is_empty()
   expect history.career_of("ann") is none
+  expect history.standings_at(day(1)).is_empty()
 }
 
 test "an entrant with no changes has no career" {
@@ -58,4 +63,23 @@ test "the contest can end after its last change, but not before" {
     entrant: "ann",
     reason: :after_end,
   }
+}
+
+test "the standings have the latest scores, though no place has changed" {
+  history = highest_wins([(1, "bo", 5), (1, "ann", 1), (2, "bo", 2), (3, "ann", 3)])
+  expect history.place_changes == [day(1)]
+  expect table_on(history, 0) == ""
+  expect table_on(history, 2) == "1 bo 7, 2 ann 1"
+  expect table_on(history, 99) == "1 bo 7, 2 ann 4"
+}
+
+test "a tie for the last place isn't cut, and is listed by entrant" {
+  history = highest_wins([(1, "di", 9), (1, "cy", 5), (2, "bo", 5), (2, "ann", 1)], places: 2)
+  expect table_on(history, 2) == "1 di 9, 2 bo 5, 2 cy 5"
+}
+
+test "when the lowest score wins, an entrant who hasn't started isn't ranked" {
+  history = History.of(gains([(1, "ann", 72), (2, "bo", 70)]), (a, b) => a < b, places: 2)
+  expect table_on(history, 1) == "1 ann 72"
+  expect table_on(history, 2) == "1 bo 70, 2 ann 72"
 }

@@ -1,7 +1,7 @@
 // A slow, plain version of the package, which ranks all the changes afresh for every question. It
 // uses the package's types, and none of its code.
 
-import standings { Change, Spell }
+import standings { Change, Spell, Standing }
 
 pub fn day(number: Int) -> Moment { Moment.epoch() + 24h * number }
 
@@ -43,6 +43,14 @@ pub fn Model.rank(self, entrant: Int, at: Moment) -> Int? {
   if ahead < @places { ahead + 1 } else { none }
 }
 
+pub fn Model.standings(self, at: Moment) -> List<Standing<Int, Int>> {
+  rows = @entrants().filter_map(entrant => {
+    Standing<Int, Int> { rank: try @rank(entrant, at), entrant, score: try @score(entrant, at) }
+  })
+
+  rows.sorted_by(row => row.rank)
+}
+
 fn Model.has_moved(self, entrant: Int, at: Moment) -> Bool {
   @rank(entrant, at) != @rank(entrant, at - 1us)
 }
@@ -61,6 +69,11 @@ pub fn Model.spells(self, entrant: Int) -> List<Spell> {
   }
 
   spells
+}
+
+pub fn Model.spells_at_rank(self, rank: Int) -> List<(Int, Spell)> {
+  all = @entrants().flat_map(entrant => @spells(entrant).map(spell => (entrant, spell)))
+  all.filter(((_, spell)) => spell.rank == rank).sorted_by(((_, spell)) => spell.since)
 }
 
 pub fn Model.best_rank(self, entrant: Int) -> Int? {
