@@ -5,7 +5,7 @@
 
 pub module
 
-import ./board { Board }
+import ./board { Board, Move }
 import ./career as careers
 import ./ledger { Posting }
 import ./score as scores
@@ -22,6 +22,12 @@ pub type Spell = careers.Spell
 
 pub data Standing<E, S> { rank: Rank, entrant: E, score: S }
 
+// Who came to the top at a moment and who left it, each in order of entrant. One who draws level
+// has gained the lead though nobody has lost it, and a tie that's broken is the other way round.
+pub data LeadChange<E> { at: Moment, gained: List<E>, lost: List<E> }
+
+pub data Winner<E> { entrant: E, ahead_since: Moment }
+
 // E identifies an entrant, as a Text or an Int does, and S is a Score. Wherever entrants tie,
 // they're listed in the order of E's `<`.
 pub type History<E: Key + Ordered + Copy + Owned, S: Score> {
@@ -30,6 +36,9 @@ pub type History<E: Key + Ordered + Copy + Owned, S: Score> {
 
   // The moments at which somebody entered, left or changed rank in the top places, in order.
   pub readonly place_changes: List<Moment> = [],
+
+  // The moments at which the set of leaders changed, in order. The first is the opening lead.
+  pub readonly lead_changes: List<LeadChange<E>> = [],
 
   index: SpellIndex = SpellIndex.of([]),
 }
@@ -64,11 +73,19 @@ pub fn History.of(
 }
 
 // Records the new scores of one moment, and the moves that they caused.
-fn History.record(edit self, postings: [Posting<S>], moves: [board.Move]) {
+fn History.record(edit self, postings: [Posting<S>], moves: [Move]) {
   at = postings[0].at
   for posting in postings { @careers[posting.id].record_score(at, posting.score) }
   for move in moves { @careers[move.id].record_rank(at, move.after) }
   if not moves.is_empty() { @place_changes.push(at) }
+
+  gained = @entrants_of(moves.filter(move => move.after == 1))
+  lost = @entrants_of(moves.filter(move => move.before == 1))
+  if gained.size + lost.size > 0 { @lead_changes.push(LeadChange { at, gained, lost }) }
+}
+
+fn History.entrants_of(self, moves: [Move]) -> List<E> {
+  moves.map(move => move.id).sorted().map(id => @careers[id].entrant)
 }
 
 fn History.index_spells(edit self) {
@@ -100,4 +117,25 @@ pub fn History.standings_at(self, at: Moment) -> List<Standing<E, S>> {
 pub fn History.spells_at_rank(self, rank: Rank) -> List<(E, Spell)> {
   tenures = @index.tenures.filter(tenure => tenure.spell.rank == rank)
   tenures.map(tenure => (@careers[tenure.id].entrant, tenure.spell))
+}
+
+// Everyone who was in first place at that moment.
+pub fn History.leaders_at(self, at: Moment) -> List<E> {
+  @standings_at(at).filter(row => row.rank == 1).map(row => row.entrant)
+}
+
+// Who spent the most time on top, adding up their spells. There are several if they tie on that.
+pub fn History.longest_leaders(self) -> List<E> {
+  longest = @careers.map(career => career.time_on_top()).max() else return []
+  @careers.filter_map(career => {
+    if career.best_rank() == 1 and career.time_on_top() == longest { career.entrant } else { none }
+  })
+}
+
+// Who finished first, and when they went ahead for good, so that nobody was even level with them
+// again. It's none if the contest ended in a tie for first, or had no changes.
+pub fn History.winner(self) -> Winner<E>? {
+  last = try @lead_changes.last()
+  [entrant] = @leaders_at(last.at) else return none
+  Winner { entrant, ahead_since: last.at }
 }

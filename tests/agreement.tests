@@ -29,9 +29,17 @@ fn expect_careers_agree(history: History<Int, Int>, model: Model) {
   }
 }
 
+fn expect_leads_agree(history: History<Int, Int>, model: Model) {
+  expect history.lead_changes == model.lead_changes()
+  expect history.longest_leaders() == model.longest_leaders()
+  expect history.winner() == model.winner()
+  for at in probes(model) { expect history.leaders_at(at) == model.leaders(at) }
+}
+
 fn expect_agreement(model: Model) {
   history = history_of(model)
   expect_careers_agree(history, model)
+  expect_leads_agree(history, model)
   expect history.place_changes == model.place_changes()
   for at in probes(model) { expect history.standings_at(at) == model.standings(at) }
   for rank in 1..=model.places + 1 {
@@ -92,6 +100,7 @@ test "the order of the changes makes no difference" (seed: u64) {
   rng.shuffle(edit model.changes)
   after = history_of(model)
 
+  expect after.lead_changes == before.lead_changes
   expect after.place_changes == before.place_changes
   for at in probes(model) { expect after.standings_at(at) == before.standings_at(at) }
   expect after.careers.map(career => career.spells) == before.careers.map(career => career.spells)

@@ -1,6 +1,6 @@
 // Contests whose answers were worked out by hand.
 
-import standings { Change, History, Refused, Spell }
+import standings { Change, History, LeadChange, Refused, Spell, Winner }
 
 import ./model { day }
 
@@ -30,6 +30,7 @@ test "no changes make an empty history" {
   expect history.careers.is_empty() and history.place_changes.is_empty()
   expect history.career_of("ann") is none
   expect history.standings_at(day(1)).is_empty()
+  expect history.longest_leaders().is_empty() and history.winner() is none
 }
 
 test "an entrant with no changes has no career" {
@@ -82,4 +83,35 @@ test "when the lowest score wins, an entrant who hasn't started isn't ranked" {
   history = History.of(gains([(1, "ann", 72), (2, "bo", 70)]), (a, b) => a < b, places: 2)
   expect table_on(history, 1) == "1 ann 72"
   expect table_on(history, 2) == "1 bo 70, 2 ann 72"
+}
+
+test "simultaneous additions make no lead change, though the first alone would" {
+  rows = [(1, "ann", 3), (1, "bo", 2), (2, "bo", 5), (2, "ann", 5)].list()
+  history = highest_wins(if each(false, true) { rows } else { rows.reversed() })
+  expect history.lead_changes == [LeadChange<Text> { at: day(1), gained: ["ann"], lost: [] }]
+}
+
+test "the winner is ahead for good only once the last tie is broken" {
+  history = highest_wins([(1, "ann", 2), (2, "bo", 2), (5, "ann", 1), (6, "ann", 1)])
+  expect history.winner() == Winner<Text> { entrant: "ann", ahead_since: day(5) }
+  expect history.lead_changes[1..] == [
+    LeadChange<Text> { at: day(2), gained: ["bo"], lost: [] },
+    LeadChange<Text> { at: day(5), gained: [], lost: ["bo"] },
+  ]
+}
+
+test "a contest that ends level has leaders, but no winner" {
+  history = highest_wins([(1, "bo", 2), (2, "ann", 2)])
+  expect history.winner() is none
+  expect history.leaders_at(day(2)) == ["ann", "bo"]
+}
+
+test "the longest leader needn't win, and their spells are added up" {
+  history = highest_wins([(0, "ann", 1), (2, "bo", 2), (5, "ann", 2), (7, "bo", 2)])
+  expect history.longest_leaders() == ["ann"]
+  expect history.winner()?.entrant == "bo"
+}
+
+test "in a contest that takes no time, only those who led have led longest" {
+  expect highest_wins([(1, "ann", 1), (1, "bo", 2)]).longest_leaders() == ["bo"]
 }

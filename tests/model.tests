@@ -1,7 +1,7 @@
 // A slow, plain version of the package, which ranks all the changes afresh for every question. It
 // uses the package's types, and none of its code.
 
-import standings { Change, Spell, Standing }
+import standings { Change, LeadChange, Spell, Standing, Winner }
 
 pub fn day(number: Int) -> Moment { Moment.epoch() + 24h * number }
 
@@ -89,4 +89,38 @@ pub fn Model.time_on_top(self, entrant: Int) -> Duration {
   }
 
   time
+}
+
+pub fn Model.leaders(self, at: Moment) -> List<Int> {
+  @entrants().filter(entrant => @rank(entrant, at) == 1)
+}
+
+pub fn Model.lead_changes(self) -> List<LeadChange<Int>> {
+  @moments().filter_map(at => {
+    before = @leaders(at - 1us)
+    after = @leaders(at)
+    if before == after { return none }
+
+    LeadChange<Int> {
+      at,
+      gained: after.filter(entrant => not before.has(entrant)),
+      lost: before.filter(entrant => not after.has(entrant)),
+    }
+  })
+}
+
+pub fn Model.longest_leaders(self) -> List<Int> {
+  led = @entrants().filter(entrant => @best_rank(entrant) == 1)
+  led.filter(entrant => led.all(other => @time_on_top(other) <= @time_on_top(entrant)))
+}
+
+pub fn Model.winner(self) -> Winner<Int>? {
+  for since in @moments() {
+    entrant = @leaders(since)[0]
+    if @moments().all(at => at < since or @leaders(at) == [entrant]) {
+      return Winner { entrant, ahead_since: since }
+    }
+  }
+
+  none
 }
