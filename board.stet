@@ -58,6 +58,9 @@ pub fn Board.update(edit self, postings: [Posting<S>], is_ahead: fn(S, S) -> Boo
   moves
 }
 
+// The first of the entrants who are on top.
+pub fn Board.leader(self) -> Id? { (try @tiers.first()).members.first() }
+
 // Merges the best of the queue with the tiers until the places are full, and queues whoever is
 // left.
 fn Board.fill_places(edit self, edit moves: List<Move>, is_ahead: fn(S, S) -> Bool) {

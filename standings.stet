@@ -7,7 +7,8 @@ pub module
 
 import ./board { Board, Move }
 import ./career as careers
-import ./ledger { Posting }
+import ./comeback { Comebacks, Position }
+import ./ledger { Id, Posting }
 import ./score as scores
 import ./spell_index { SpellIndex, Tenure }
 
@@ -19,6 +20,7 @@ pub type Reason = ledger.Reason
 pub type Rank = board.Rank
 pub type Career<E, S> = careers.Career<E, S>
 pub type Spell = careers.Spell
+pub type Comeback<E> = comeback.Comeback<E>
 
 pub data Standing<E, S> { rank: Rank, entrant: E, score: S }
 
@@ -39,6 +41,10 @@ pub type History<E: Key + Ordered + Copy + Owned, S: Score> {
 
   // The moments at which the set of leaders changed, in order. The first is the opening lead.
   pub readonly lead_changes: List<LeadChange<E>> = [],
+
+  // The largest deficit from which anyone came back to lead, alone or tied. Of equal ones, it's the
+  // first to be completed. It's none if nobody led after having been behind.
+  pub readonly largest_comeback: Comeback<E>? = none,
 
   index: SpellIndex = SpellIndex.of([]),
 }
@@ -64,17 +70,31 @@ pub fn History.of(
 
   var history = History<E, S> { careers: settled.entrants.map(entrant => Career.new(entrant, end)) }
   var top = Board<S>.new(settled.entrants.size, places)
+  var comebacks = Comebacks.new(settled.entrants.size)
   for postings in settled.postings.chunks_by(posting => posting.at) {
-    history.record(postings, top.update(postings, is_ahead))
+    at = postings[0].at
+    moves = top.update(postings, is_ahead)
+    history.record(at, postings, moves)
+
+    leader = top.leader() else panic("somebody leads once there's a score")
+    involved = postings.map(posting => posting.id) + moves.map(move => move.id)
+    positions = involved.map(id => history.position(id, at))
+    comebacks.record(at, positions, history.position(leader, at).points)
   }
+
+  history.largest_comeback = comebacks.largest.map(found => Comeback<E> {
+    entrant: settled.entrants[found.entrant],
+    deficit: found.deficit,
+    trailed_at: found.trailed_at,
+    led_at: found.led_at,
+  })
 
   history.index_spells()
   history
 }
 
 // Records the new scores of one moment, and the moves that they caused.
-fn History.record(edit self, postings: [Posting<S>], moves: [Move]) {
-  at = postings[0].at
+fn History.record(edit self, at: Moment, postings: [Posting<S>], moves: [Move]) {
   for posting in postings { @careers[posting.id].record_score(at, posting.score) }
   for move in moves { @careers[move.id].record_rank(at, move.after) }
   if not moves.is_empty() { @place_changes.push(at) }
@@ -86,6 +106,11 @@ fn History.record(edit self, postings: [Posting<S>], moves: [Move]) {
 
 fn History.entrants_of(self, moves: [Move]) -> List<E> {
   moves.map(move => move.id).sorted().map(id => @careers[id].entrant)
+}
+
+fn History.position(self, id: Id, at: Moment) -> Position {
+  score = @careers[id].score_at(at) else panic("an entrant who's involved has a score")
+  Position { id, points: score.figures()[0], is_leading: @careers[id].rank_at(at) == 1 }
 }
 
 fn History.index_spells(edit self) {

@@ -33,6 +33,7 @@ fn expect_leads_agree(history: History<Int, Int>, model: Model) {
   expect history.lead_changes == model.lead_changes()
   expect history.longest_leaders() == model.longest_leaders()
   expect history.winner() == model.winner()
+  expect history.largest_comeback == model.largest_comeback()
   for at in probes(model) { expect history.leaders_at(at) == model.leaders(at) }
 }
 
@@ -101,6 +102,7 @@ test "the order of the changes makes no difference" (seed: u64) {
   after = history_of(model)
 
   expect after.lead_changes == before.lead_changes
+  expect after.largest_comeback == before.largest_comeback
   expect after.place_changes == before.place_changes
   for at in probes(model) { expect after.standings_at(at) == before.standings_at(at) }
   expect after.careers.map(career => career.spells) == before.careers.map(career => career.spells)

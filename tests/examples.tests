@@ -1,6 +1,6 @@
 // Contests whose answers were worked out by hand.
 
-import standings { Change, History, LeadChange, Refused, Spell, Winner }
+import standings { Change, Comeback, History, LeadChange, Refused, Spell, Winner }
 
 import ./model { day }
 
@@ -114,4 +114,36 @@ test "the longest leader needn't win, and their spells are added up" {
 
 test "in a contest that takes no time, only those who led have led longest" {
   expect highest_wins([(1, "ann", 1), (1, "bo", 2)]).longest_leaders() == ["bo"]
+}
+
+test "a comeback counts a deficit that grew while the entrant was idle and outside the places" {
+  rows = [(0, "ann", 0), (0, "bo", 0), (1, "ann", 4), (2, "ann", 6), (3, "ann", -7), (4, "bo", 5)]
+  expect highest_wins(rows, places: 1).largest_comeback
+    == Comeback<Text> { entrant: "bo", deficit: 10, trailed_at: day(2), led_at: day(4) }
+}
+
+test "a deficit isn't a comeback unless the entrant leads afterward" {
+  expect highest_wins([(1, "bo", 1), (2, "ann", 50), (3, "bo", 48)]).largest_comeback is none
+}
+
+test "drawing level completes a comeback, and so does the leader's fall" {
+  history = highest_wins([(1, "ann", 5), (1, "bo", 2), each((2, "bo", 3), (2, "ann", -4))])
+  expect history.largest_comeback
+    == Comeback<Text> { entrant: "bo", deficit: 3, trailed_at: day(1), led_at: day(2) }
+}
+
+test "an entrant has no deficit before their first change" {
+  expect highest_wins([(1, "ann", 10), (2, "bo", 11)]).largest_comeback is none
+}
+
+test "the widest possible deficit is exact" {
+  most = Int.max_value()
+  rows = [
+    (1, "ann", most),
+    (1, "bo", Int.min_value()),
+    (2, "ann", -most),
+    (2, "bo", most),
+    (2, "bo", 1),
+  ]
+  expect highest_wins(rows).largest_comeback?.deficit == u64.max_value()
 }

@@ -1,7 +1,7 @@
 // A slow, plain version of the package, which ranks all the changes afresh for every question. It
 // uses the package's types, and none of its code.
 
-import standings { Change, LeadChange, Spell, Standing, Winner }
+import standings { Change, Comeback, LeadChange, Spell, Standing, Winner }
 
 pub fn day(number: Int) -> Moment { Moment.epoch() + 24h * number }
 
@@ -123,4 +123,22 @@ pub fn Model.winner(self) -> Winner<Int>? {
   }
 
   none
+}
+
+// Tries every entrant at every moment when they weren't leading.
+pub fn Model.largest_comeback(self) -> Comeback<Int>? {
+  var all = List<Comeback<Int>>()
+  for trailed_at in @moments() {
+    leader = @standings(trailed_at)[0]
+    for entrant in @entrants() {
+      score = @score(entrant, trailed_at) else continue
+      if @rank(entrant, trailed_at) == 1 { continue }
+
+      later = @moments().filter(at => at > trailed_at and @rank(entrant, at) == 1)
+      led_at = later.first() else continue
+      all.push(Comeback { entrant, deficit: u64((leader.score - score).abs()), trailed_at, led_at })
+    }
+  }
+
+  all.min_by(found => (-Int(found.deficit), found.led_at, found.entrant, found.trailed_at))
 }
