@@ -19,3 +19,15 @@
 5. A moment is recorded only if somebody's place changed then, and every such moment is recorded.
 6. The comeback is from a deficit that really stood, by someone who led later, and none was larger.
 7. A score is exact, or the changes are refused.
+
+## Other rules
+- Entrants who tie are listed in the order of their type's `<`.
+- A spell lasts as long as the entrant's rank does, whoever joins or leaves a tie with them.
+- The final standings hold after the end, but earn no more time. A rank that's reached at the very
+  end makes a spell of no length, and counts as a best rank.
+- A deficit is the distance from the leader's first figure to the entrant's. If tied leaders differ
+  in that figure, it's measured from the first of them. One who trailed only on a tiebreak and then
+  led has come back from a deficit of 0.
+- Of equal comebacks, the first to be completed is reported, then the first entrant's, and with the
+  earliest moment at which the deficit stood.
+- A score has to fit its type only once all of a moment's changes are applied.
