@@ -1,6 +1,8 @@
 // Contests whose answers were worked out by hand.
 
+import sim
 import standings { Change, Comeback, History, LeadChange, Refused, Spell, Winner }
+import tasks
 
 import ./model { day }
 
@@ -146,4 +148,12 @@ test "the widest possible deficit is exact" {
     (2, "bo", 1),
   ]
   expect highest_wins(rows).largest_comeback?.deficit == u64.max_value()
+}
+
+test "a comparator that isn't strict panics, and doesn't loop forever" {
+  sim.allow_panics(1)
+  changes = gains([(1, "ann", 1)])
+  expect tasks.isolated(
+    () => History.of(changes, (a, b) => a >= b, places: 1).careers.size
+  ) fails tasks.StopReport { reason: :panic, .. }
 }
