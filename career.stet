@@ -44,8 +44,16 @@ internal fn Career.new(take entrant: E, ends: Moment) -> Career<E, S> {
   Career { entrant, spells: [], scores: [], ends }
 }
 
-internal fn Career.record_score(edit self, at: Moment, take score: S) {
+internal fn Career.record_score<E, S: Copy>(edit self, at: Moment, take score: S) {
   require if @scores.last() is some(last) { last.at < at }
+
+  // The new score holds from this moment on, and the past stays as it was.
+  claim every moment: Moment {
+    identical(
+      @score_at(moment),
+      if moment < at { (old self).score_at(moment) } else { some(old score) },
+    )
+  }
 
   @scores.push(Dated { at, score })
 }
@@ -123,7 +131,11 @@ pub fn Career.time_at_rank(self, rank: Rank) -> Duration {
   time
 }
 
-pub fn Career.time_on_top(self) -> Duration { @time_at_rank(1) }
+pub fn Career.time_on_top(self) -> Duration {
+  claim result.micros() == @spells.sum(spell => micros_at_rank(spell, 1))
+
+  @time_at_rank(1)
+}
 
 spec fn micros_at_rank(spell: Spell, rank: Int) -> Int {
   if spell.rank == rank { spell.until.micros() - spell.since.micros() } else { 0 }
