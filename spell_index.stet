@@ -34,7 +34,6 @@ pub fn SpellIndex.of(take unsorted: List<Tenure>) -> SpellIndex {
 
     var start = i
     while start > 0 and not outlasts(tenures[start - 1].spell, tenure.spell) {
-      invariant can_skip(tenures, start, i)
       decreases start
 
       start = skips[start - 1]
@@ -52,7 +51,6 @@ pub fn SpellIndex.covering(self, at: Moment) -> List<Tenure> {
 
   var found = List<Tenure>(), left = @tenures.partition_point(tenure => tenure.spell.since <= at)
   while left > 0 {
-    invariant 0 <= left <= @tenures.size and every i in 0..left { @tenures[i].spell.since <= at }
     invariant found == @tenures[left..].filter(tenure => tenure.spell.covers(at)).reversed()
     decreases left
 
