@@ -36,10 +36,12 @@ fn main() {
 }
 ```
 
-The changes can be in any order. The comparator says whether the first score beats the second, so
-pass `(a, b) => a < b` if the lowest wins. Two scores tie if neither beats the other. Tied entrants
-share a rank, as in 1, 1, 3, and everyone who ties for the last place is kept. Without `ends`, the
-contest ends at its last change.
+The changes can be in any order. Those at the same moment are applied together, with a `:set` before
+any `:add`. Without `ends`, the contest ends at its last change.
+
+The comparator says whether the first score beats the second, so pass `(a, b) => a < b` if the
+lowest wins. Two scores tie if neither beats the other. Tied entrants share a rank, as in 1, 1, 3,
+and everyone who ties for the last place is kept.
 
 | On a History | What it gives |
 |-|-|
@@ -83,13 +85,15 @@ and 1.2 GB.
 ## What's proved
 - An entrant's spells never overlap. This relies on ranks being recorded in order of time, which is
   checked on every call.
-- A figure's total is exact, or is refused because it doesn't fit an Int, whatever the order of the
-  additions.
+- A sum of figures is exact, or is refused because it doesn't fit an Int, whatever their order.
+  Gathering the figures to add is only tested.
 - An entrant's best rank, time at each rank and rank at a moment agree with their spells, and their
   score at a moment is the last that was recorded by then. Their time on top is never more than the
   time from their first spell to the end.
-- The search behind `standings_at` finds exactly the spells that cover the moment.
-- The search behind `largest_comeback` finds the highest of the values that it was given since a moment.
+- The search behind `standings_at` finds, of the spells that it was given, exactly those that cover
+  the moment.
+- The search behind `largest_comeback` finds the highest of the values that it was given since
+  a moment.
 
 The proofs are checked for Int entrants and Int scores.
 

@@ -12,7 +12,10 @@ import ./ledger { Id, Posting }
 import ./score as scores
 import ./spell_index { SpellIndex, Tenure }
 
+// Int and Duration are Scores. For your own type, give `figures(self) -> List<Int>`, with the one
+// that deficits are measured in first, and `from_figures(figures: [Int]) -> Self?` to undo it.
 pub trait Score = scores.Score
+
 pub type Change<E, S> = ledger.Change<E, S>
 pub type Effect<S> = ledger.Effect<S>
 pub type Refused<E> = ledger.Refused<E>
