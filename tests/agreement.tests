@@ -1,23 +1,26 @@
 // Compares every answer with the model's.
 
 import random
-import standings { Change, History }
+import standings { Change, History, Score }
 
 import ./model { Model, Rule, day }
 
-fn history_of(model: Model) -> History<Int, Int> {
+fn history_of<E: Key + Ordered + Copy + Owned, S: Score>(model: Model<E, S>) -> History<E, S> {
   History.of(model.changes, (a, b) => model.rule.is_ahead(a, b), model.places, model.ends)
 }
 
 // The moment of each change, the instant before it, and one that's long after the end.
-fn probes(model: Model) -> List<Moment> {
+fn probes<E: Key + Ordered + Copy + Owned, S: Score>(model: Model<E, S>) -> List<Moment> {
   model.moments() + model.moments().map(at => at - 1us) + [day(100_000)]
 }
 
-fn expect_careers_agree(history: History<Int, Int>, model: Model) {
+fn expect_careers_agree<E: Key + Ordered + Copy + Owned, S: Score>(
+  history: History<E, S>,
+  model: Model<E, S>,
+) {
   expect history.careers.map(career => career.entrant) == model.entrants()
   for entrant in model.entrants() {
-    career = history.career_of(entrant) else panic("{entrant} has no career")
+    career = history.career_of(entrant) else panic("an entrant has no career")
     expect career.entrant == entrant
     expect career.spells == model.spells(entrant)
     expect career.best_rank() == model.best_rank(entrant)
@@ -29,7 +32,10 @@ fn expect_careers_agree(history: History<Int, Int>, model: Model) {
   }
 }
 
-fn expect_leads_agree(history: History<Int, Int>, model: Model) {
+fn expect_leads_agree<E: Key + Ordered + Copy + Owned, S: Score>(
+  history: History<E, S>,
+  model: Model<E, S>,
+) {
   expect history.lead_changes == model.lead_changes()
   expect history.longest_leaders() == model.longest_leaders()
   expect history.winner() == model.winner()
@@ -37,7 +43,7 @@ fn expect_leads_agree(history: History<Int, Int>, model: Model) {
   for at in probes(model) { expect history.leaders_at(at) == model.leaders(at) }
 }
 
-fn expect_agreement(model: Model) {
+fn expect_agreement<E: Key + Ordered + Copy + Owned, S: Score>(model: Model<E, S>) {
   history = history_of(model)
   expect_careers_agree(history, model)
   expect_leads_agree(history, model)
@@ -49,7 +55,7 @@ fn expect_agreement(model: Model) {
 }
 
 // A few entrants, days and small amounts, so that ties and simultaneous changes are common.
-fn random_contest(edit rng: random.Rng) -> Model {
+fn random_contest(edit rng: random.Rng) -> Model<Int, Int> {
   entrants = 1 + rng.below(6)
   days = 1 + rng.below(14)
   var changes = List<Change<Int, Int>>()
@@ -71,13 +77,49 @@ fn random_contest(edit rng: random.Rng) -> Model {
     changes,
     rule: Rule.all[rng.below(Rule.all.size)],
     places: 1 + rng.below(entrants + 1),
-    ends: day(days - 1 + rng.below(3)),
+    ends: if rng.below(3) == 0 { none } else { day(days - 1 + rng.below(3)) },
   }
+}
+
+data Tally { points: i8, tiebreak: i8 }
+
+Tally is Score {
+  fn figures(self) -> List<Int> { [@points, @tiebreak] }
+
+  fn from_figures(figures: [Int]) -> Tally? {
+    Tally { points: try i8.of(figures[0]), tiebreak: try i8.of(figures[1]) }
+  }
+}
+
+// The same kind of contest, with names that sort in another order and scores that have a tiebreak.
+// Few of the changes give points, so the tiebreak often decides.
+fn random_league(edit rng: random.Rng) -> Model<Text, Tally> {
+  names: List<Text> = ["zoë", "Bo", "", "ann", "anna", "Émile"]
+  contest = random_contest(edit rng)
+  changes = contest.changes.map(change => {
+    tally = Tally {
+      points: i8(rng.below(6) / 4 - rng.below(9) / 8),
+      tiebreak: i8(rng.below(5) - 2),
+    }
+
+    Change<Text, Tally> {
+      at: change.at,
+      entrant: names[change.entrant],
+      effect: if change.effect is :set(_) { :set(tally) } else { :add(tally) },
+    }
+  })
+
+  Model { changes, rule: contest.rule, places: contest.places, ends: contest.ends }
 }
 
 test "a random contest agrees with the model" (seed: u64) {
   var rng = random.new(seed)
   expect_agreement(random_contest(edit rng))
+}
+
+test "a random league with a tiebreak agrees with the model" (seed: u64) {
+  var rng = random.new(seed)
+  expect_agreement(random_league(edit rng))
 }
 
 test "every contest of three days and three entrants who score 0 or 1 agrees with the model" {
@@ -90,13 +132,15 @@ test "every contest of three days and three entrants who score 0 or 1 agrees wit
       effect: :add((outcomes >> i) & 1),
     })
 
-    expect_agreement(Model { changes, rule: :highest, places, ends: day(3) })
+    expect_agreement(Model<Int, Int> { changes, rule: :highest, places, ends: day(3) })
   }
 }
 
-test "the order of the changes makes no difference" (seed: u64) {
-  var rng = random.new(seed)
-  var model = random_contest(edit rng)
+fn expect_order_is_ignored<E: Key + Ordered + Copy + Owned, S: Score>(
+  take listed: Model<E, S>,
+  edit rng: random.Rng,
+) {
+  var model = listed
   before = history_of(model)
   rng.shuffle(edit model.changes)
   after = history_of(model)
@@ -106,4 +150,12 @@ test "the order of the changes makes no difference" (seed: u64) {
   expect after.place_changes == before.place_changes
   for at in probes(model) { expect after.standings_at(at) == before.standings_at(at) }
   expect after.careers.map(career => career.spells) == before.careers.map(career => career.spells)
+}
+
+test "the order of the changes makes no difference" (seed: u64) {
+  var rng = random.new(seed)
+  contest = random_contest(edit rng)
+  expect_order_is_ignored(contest, edit rng)
+  league = random_league(edit rng)
+  expect_order_is_ignored(league, edit rng)
 }

@@ -1,7 +1,7 @@
 // Contests whose answers were worked out by hand.
 
 import sim
-import standings { Change, Comeback, History, LeadChange, Refused, Spell, Winner }
+import standings { Change, Comeback, History, LeadChange, Refused, Score, Spell, Winner }
 import tasks
 
 import ./model { day }
@@ -136,6 +136,36 @@ test "drawing level completes a comeback, and so does the leader's fall" {
 
 test "an entrant has no deficit before their first change" {
   expect highest_wins([(1, "ann", 10), (2, "bo", 11)]).largest_comeback is none
+}
+
+data Record { points: Int, goals: Int }
+
+Record is Score {
+  fn figures(self) -> List<Int> { [@points, @goals] }
+  fn from_figures(figures: [Int]) -> Record? { Record { points: figures[0], goals: figures[1] } }
+}
+
+// Each row is a day, an entrant, and the points and goals that they gain.
+fn results(rows: [(Int, Str, Int, Int)]) -> List<Change<Text, Record>> {
+  rows.map(((on, entrant, points, goals)) => Change<Text, Record> {
+    at: day(on),
+    entrant,
+    effect: :add(Record { points, goals }),
+  })
+}
+
+test "one who trailed only on a tiebreak comes back from a deficit of 0" {
+  changes = results([(1, "ann", 3, 2), (1, "bo", 3, 1), (2, "bo", 0, 2)])
+  history = History.of(changes, (a, b) => (a.points, a.goals) > (b.points, b.goals), places: 2)
+  expect history.leaders_at(day(1)) == ["ann"]
+  expect history.largest_comeback
+    == Comeback<Text> { entrant: "bo", deficit: 0, trailed_at: day(1), led_at: day(2) }
+}
+
+test "if tied leaders differ in their first figure, a deficit is from the first of them" {
+  changes = results([(1, "bo", 9, 2), (1, "ann", 5, 2), (1, "cy", 1, 0), (2, "cy", 0, 3)])
+  history = History.of(changes, (a, b) => a.goals > b.goals, places: 1)
+  expect history.largest_comeback?.deficit == 4
 }
 
 test "the widest possible deficit is exact" {

@@ -1,57 +1,74 @@
 // A slow, plain version of the package, which ranks all the changes afresh for every question. It
 // uses the package's types, and none of its code.
 
-import standings { Change, Comeback, LeadChange, Spell, Standing, Winner }
+import standings { Change, Comeback, LeadChange, Score, Spell, Standing, Winner }
 
 pub fn day(number: Int) -> Moment { Moment.epoch() + 24h * number }
 
-pub type Rule = highest | lowest | highest_by_threes
+pub type Rule = highest | lowest | highest_by_threes | highest_last_figure
 
-// The last rule makes different scores tie.
-pub fn Rule.is_ahead(self, a: Int, b: Int) -> Bool {
+// The last two rules make different scores tie. Under the very last, someone who trails can have a
+// first figure on either side of the leader's.
+pub fn Rule.is_ahead<S: Score>(self, a: S, b: S) -> Bool {
   match self {
-    :highest => a > b
-    :lowest => a < b
-    :highest_by_threes => a.floor_div(3) > b.floor_div(3)
+    :highest => a.figures() > b.figures()
+    :lowest => a.figures() < b.figures()
+    :highest_by_threes => a.figures()[0].floor_div(3) > b.figures()[0].floor_div(3)
+    :highest_last_figure => a.figures().reversed()[0] > b.figures().reversed()[0]
   }
 }
 
-pub data Model { changes: List<Change<Int, Int>>, rule: Rule, places: Int, ends: Moment }
+pub data Model<E: Key + Ordered + Copy + Owned, S: Score> {
+  changes: List<Change<E, S>>,
+  rule: Rule,
+  places: Int,
+  ends: Moment?,
+}
 
-pub fn Model.entrants(self) -> List<Int> { Set.of(@changes.map(c => c.entrant)).keys().sorted() }
+pub fn Model.entrants(self) -> List<E> { Set.of(@changes.map(c => c.entrant)).keys().sorted() }
 pub fn Model.moments(self) -> List<Moment> { Set.of(@changes.map(c => c.at)).keys().sorted() }
 
+fn Model.end(self) -> Moment { @ends else @moments().last() else day(0) }
+
 // The latest set, plus everything that was added at its moment or since.
-pub fn Model.score(self, entrant: Int, at: Moment) -> Int? {
+pub fn Model.score(self, entrant: E, at: Moment) -> S? {
   own = @changes.filter(change => change.entrant == entrant and change.at <= at)
   if own.is_empty() { return none }
 
   latest_set = own.filter(change => change.effect is :set(_)).max_by(change => change.at)
-  var score = if latest_set is some(set) and set.effect is :set(value) { value } else { 0 }
+  var parts = List<List<Int>>()
+  if latest_set is some(set) and set.effect is :set(value) { parts.push(value.figures()) }
   for change in own {
     if latest_set is some(set) and change.at < set.at { continue }
-    if change.effect is :add(amount) { score += amount }
+    if change.effect is :add(amount) { parts.push(amount.figures()) }
   }
 
-  score
+  var figures = List<Int>()
+  for i in 0..parts[0].size {
+    var sum: i128 = 0
+    for part in parts { sum += part[i] }
+    figures.push(try Int.of(sum))
+  }
+
+  S.from_figures(figures)
 }
 
-pub fn Model.rank(self, entrant: Int, at: Moment) -> Int? {
+pub fn Model.rank(self, entrant: E, at: Moment) -> Int? {
   own = try @score(entrant, at)
   ahead =
     @entrants().count(other => @score(other, at) is some(score) and @rule.is_ahead(score, own))
   if ahead < @places { ahead + 1 } else { none }
 }
 
-pub fn Model.standings(self, at: Moment) -> List<Standing<Int, Int>> {
+pub fn Model.standings(self, at: Moment) -> List<Standing<E, S>> {
   rows = @entrants().filter_map(entrant => {
-    Standing<Int, Int> { rank: try @rank(entrant, at), entrant, score: try @score(entrant, at) }
+    Standing<E, S> { rank: try @rank(entrant, at), entrant, score: try @score(entrant, at) }
   })
 
   rows.sorted_by(row => row.rank)
 }
 
-fn Model.has_moved(self, entrant: Int, at: Moment) -> Bool {
+fn Model.has_moved(self, entrant: E, at: Moment) -> Bool {
   @rank(entrant, at) != @rank(entrant, at - 1us)
 }
 
@@ -59,31 +76,31 @@ pub fn Model.place_changes(self) -> List<Moment> {
   @moments().filter(at => @entrants().any(entrant => @has_moved(entrant, at)))
 }
 
-pub fn Model.spells(self, entrant: Int) -> List<Spell> {
+pub fn Model.spells(self, entrant: E) -> List<Spell> {
   moves = @moments().filter(at => @has_moved(entrant, at))
   var spells = List<Spell>()
   for i, since in moves {
     rank = @rank(entrant, since) else continue
     next = moves.get(i + 1)
-    spells.push(Spell { rank, since, until: next else @ends, is_final: next is none })
+    spells.push(Spell { rank, since, until: next else @end(), is_final: next is none })
   }
 
   spells
 }
 
-pub fn Model.spells_at_rank(self, rank: Int) -> List<(Int, Spell)> {
+pub fn Model.spells_at_rank(self, rank: Int) -> List<(E, Spell)> {
   all = @entrants().flat_map(entrant => @spells(entrant).map(spell => (entrant, spell)))
   all.filter(((_, spell)) => spell.rank == rank).sorted_by(((_, spell)) => spell.since)
 }
 
-pub fn Model.best_rank(self, entrant: Int) -> Int? {
+pub fn Model.best_rank(self, entrant: E) -> Int? {
   @moments().filter_map(at => @rank(entrant, at)).min()
 }
 
 // Counts a day at a time, since the tests' changes come on whole days.
-pub fn Model.time_on_top(self, entrant: Int) -> Duration {
+pub fn Model.time_on_top(self, entrant: E) -> Duration {
   var time = 0s, at = day(0)
-  while at < @ends {
+  while at < @end() {
     if @rank(entrant, at) == 1 { time += 24h }
     at += 24h
   }
@@ -91,17 +108,17 @@ pub fn Model.time_on_top(self, entrant: Int) -> Duration {
   time
 }
 
-pub fn Model.leaders(self, at: Moment) -> List<Int> {
+pub fn Model.leaders(self, at: Moment) -> List<E> {
   @entrants().filter(entrant => @rank(entrant, at) == 1)
 }
 
-pub fn Model.lead_changes(self) -> List<LeadChange<Int>> {
+pub fn Model.lead_changes(self) -> List<LeadChange<E>> {
   @moments().filter_map(at => {
     before = @leaders(at - 1us)
     after = @leaders(at)
     if before == after { return none }
 
-    LeadChange<Int> {
+    LeadChange<E> {
       at,
       gained: after.filter(entrant => not before.has(entrant)),
       lost: before.filter(entrant => not after.has(entrant)),
@@ -109,12 +126,12 @@ pub fn Model.lead_changes(self) -> List<LeadChange<Int>> {
   })
 }
 
-pub fn Model.longest_leaders(self) -> List<Int> {
+pub fn Model.longest_leaders(self) -> List<E> {
   led = @entrants().filter(entrant => @best_rank(entrant) == 1)
   led.filter(entrant => led.all(other => @time_on_top(other) <= @time_on_top(entrant)))
 }
 
-pub fn Model.winner(self) -> Winner<Int>? {
+pub fn Model.winner(self) -> Winner<E>? {
   for since in @moments() {
     entrant = @leaders(since)[0]
     if @moments().all(at => at < since or @leaders(at) == [entrant]) {
@@ -126,8 +143,8 @@ pub fn Model.winner(self) -> Winner<Int>? {
 }
 
 // Tries every entrant at every moment when they weren't leading.
-pub fn Model.largest_comeback(self) -> Comeback<Int>? {
-  var all = List<Comeback<Int>>()
+pub fn Model.largest_comeback(self) -> Comeback<E>? {
+  var all = List<Comeback<E>>()
   for trailed_at in @moments() {
     leader = @standings(trailed_at)[0]
     for entrant in @entrants() {
@@ -136,9 +153,10 @@ pub fn Model.largest_comeback(self) -> Comeback<Int>? {
 
       later = @moments().filter(at => at > trailed_at and @rank(entrant, at) == 1)
       led_at = later.first() else continue
-      all.push(Comeback { entrant, deficit: u64((leader.score - score).abs()), trailed_at, led_at })
+      gap = i128(leader.score.figures()[0]) - i128(score.figures()[0])
+      all.push(Comeback { entrant, deficit: u64(max(gap, -gap)), trailed_at, led_at })
     }
   }
 
-  all.min_by(found => (-Int(found.deficit), found.led_at, found.entrant, found.trailed_at))
+  all.min_by(found => (~found.deficit, found.led_at, found.entrant, found.trailed_at))
 }
