@@ -31,3 +31,6 @@
 - Of equal comebacks, the first to be completed is reported, then the first entrant's, and with the
   earliest moment at which the deficit stood.
 - A score has to fit its type only once all of a moment's changes are applied.
+- If there are several reasons to refuse the changes, the earliest score that can't be worked out is
+  reported, then the first entrant's, and conflicting sets come before a score that doesn't fit.
+  Changes after the end are only reported if there's no such score, and then the last is named.

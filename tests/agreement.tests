@@ -1,7 +1,7 @@
 // Compares every answer with the model's.
 
 import random
-import standings { Change, History, Score }
+import standings { Change, History, Reason, Score }
 
 import ./model { Model, Rule, day }
 
@@ -44,7 +44,12 @@ fn expect_leads_agree<E: Key + Ordered + Copy + Owned, S: Score>(
 }
 
 fn expect_agreement<E: Key + Ordered + Copy + Owned, S: Score>(model: Model<E, S>) {
-  history = history_of(model)
+  history = history_of(model) catch refused {
+    expect model.refusal() == refused
+    return
+  }
+
+  expect model.refusal() is none
   expect_careers_agree(history, model)
   expect_leads_agree(history, model)
   expect history.place_changes == model.place_changes()
@@ -64,7 +69,7 @@ fn random_contest(edit rng: random.Rng) -> Model<Int, Int> {
     entrant = rng.below(entrants)
     amount = rng.below(9) - 3
 
-    // Sets that disagree are refused, which has a test of its own.
+    // Sets that disagree are refused, so they're left to `risky_contest`.
     is_set = rng.below(5) == 0
       and not changes.any(
         other => other.at == at and other.entrant == entrant and other.effect is :set(_)
@@ -112,6 +117,40 @@ fn random_league(edit rng: random.Rng) -> Model<Text, Tally> {
   Model { changes, rule: contest.rule, places: contest.places, ends: contest.ends }
 }
 
+// A contest that may be refused for any of the three reasons, or for several. Some of its amounts
+// are at the ends of their range, so a part of a moment's changes often doesn't fit when all do.
+fn risky_contest(edit rng: random.Rng) -> Model<Int, Int> {
+  amounts = [Int.max_value(), Int.min_value(), -Int.max_value(), -1, 0, 1, 1, 2]
+  changes = List.filled_by(rng.below(10), _ => {
+    amount = amounts[rng.below(amounts.size)]
+    Change<Int, Int> {
+      at: day(rng.below(3)),
+      entrant: rng.below(2),
+      effect: if rng.below(3) == 0 { :set(amount) } else { :add(amount) },
+    }
+  })
+
+  Model {
+    changes,
+    rule: Rule.all[rng.below(Rule.all.size)],
+    places: 1 + rng.below(2),
+    ends: if rng.below(2) == 0 { none } else { day(rng.below(4)) },
+  }
+}
+
+// The same, with a type that's much narrower than its figures.
+fn risky_league(edit rng: random.Rng) -> Model<Text, Tally> {
+  var league = random_league(edit rng)
+  for edit change in league.changes {
+    large = Tally { points: i8(rng.below(3) * 100 - 100), tiebreak: i8(rng.below(2) * 100) }
+    if rng.below(4) == 0 {
+      change.effect = if rng.below(2) == 0 { :set(large) } else { :add(large) }
+    }
+  }
+
+  league
+}
+
 test "a random contest agrees with the model" (seed: u64) {
   var rng = random.new(seed)
   expect_agreement(random_contest(edit rng))
@@ -120,6 +159,24 @@ test "a random contest agrees with the model" (seed: u64) {
 test "a random league with a tiebreak agrees with the model" (seed: u64) {
   var rng = random.new(seed)
   expect_agreement(random_league(edit rng))
+}
+
+test "a contest is refused when and as the model says, in whatever order it's listed" (seed: u64) {
+  var rng = random.new(seed)
+  var contest = risky_contest(edit rng), league = risky_league(edit rng)
+  for _ in 0..3 {
+    expect_agreement(contest)
+    expect_agreement(league)
+    rng.shuffle(edit contest.changes)
+    rng.shuffle(edit league.changes)
+  }
+}
+
+test "the risky contests are refused for every reason, and are often accepted" {
+  var rng = random.new(1)
+  reasons = List.filled_by(300, _ => risky_contest(edit rng).refusal()?.reason)
+  expect reasons.count(reason => reason is none) >= 60
+  for wanted in Reason.all { expect reasons.count(reason => reason == wanted) >= 15 }
 }
 
 test "every contest of three days and three entrants who score 0 or 1 agrees with the model" {

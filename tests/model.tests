@@ -1,7 +1,7 @@
 // A slow, plain version of the package, which ranks all the changes afresh for every question. It
 // uses the package's types, and none of its code.
 
-import standings { Change, Comeback, LeadChange, Score, Spell, Standing, Winner }
+import standings { Change, Comeback, LeadChange, Refused, Score, Spell, Standing, Winner }
 
 pub fn day(number: Int) -> Moment { Moment.epoch() + 24h * number }
 
@@ -51,6 +51,27 @@ pub fn Model.score(self, entrant: E, at: Moment) -> S? {
   }
 
   S.from_figures(figures)
+}
+
+// The earliest score that can't be worked out, and failing that, the last change if it's too late.
+pub fn Model.refusal(self) -> Refused<E>? {
+  var last: Refused<E>? = none
+  for at in @moments() {
+    for entrant in @entrants() {
+      together = @changes.filter(change => change.at == at and change.entrant == entrant)
+      if together.is_empty() { continue }
+
+      sets = together.map(change => change.effect).filter(effect => effect is :set(_))
+      if sets.any(set => set != sets[0]) {
+        return Refused { at, entrant, reason: :conflicting_sets }
+      }
+
+      if @score(entrant, at) is none { return Refused { at, entrant, reason: :out_of_range } }
+      if at > @end() { last = Refused { at, entrant, reason: :after_end } }
+    }
+  }
+
+  last
 }
 
 pub fn Model.rank(self, entrant: E, at: Moment) -> Int? {
