@@ -30,6 +30,7 @@
   led has come back from a deficit of 0.
 - Of equal comebacks, the first to be completed is reported, then the first entrant's, and with the
   earliest moment at which the deficit stood.
+- Two simultaneous sets are different if their figures are, whatever the score's own `==` says.
 - A score has to fit its type only once all of a moment's changes are applied.
 - If there are several reasons to refuse the changes, the earliest score that can't be worked out is
   reported, then the first entrant's, and conflicting sets come before a score that doesn't fit.

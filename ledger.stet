@@ -68,7 +68,11 @@ fn apply_together<S: Score>(before: S?, effects: [Effect<S>]) -> S fails Reason 
     match effect {
       :add(amount) => amounts.push(amount)
       :set(score) => {
-        if replacement is some(other) and other != score { fail :conflicting_sets }
+        // A type's own `==` may ignore a figure, which would let the order of two sets decide it.
+        if replacement is some(other) and other.figures() != score.figures() {
+          fail :conflicting_sets
+        }
+
         replacement = score
       }
     }

@@ -1,3 +1,5 @@
+import ./score { Score }
+
 fn day(number: Int) -> Moment { Moment.epoch() + 24h * number }
 
 fn change(on: Int, entrant: Str, effect: Effect<Int>) -> Change<Text, Int> {
@@ -54,4 +56,27 @@ test "a score is refused only if it's out of range once the moment is over" {
 test "a refusal says who, when and why" {
   refused = Refused<Text> { at: day(1), entrant: "ann", reason: :out_of_range }
   expect "{refused}" == "ann at 1970-01-02T00:00:00.000Z: the score doesn't fit its type"
+}
+
+// Two laps are equal if they take the same time, however many penalties they have.
+type Lap { seconds: Int, penalties: Int }
+
+Lap is Equal {
+  fn equals(self, other: Lap) -> Bool { @seconds == other.seconds }
+}
+
+Lap is Score {
+  fn figures(self) -> List<Int> { [@seconds, @penalties] }
+  fn from_figures(figures: [Int]) -> Lap? { Lap { seconds: figures[0], penalties: figures[1] } }
+}
+
+test "simultaneous sets conflict if their figures differ, whatever the score's == says" {
+  changes = [0, 1].map(penalties => Change<Text, Lap> {
+    at: day(1),
+    entrant: "ann",
+    effect: :set(Lap { seconds: 60, penalties }),
+  })
+
+  listed = if each(false, true) { changes } else { changes.reversed() }
+  expect settle(listed) fails Refused { reason: :conflicting_sets, .. }
 }
