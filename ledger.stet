@@ -1,7 +1,7 @@
 // Turns the caller's changes into the score that each entrant had after each moment. Nothing that
 // comes later sees a single change, so it can't depend on the order in which they were listed.
 
-import ./score { Score, total }
+import ./score { Score, order_of_rows_is_ignored, total, total_of }
 
 pub data Change<E, S> { at: Moment, entrant: E, effect: Effect<S> }
 
@@ -63,8 +63,27 @@ pub fn settle<E: Key + Ordered + Copy + Owned, S: Score>(changes: [Change<E, S>]
 
 // Returns an entrant's score after some simultaneous changes, given the score before them, if any.
 fn apply_together<S: Score>(before: S?, effects: [Effect<S>]) -> S fails Reason {
+  require not effects.is_empty()
+
+  claim (fails :conflicting_sets) == has_conflict(effects)
+  claim if succeeds {
+    identical(outcome(before, effects), some(result))
+  } else {
+    outcome(before, effects) is none
+  }
+
+  claim never fails :after_end
+
   var replacement: S? = none, amounts = List<S>()
-  for effect in effects {
+  for done, effect in effects {
+    invariant amounts.map(amount => amount.figures()) == additions(effects[..done])
+    invariant (replacement is none) == (sets(effects[..done]).size == 0)
+    invariant if replacement is some(score) {
+      every row in sets(effects[..done]) { row == score.figures() }
+    }
+
+    invariant done == 0 or amounts.size > 0 or replacement is not none
+
     match effect {
       :add(amount) => amounts.push(amount)
       :set(score) => {
@@ -80,4 +99,57 @@ fn apply_together<S: Score>(before: S?, effects: [Effect<S>]) -> S fails Reason 
 
   if (replacement else before) is some(base) { amounts.push(base) }
   total(amounts) else fail :out_of_range
+}
+
+// The figures of each addition among some effects, and of each set.
+spec fn additions<S: Score>(effects: [Effect<S>]) -> List<List<Int>> {
+  effects.filter(effect => effect is :add(_)).map(effect => figures_of(effect))
+}
+
+spec fn sets<S: Score>(effects: [Effect<S>]) -> List<List<Int>> {
+  effects.filter(effect => effect is :set(_)).map(effect => figures_of(effect))
+}
+
+spec fn figures_of<S: Score>(effect: Effect<S>) -> List<Int> {
+  match effect {
+    :add(score) | :set(score) => score.figures()
+  }
+}
+
+spec fn has_conflict<S: Score>(effects: [Effect<S>]) -> Bool {
+  any row in sets(effects) { row != sets(effects)[0] }
+}
+
+// The additions, on top of the set if there is one, and otherwise of the score before them.
+spec fn outcome<S: Score>(before: S?, effects: [Effect<S>]) -> S? {
+  if has_conflict(effects) { return none }
+  if sets(effects).first() is some(base) { return total_of<S>(additions(effects) + [base]) }
+  if before is some(base) { return total_of<S>(additions(effects) + [base.figures()]) }
+  total_of<S>(additions(effects))
+}
+
+pub proof fn order_of_effects_is_ignored<S: Score>(
+  before: S?,
+  effects: [Effect<S>],
+  reordered: [Effect<S>],
+) {
+  require is_permutation(effects, reordered)
+
+  claim has_conflict(effects) == has_conflict(reordered)
+  claim identical(outcome(before, effects), outcome(before, reordered))
+
+  prove is_permutation(sets(effects), sets(reordered))
+  prove is_permutation(additions(effects), additions(reordered))
+
+  order_of_rows_is_ignored<S>(additions(effects), additions(reordered))
+  if sets(effects).first() is some(base) {
+    order_of_rows_is_ignored<S>(additions(effects) + [base], additions(reordered) + [base])
+  }
+
+  if before is some(base) {
+    order_of_rows_is_ignored<S>(
+      additions(effects) + [base.figures()],
+      additions(reordered) + [base.figures()],
+    )
+  }
 }

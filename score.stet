@@ -25,13 +25,54 @@ Duration is Score {
 pub fn total<S: Score>(amounts: [S]) -> S? {
   require not amounts.is_empty()
 
+  claim identical(result, total_of<S>(amounts.map(amount => amount.figures())))
+
   rows = amounts.map(amount => amount.figures())
   width = rows[0].size
   if rows.any(row => row.size != width) { panic("scores have different numbers of figures") }
 
   var sums = List<Int>()
-  for column in 0..width { sums.push(try exact_sum(rows.map(row => row[column]))) }
+  for column in 0..width {
+    invariant sums == range_list(0, column).map(done => column_sum(rows, done))
+
+    sums.push(try exact_sum(rows.map(row => row[column])))
+  }
+
   S.from_figures(sums)
+}
+
+// The score whose figures are the exact sums of these rows of figures, if there is one.
+pub spec fn total_of<S: Score>(rows: [List<Int>]) -> S? {
+  sums = range_list(0, widest(rows)).map(column => column_sum(rows, column))
+  if sums.size > 1 << 48 { return none }
+  if every sum in sums { Int.min_value() <= sum <= Int.max_value() } {
+    S.from_figures(sums)
+  } else {
+    none
+  }
+}
+
+spec fn column_sum(rows: [List<Int>], column: Int) -> Int {
+  rows.sum(row => row.get(column) else 0)
+}
+
+spec fn widest(rows: [List<Int>]) -> Int {
+  claim every row in rows { row.size <= result }
+  claim result == 0 or any row in rows { row.size == result }
+
+  last = rows.last() else return 0
+  max(widest(rows[..rows.size - 1]), last.size)
+}
+
+pub proof fn order_of_rows_is_ignored<S: Score>(rows: [List<Int>], reordered: [List<Int>]) {
+  require is_permutation(rows, reordered)
+
+  claim identical(total_of<S>(rows), total_of<S>(reordered))
+
+  prove widest(rows) == widest(reordered)
+  prove every column in 0..widest(rows) {
+    column_sum(rows, column) == column_sum(reordered, column)
+  }
 }
 
 // Only the total has to fit an Int, so the order of the numbers can't decide whether it overflows.
