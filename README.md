@@ -70,7 +70,7 @@ type Usd = Decimal(2)
 
 Usd is Score {
   fn figures(self) -> List<Int> { [@units] }
-  fn from_figures(figures: [Int]) -> Usd? { Usd.units(figures[0]) }
+  fn from_figures(figures: [Int]) -> Usd? { Usd.units(try figures.first()) }
 }
 ```
 

@@ -1,6 +1,9 @@
 // Turns the caller's changes into the score that each entrant had after each moment. Nothing that
 // comes later sees a single change, so it can't depend on the order in which they were listed.
 
+part spec/ledger, proofs/ledger
+
+import ./proofs/runs { runs_of_sorted }
 import ./score { Score, order_of_rows_is_ignored, total, total_of }
 
 pub data Change<E, S> { at: Moment, entrant: E, effect: Effect<S> }
@@ -27,38 +30,136 @@ pub type Id = Size
 // An entrant's score, once all of their changes at a moment have been applied.
 pub data Posting<S> { at: Moment, id: Id, score: S }
 
-// The postings are in order of time, and then of entrant.
-pub data Ledger<E, S> { entrants: List<E>, postings: List<Posting<S>> }
+pub type Ledger<E: Ordered, S> {
+  pub readonly entrants: List<E>,
+  pub readonly postings: List<Posting<S>>,
+}
+  claim @entrants.strictly_sorted((a, b) => a < b)
+  claim every posting in @postings { posting.id < @entrants.size }
+  claim is_in_order(@postings)
 
 pub fn settle<E: Key + Ordered + Copy + Owned, S: Score>(changes: [Change<E, S>]) -> Ledger<E, S> {
+  // Every entrant is listed, and at every moment has the score that their changes make.
+  claim if succeeds { is_ledger_of(result, changes) }
+
+  // The changes are refused only if they have a problem, and then the first is reported.
+  claim if fails refused { is_first_problem(refused, changes) }
+
+  entrants = entrants_of(changes)
+  numbered = number(changes, entrants)
+  prove every id, entrant in entrants { has_same_changes(changes, entrant, numbered, Id(id)) } by {
+    numbering_keeps_changes(numbered, changes, entrants, Id(id))
+  }
+
+  prove every id, entrant in entrants { has_same_scores(changes, entrant, numbered, Id(id)) } by {
+    same_changes_make_same_scores(changes, entrant, numbered, Id(id))
+  }
+
+  postings = post(numbered, entrants.size) catch refused {
+    fail Refused { at: refused.at, entrant: entrants[refused.entrant], reason: refused.reason }
+  }
+
+  prove every id in 0..entrants.size {
+    every time: Int {
+      identical(latest_score(postings, id, time), score_after(numbered, Id(id), time))
+    }
+  } by {
+    postings_give_scores(postings, numbered, Id(id), time)
+  }
+
+  Ledger { entrants, postings }
+}
+
+fn entrants_of<E: Key + Ordered + Copy + Owned, S>(changes: [Change<E, S>]) -> List<E> {
+  claim result.strictly_sorted((a, b) => a < b)
+  claim every change in changes { result.has(change.entrant) }
+  claim every entrant in result { changes.any(change => change.entrant == entrant) }
+
   var known = Set<E>()
   for change in changes { known.add(change.entrant) }
-  entrants = known.keys().sorted()
+  known.keys().sorted()
+}
+
+// Puts each entrant's id in their place.
+fn number<E: Key + Ordered + Copy + Owned, S: Score>(
+  changes: [Change<E, S>],
+  entrants: [E],
+) -> List<Change<Id, S>> {
+  proved require entrants.strictly_sorted((a, b) => a < b)
+  proved require every change in changes { entrants.has(change.entrant) }
+
+  claim is_numbering(result, changes, entrants)
 
   var ids = Map<E, Id>()
   for id, entrant in entrants { ids[entrant] = id }
 
-  var numbered = changes.map(change => Change<Id, S> {
+  changes.map(change => Change<Id, S> {
     at: change.at,
-    entrant: ids.get(change.entrant) else panic("every entrant has an id"),
+    entrant: ids[change.entrant],
     effect: change.effect,
   })
+}
 
-  numbered.sort_by(change => (change.at, change.entrant))
+// Applies the changes in order of time, one entrant's simultaneous ones at once.
+fn post<S: Score>(changes: [Change<Id, S>], entrants: Size) -> List<Posting<S>> fails Refused<Id> {
+  proved require every change in changes { change.entrant < entrants }
 
-  var scores = List<S?>.filled(entrants.size, none), postings = List<Posting<S>>()
-  for together in numbered.chunks_by(change => (change.at, change.entrant)) {
-    at = together[0].at
-    id = together[0].entrant
-    score = apply_together(scores[id], together.map(change => change.effect)) catch reason {
-      fail Refused { at, entrant: entrants[id], reason }
+  claim if succeeds {
+    is_in_order(result) and every posting in result { posting.id < entrants }
+  }
+
+  claim if succeeds { are_postings_of(result, changes) }
+  claim if fails refused {
+    refused.entrant < entrants and is_first_problem(refused, changes)
+  }
+
+  var scores = List<S?>.filled(entrants, none), postings = List<Posting<S>>()
+  sorted = changes.sorted_by(change => (change.at, change.entrant))
+  runs = sorted.chunks_by(change => (change.at, change.entrant))
+  proof runs_of_sorted(sorted, change => (change.at, change.entrant))
+  for done, together in runs {
+    invariant postings.size == done and every i, posting in postings {
+      posting.at == runs[i][0].at and posting.id == runs[i][0].entrant
     }
 
+    invariant every posting in postings { is_right(posting, changes) }
+    invariant scores.size == entrants and every id in 0..entrants {
+      identical(scores[id], latest_score(postings, id, Int.max_value()))
+    }
+
+    at = together[0].at
+    id = together[0].entrant
+    effects = together.map(change => change.effect)
+    prove every change in changes {
+      if (change.at, change.entrant) < (at, id) { is_posted(change, postings) }
+    }
+
+    prove identical(scores[id], score_after(changes, id, at.micros() - 1)) by {
+      postings_give_scores(postings, changes, id, at.micros() - 1)
+      nothing_is_later(postings, id, at.micros() - 1)
+    }
+
+    prove is_permutation(effects, effects_at(changes, id, at.micros())) by {
+      prove identical(together, sorted.filter(change => (change.at, change.entrant) == (at, id)))
+      run_has_the_effects(changes, sorted, together, at, id)
+    }
+
+    proof order_of_effects_is_ignored(scores[id], effects, effects_at(changes, id, at.micros()))
+    prove identical(score_after(changes, id, at.micros()), outcome(scores[id], effects)) by {
+      unfold score_after(changes, id, at.micros())
+    }
+
+    prove changes.any(change => change.at == at and change.entrant == id)
+    score = apply_together(scores[id], effects) catch reason {
+      fail Refused { at, entrant: id, reason }
+    }
+
+    prove is_right(Posting { at, id, score }, changes)
     scores[id] = score
     postings.push(Posting { at, id, score })
   }
 
-  Ledger { entrants, postings }
+  postings
 }
 
 // Returns an entrant's score after some simultaneous changes, given the score before them, if any.
@@ -89,6 +190,7 @@ fn apply_together<S: Score>(before: S?, effects: [Effect<S>]) -> S fails Reason 
       :set(score) => {
         // A type's own `==` may ignore a figure, which would let the order of two sets decide it.
         if replacement is some(other) and other.figures() != score.figures() {
+          prove sets(effects).has(score.figures()) and sets(effects).has(other.figures())
           fail :conflicting_sets
         }
 
@@ -99,57 +201,4 @@ fn apply_together<S: Score>(before: S?, effects: [Effect<S>]) -> S fails Reason 
 
   if (replacement else before) is some(base) { amounts.push(base) }
   total(amounts) else fail :out_of_range
-}
-
-// The figures of each addition among some effects, and of each set.
-spec fn additions<S: Score>(effects: [Effect<S>]) -> List<List<Int>> {
-  effects.filter(effect => effect is :add(_)).map(effect => figures_of(effect))
-}
-
-spec fn sets<S: Score>(effects: [Effect<S>]) -> List<List<Int>> {
-  effects.filter(effect => effect is :set(_)).map(effect => figures_of(effect))
-}
-
-spec fn figures_of<S: Score>(effect: Effect<S>) -> List<Int> {
-  match effect {
-    :add(score) | :set(score) => score.figures()
-  }
-}
-
-spec fn has_conflict<S: Score>(effects: [Effect<S>]) -> Bool {
-  any row in sets(effects) { row != sets(effects)[0] }
-}
-
-// The additions, on top of the set if there is one, and otherwise of the score before them.
-spec fn outcome<S: Score>(before: S?, effects: [Effect<S>]) -> S? {
-  if has_conflict(effects) { return none }
-  if sets(effects).first() is some(base) { return total_of<S>(additions(effects) + [base]) }
-  if before is some(base) { return total_of<S>(additions(effects) + [base.figures()]) }
-  total_of<S>(additions(effects))
-}
-
-pub proof fn order_of_effects_is_ignored<S: Score>(
-  before: S?,
-  effects: [Effect<S>],
-  reordered: [Effect<S>],
-) {
-  require is_permutation(effects, reordered)
-
-  claim has_conflict(effects) == has_conflict(reordered)
-  claim identical(outcome(before, effects), outcome(before, reordered))
-
-  prove is_permutation(sets(effects), sets(reordered))
-  prove is_permutation(additions(effects), additions(reordered))
-
-  order_of_rows_is_ignored<S>(additions(effects), additions(reordered))
-  if sets(effects).first() is some(base) {
-    order_of_rows_is_ignored<S>(additions(effects) + [base], additions(reordered) + [base])
-  }
-
-  if before is some(base) {
-    order_of_rows_is_ignored<S>(
-      additions(effects) + [base.figures()],
-      additions(reordered) + [base.figures()],
-    )
-  }
 }

@@ -13,12 +13,12 @@ pub trait Score: Copy + Owned + Equal {
 
 Int is Score {
   fn figures(self) -> List<Int> { [self] }
-  fn from_figures(figures: [Int]) -> Int? { figures[0] }
+  fn from_figures(figures: [Int]) -> Int? { figures.first() }
 }
 
 Duration is Score {
   fn figures(self) -> List<Int> { [@micros()] }
-  fn from_figures(figures: [Int]) -> Duration? { Duration.checked_from_micros(figures[0]) }
+  fn from_figures(figures: [Int]) -> Duration? { Duration.checked_from_micros(try figures.first()) }
 }
 
 // Adds up scores figure by figure, or returns none if the total doesn't fit their type.
@@ -35,21 +35,29 @@ pub fn total<S: Score>(amounts: [S]) -> S? {
   for column in 0..width {
     invariant sums == range_list(0, column).map(done => column_sum(rows, done))
 
+    prove widest(rows) == width
+    prove column_sums(rows)[column] == rows.map(row => row[column]).sum()
     sums.push(try exact_sum(rows.map(row => row[column])))
   }
 
+  prove widest(rows) == width
+  prove identical(sums, column_sums(rows))
   S.from_figures(sums)
 }
 
 // The score whose figures are the exact sums of these rows of figures, if there is one.
 pub spec fn total_of<S: Score>(rows: [List<Int>]) -> S? {
-  sums = range_list(0, widest(rows)).map(column => column_sum(rows, column))
+  sums = column_sums(rows)
   if sums.size > 1 << 48 { return none }
   if every sum in sums { Int.min_value() <= sum <= Int.max_value() } {
     S.from_figures(sums)
   } else {
     none
   }
+}
+
+spec fn column_sums(rows: [List<Int>]) -> List<Int> {
+  range_list(0, widest(rows)).map(column => column_sum(rows, column))
 }
 
 spec fn column_sum(rows: [List<Int>], column: Int) -> Int {
@@ -73,6 +81,8 @@ pub proof fn order_of_rows_is_ignored<S: Score>(rows: [List<Int>], reordered: [L
   prove every column in 0..widest(rows) {
     column_sum(rows, column) == column_sum(reordered, column)
   }
+
+  prove identical(column_sums(rows), column_sums(reordered))
 }
 
 // Only the total has to fit an Int, so the order of the numbers can't decide whether it overflows.

@@ -8,7 +8,7 @@ pub module
 import ./board { Board, Move }
 import ./career as careers
 import ./comeback { Comebacks, Position }
-import ./ledger { Id, Posting }
+import ./ledger { Id, Ledger, Posting }
 import ./score as scores
 import ./spell_index { SpellIndex, Tenure }
 
@@ -64,7 +64,16 @@ pub fn History.of(
   places: Rank,
   ends: Moment? = none,
 ) -> History<E, S> fails Refused<E> {
-  settled = ledger.settle(changes)
+  History.replay(ledger.settle(changes), is_ahead, places, ends)
+}
+
+// This never sees the list of changes, so their order can't affect it.
+fn History.replay(
+  settled: Ledger<E, S>,
+  is_ahead: fn(S, S) -> Bool,
+  places: Rank,
+  ends: Moment?,
+) -> History<E, S> fails Refused<E> {
   last = settled.postings.last() else return History {}
   end = ends else last.at
   if last.at > end {

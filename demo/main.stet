@@ -9,7 +9,8 @@ Tally is Score {
   fn figures(self) -> List<Int> { [@points, @goal_difference] }
 
   fn from_figures(figures: [Int]) -> Tally? {
-    Tally { points: figures[0], goal_difference: figures[1] }
+    [points, goal_difference] = figures else return none
+    Tally { points, goal_difference }
   }
 }
 
