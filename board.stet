@@ -1,137 +1,187 @@
 // Keeps the top places up to date as scores change, and reports whose rank changed. An update looks
 // at the distinct scores in the top places, but only at the entrants who scored or moved.
 
-import sorted { SortedSet }
+import sorted { SortedMap }
 
-import ./ledger { Id, Posting }
+import ./ledger { Id, Posting, latest_score }
+import ./queue { Queue }
+import ./ranks { Move, Rank, Ranks, are_moves }
 
-// One more than the number of entrants who are ahead, so a tie for first makes 1, 1, 3.
-pub type Rank = Int where it >= 1
-
-// A rank is none if it's outside the top places.
-pub data Move { id: Id, before: Rank?, after: Rank? }
-
-// Entrants who are tied. The score is any that ties with theirs.
-type Tier<S: Owned> { score: S, rank: Rank, members: SortedSet<Id> }
-
-// A heap can't drop an item from its middle, so an entrant whose score changes is queued again with
-// a new ticket, and the candidate with the old one is ignored.
-type Candidate<S: Owned> { id: Id, score: S, ticket: Int }
-
-// The rank is the last that was reported. An entrant has a ticket while they're in the queue.
-type Seat { rank: Rank? = none, ticket: Int? = none }
+// Entrants who are tied, with their scores. The tier's own score is any that ties with theirs.
+type Tier<S: Owned> { score: S, rank: Rank, members: SortedMap<Id, S> }
+  claim @members.is_valid()
 
 // An entrant who has a score is either in one of the tiers, which are best first, or in the queue.
 pub type Board<S: Copy + Owned> {
-  places: Rank,
+  pub readonly places: Rank,
   tiers: List<Tier<S>> = [],
-  queue: Heap<Candidate<S>> = Heap(),
-  seats: List<Seat>,
-  tickets_issued: Int = 0,
+  queue: Queue<S>,
+  pub readonly ranks: Ranks,
+  pub readonly scores: ProofOnly<List<S?>>,
+}
+  claim @queue.waiting.size == @scores.size and @ranks.current.size == @scores.size
+  claim every tier in @tiers { is_scored(tier, @scores) }
+  claim every id, score in @scores {
+    if score is none { @queue.waiting[id] is none and @ranks.current[id] is none }
+  }
+
+  claim every method { @places == old @places and @scores.size == old @scores.size }
+  claim every method except [update] { @ranks.reported == old @ranks.reported }
+  claim every method except [update, rescore] { identical(@scores, old @scores) }
+
+spec fn is_scored<S: Copy + Owned>(tier: Tier<S>, scores: [S?]) -> Bool {
+  every member in tier.members.entries() {
+    member.key < scores.size and scores[member.key] is not none
+  }
 }
 
 pub fn Board.new(entrants: Size, places: Rank) -> Board<S> {
-  Board { places, seats: List.filled(entrants, Seat {}) }
+  claim result.places == places and result.scores.size == entrants
+  claim every score in result.scores { score is none }
+  claim result.ranks.reported == result.ranks.current
+
+  queue = Queue<S>.new(entrants)
+  Board { places, queue, ranks: Ranks.new(entrants), scores: queue.waiting }
 }
 
 // Applies one moment's new scores, and returns a move for each entrant whose rank is now different.
 // Every call has to pass the same comparator.
 pub fn Board.update(edit self, postings: [Posting<S>], is_ahead: fn(S, S) -> Bool) -> List<Move> {
-  for posting in postings {
-    // A score that was ahead of itself could never join its own tier, and the merge wouldn't end.
+  proved require every posting in postings { posting.id < @scores.size }
+
+  claim @ranks.reported == @ranks.current and are_moves(result, old @ranks.reported, @ranks.current)
+  claim every id, score in @scores {
+    identical(score, latest_score(postings, id, Int.max_value()) else (old @scores)[id])
+  }
+
+  for done, posting in postings {
+    invariant @scores.size == old @scores.size and @ranks.reported == old @ranks.reported
+    invariant every id, score in @scores {
+      identical(score, latest_score(postings[..done], id, Int.max_value()) else (old @scores)[id])
+    }
+
     if is_ahead(posting.score, posting.score) {
       panic("the comparator has to be false for tied scores: use > and not >=")
     }
 
-    @leave_tier(posting.id)
-    @enqueue(posting.id, posting.score, is_ahead)
+    @rescore(posting.id, posting.score, is_ahead)
   }
 
-  var moves = List<Move>()
-  @fill_places(edit moves, is_ahead)
-  for posting in postings {
-    if @seats[posting.id].ticket is not none {
-      @seats[posting.id].assign(posting.id, none, edit moves)
-    }
-  }
-
-  moves
+  @fill_places(is_ahead)
+  @ranks.take_moves()
 }
 
 // The first of the entrants who are on top.
-pub fn Board.leader(self) -> Id? { (try @tiers.first()).members.first() }
+pub fn Board.leader(self) -> Id? {
+  claim if result is some(id) { id < @scores.size and @scores[id] is not none }
+
+  (try @tiers.first()).members.first()?.key
+}
+
+fn Board.rescore(edit self, id: Id, take score: S, is_ahead: fn(S, S) -> Bool) {
+  proved require id < @scores.size
+
+  claim identical(@scores, (old @scores).with_item_at(id, some(old score)))
+
+  @leave_tier(id)
+  @scores = proof_only(@scores.with_item_at(id, some(score)))
+  @queue.put(id, score, is_ahead)
+}
+
+fn Board.leave_tier(edit self, id: Id) {
+  proved require id < @scores.size
+
+  rank = @ranks.current[id] else return
+  edit tier = @tiers.get(@tiers.partition_point(tier => tier.rank < rank))
+    else panic("an entrant who has a rank is in a tier")
+  _ = tier.members.remove(id)
+  @ranks.assign(id, none)
+}
 
 // Merges the best of the queue with the tiers until the places are full, and queues whoever is
 // left.
-fn Board.fill_places(edit self, edit moves: List<Move>, is_ahead: fn(S, S) -> Bool) {
+fn Board.fill_places(edit self, is_ahead: fn(S, S) -> Bool) {
   var unmerged = replace(edit @tiers, []), placed = 0
   unmerged.reverse()
   while placed < @places {
-    rank = placed + 1
-    var tier = @next_tier(edit unmerged, rank, is_ahead) else break
-    if tier.rank != rank {
-      tier.rank = rank
-      for id in tier.members.iter() { @seats[id].assign(id, rank, edit moves) }
-    }
+    invariant placed >= 0 and every tier in unmerged { is_scored(tier, @scores) }
+    decreases @places - placed + unmerged.size
 
-    while @queue.peek() is some(best) and not is_ahead(tier.score, best.score) {
-      if @dequeue(is_ahead) is some(id) {
-        _ = tier.members.add(id)
-        @seats[id].assign(id, rank, edit moves)
-      }
-    }
-
-    placed += tier.members.size()
+    var tier = @next_tier(edit unmerged, placed + 1, is_ahead) else break
+    @rerank(edit tier, placed + 1)
+    @promote_ties(edit tier, is_ahead)
+    placed += tier.members.size
     if not tier.members.is_empty() { @tiers.push(tier) }
   }
 
-  for tier in unmerged {
-    for id in tier.members.iter() {
-      @enqueue(id, tier.score, is_ahead)
-      @seats[id].assign(id, none, edit moves)
-    }
-  }
+  for tier in unmerged { @demote(tier, is_ahead) }
 }
 
-// Takes the best unmerged tier, which is the last, or makes an empty one if the queue has a better
-// score.
+// Takes the best unmerged tier, which is the last, or starts one if the queue has a better score.
 fn Board.next_tier(
-  self,
+  edit self,
   edit unmerged: List<Tier<S>>,
   rank: Rank,
   is_ahead: fn(S, S) -> Bool,
 ) -> Tier<S>? {
-  best = @queue.peek() else return unmerged.pop()
+  proved require every tier in unmerged { is_scored(tier, @scores) }
+
+  claim every tier in unmerged { is_scored(tier, @scores) }
+  claim if result is some(tier) {
+    is_scored(tier, @scores)
+      and (unmerged.size < old unmerged.size
+        or (unmerged.size == old unmerged.size and tier.members.size > 0))
+  }
+
+  best = @queue.best() else return unmerged.pop()
   if unmerged.last() is some(tier) and not is_ahead(best.score, tier.score) {
     return unmerged.pop()
   }
 
-  Tier { score: best.score, rank, members: SortedSet.new() }
+  var tier = Tier { score: best.score, rank, members: SortedMap.new() }
+  @promote(best.id, best.score, edit tier, is_ahead)
+  tier
 }
 
-fn Board.leave_tier(edit self, id: Id) {
-  rank = @seats[id].rank else return
-  _ = @tiers[@tiers.partition_point(tier => tier.rank < rank)].members.remove(id)
+fn Board.rerank(edit self, edit tier: Tier<S>, rank: Rank) {
+  proved require is_scored(tier, @scores)
+
+  claim identical(tier, Tier { ..old tier, rank })
+
+  if tier.rank == rank { return }
+  tier.rank = rank
+  for member in tier.members.iter() { @ranks.assign(member.key, rank) }
 }
 
-fn Board.enqueue(edit self, id: Id, take score: S, is_ahead: fn(S, S) -> Bool) {
-  @tickets_issued += 1
-  @seats[id].ticket = @tickets_issued
-  @queue.push(
-    Candidate { id, score, ticket: @tickets_issued },
-    (a, b) => is_ahead(a.score, b.score),
-  )
+fn Board.promote_ties(edit self, edit tier: Tier<S>, is_ahead: fn(S, S) -> Bool) {
+  proved require is_scored(tier, @scores)
+
+  claim is_scored(tier, @scores) and tier.members.size >= old tier.members.size
+
+  while @queue.best() is some(best) and not is_ahead(tier.score, best.score) {
+    invariant is_scored(tier, @scores) and tier.members.size >= old tier.members.size
+    decreases @queue.waiting.count(score => score is not none)
+
+    @promote(best.id, best.score, edit tier, is_ahead)
+  }
 }
 
-// Removes the best candidate, and returns its entrant unless its ticket is an old one.
-fn Board.dequeue(edit self, is_ahead: fn(S, S) -> Bool) -> Id? {
-  candidate = try @queue.pop((a, b) => is_ahead(a.score, b.score))
-  if @seats[candidate.id].ticket != candidate.ticket { return none }
-  @seats[candidate.id].ticket = none
-  candidate.id
+fn Board.promote(edit self, id: Id, take score: S, edit tier: Tier<S>, is_ahead: fn(S, S) -> Bool) {
+  proved require id < @scores.size and @scores[id] is not none and is_scored(tier, @scores)
+
+  claim is_scored(tier, @scores) and tier.members.size >= max(old tier.members.size, 1)
+  claim identical(@queue.waiting, (old @queue.waiting).with_item_at(id, none))
+
+  @queue.remove(id, is_ahead)
+  _ = tier.members.put(id, score)
+  @ranks.assign(id, tier.rank)
 }
 
-fn Seat.assign(edit self, id: Id, rank: Rank?, edit moves: List<Move>) {
-  if @rank != rank { moves.push(Move { id, before: @rank, after: rank }) }
-  @rank = rank
+fn Board.demote(edit self, tier: Tier<S>, is_ahead: fn(S, S) -> Bool) {
+  proved require is_scored(tier, @scores)
+
+  for member in tier.members.iter() {
+    @queue.put(member.key, member.value, is_ahead)
+    @ranks.assign(member.key, none)
+  }
 }

@@ -1,6 +1,6 @@
 // One entrant's scores and ranks over time.
 
-import ./board { Rank }
+import ./ranks { Rank }
 
 // An unbroken time at one rank, which includes `since` and not `until`. A spell that was still
 // going when the contest ended is final, and its `until` is that end.

@@ -5,10 +5,11 @@
 
 pub module
 
-import ./board { Board, Move }
+import ./board { Board }
 import ./career as careers
 import ./comeback { Comebacks, Position }
 import ./ledger { Id, Ledger, Posting }
+import ./ranks { Move }
 import ./score as scores
 import ./spell_index { SpellIndex, Tenure }
 
@@ -20,7 +21,7 @@ pub type Change<E, S> = ledger.Change<E, S>
 pub type Effect<S> = ledger.Effect<S>
 pub type Refused<E> = ledger.Refused<E>
 pub type Reason = ledger.Reason
-pub type Rank = board.Rank
+pub type Rank = ranks.Rank
 pub type Career<E, S> = careers.Career<E, S>
 pub type Spell = careers.Spell
 pub type Comeback<E> = comeback.Comeback<E>

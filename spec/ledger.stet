@@ -108,7 +108,7 @@ pub spec fn is_ledger_of<E: Key + Ordered, S: Score>(
 }
 
 // The score in an entrant's last posting up to a time, in microseconds.
-pub spec fn latest_score<S: Score>(postings: [Posting<S>], id: Int, time: Int) -> S? {
+pub spec fn latest_score<S: Copy + Owned>(postings: [Posting<S>], id: Int, time: Int) -> S? {
   last = postings.last() else return none
   if last.id == id and last.at.micros() <= time { return last.score }
   latest_score(postings[..postings.size - 1], id, time)
