@@ -1,11 +1,14 @@
 // Keeps the top places up to date as scores change, and reports whose rank changed. An update looks
 // at the distinct scores in the top places, but only at the entrants who scored or moved.
 
+part proofs/board
+
 import sorted { SortedMap }
 
 import ./ledger { Id, Posting, latest_score }
 import ./queue { Queue }
 import ./ranks { Move, Rank, Ranks, are_moves }
+import ./spec/ranking { count_ahead, is_fresh_rank, is_ordering }
 
 // Entrants who are tied, with their scores. The tier's own score is any that ties with theirs.
 type Tier<S: Owned> { score: S, rank: Rank, members: SortedMap<Id, S> }
@@ -37,7 +40,7 @@ spec fn is_scored<S: Copy + Owned>(tier: Tier<S>, scores: [S?]) -> Bool {
 
 pub fn Board.new(entrants: Size, places: Rank) -> Board<S> {
   claim result.places == places and result.scores.size == entrants
-  claim every score in result.scores { score is none }
+  claim result.is_new()
   claim result.ranks.reported == result.ranks.current
 
   queue = Queue<S>.new(entrants)
@@ -54,11 +57,16 @@ pub fn Board.update(edit self, postings: [Posting<S>], is_ahead: fn(S, S) -> Boo
     identical(score, latest_score(postings, id, Int.max_value()) else (old @scores)[id])
   }
 
+  // Every rank is what a fresh ranking of all the scores would give.
+  claim if (old self).is_valid(is_ahead) { @is_valid(is_ahead) and @is_fresh(is_ahead) }
+
   for done, posting in postings {
     invariant @scores.size == old @scores.size and @ranks.reported == old @ranks.reported
     invariant every id, score in @scores {
       identical(score, latest_score(postings[..done], id, Int.max_value()) else (old @scores)[id])
     }
+
+    invariant if (old self).is_valid(is_ahead) { @is_valid(is_ahead) }
 
     if is_ahead(posting.score, posting.score) {
       panic("the comparator has to be false for tied scores: use > and not >=")
@@ -78,10 +86,12 @@ pub fn Board.leader(self) -> Id? {
   (try @tiers.first()).members.first()?.key
 }
 
+// Moves an entrant to the queue, with a new score.
 fn Board.rescore(edit self, id: Id, take score: S, is_ahead: fn(S, S) -> Bool) {
   proved require id < @scores.size
 
   claim identical(@scores, (old @scores).with_item_at(id, some(old score)))
+  claim if (old self).is_valid(is_ahead) { @is_valid(is_ahead) }
 
   @leave_tier(id)
   @scores = proof_only(@scores.with_item_at(id, some(score)))
@@ -90,6 +100,24 @@ fn Board.rescore(edit self, id: Id, take score: S, is_ahead: fn(S, S) -> Bool) {
 
 fn Board.leave_tier(edit self, id: Id) {
   proved require id < @scores.size
+
+  claim identical(@queue, old @queue)
+    and @ranks.current == (old @ranks.current).with_item_at(id, none)
+  claim @tiers.size == old @tiers.size and every i, tier in @tiers {
+    tier.rank == (old @tiers)[i].rank
+      and identical(tier.score, (old @tiers)[i].score)
+      and every other: Id {
+        other == id or identical(tier.members.get(other), (old @tiers)[i].members.get(other))
+      }
+  }
+
+  claim if ranks_rise(old @tiers) {
+    every i, tier in @tiers {
+      if tier.members.has(id) {
+        (old @tiers)[i].members.has(id) and (old @ranks.current)[id] != tier.rank
+      }
+    }
+  }
 
   rank = @ranks.current[id] else return
   edit tier = @tiers.get(@tiers.partition_point(tier => tier.rank < rank))
@@ -101,20 +129,71 @@ fn Board.leave_tier(edit self, id: Id) {
 // Merges the best of the queue with the tiers until the places are full, and queues whoever is
 // left.
 fn Board.fill_places(edit self, is_ahead: fn(S, S) -> Bool) {
+  spec was_valid = (old self).is_valid(is_ahead)
+
+  claim if was_valid { @is_valid(is_ahead) and @is_fresh(is_ahead) }
+
   var unmerged = replace(edit @tiers, []), placed = 0
   unmerged.reverse()
   while placed < @places {
     invariant placed >= 0 and every tier in unmerged { is_scored(tier, @scores) }
+    invariant if was_valid { @is_merging(unmerged, placed, is_ahead) }
     decreases @places - placed + unmerged.size
 
-    var tier = @next_tier(edit unmerged, placed + 1, is_ahead) else break
-    @rerank(edit tier, placed + 1)
-    @promote_ties(edit tier, is_ahead)
-    placed += tier.members.size
-    if not tier.members.is_empty() { @tiers.push(tier) }
+    placed += @merge_tier(edit unmerged, placed, is_ahead) else break
   }
 
-  for tier in unmerged { @demote(tier, is_ahead) }
+  for left, tier in reverse unmerged {
+    invariant if was_valid { @is_merging(unmerged[..left], placed, is_ahead) }
+    invariant (unmerged.size == 0 and every score in @queue.waiting { score is none })
+      or placed >= @places
+
+    spec before = self
+    @demote(tier, is_ahead)
+    proof if was_valid {
+      @demotion_keeps_merging(before, unmerged[..left + 1], placed, is_ahead)
+    }
+  }
+
+  proof if was_valid { @merged_is_fresh(placed, is_ahead) }
+}
+
+// Ranks the best of those who are left, and returns how many they are. It's none if nobody is left.
+fn Board.merge_tier(
+  edit self,
+  edit unmerged: List<Tier<S>>,
+  placed: Int,
+  is_ahead: fn(S, S) -> Bool,
+) -> Size? {
+  spec was_merging = (old self).is_merging(old unmerged, placed, is_ahead)
+
+  proved require 0 <= placed < @places and every tier in unmerged { is_scored(tier, @scores) }
+
+  claim every tier in unmerged { is_scored(tier, @scores) }
+  claim if result is some(count) {
+    unmerged.size - count < old unmerged.size
+  } else {
+    unmerged.size == 0 and every score in @queue.waiting { score is none }
+  }
+
+  claim if was_merging { @is_merging(unmerged, placed + (result else 0), is_ahead) }
+
+  var tier = try @next_tier(edit unmerged, placed + 1, is_ahead)
+  @rerank(edit tier, placed + 1)
+  prove if was_merging {
+    @holds(tier, is_ahead)
+      and @only_promoted(old self, tier.score, is_ahead)
+      and @is_queue_right(is_ahead)
+  }
+
+  @promote_ties(edit tier, is_ahead)
+  proof if was_merging {
+    @gathered_tier_is_right(old self, tier, old unmerged, unmerged, placed, is_ahead)
+  }
+
+  count = tier.members.size
+  if count > 0 { @tiers.push(tier) }
+  count
 }
 
 // Takes the best unmerged tier, which is the last, or starts one if the queue has a better score.
@@ -128,17 +207,26 @@ fn Board.next_tier(
 
   claim every tier in unmerged { is_scored(tier, @scores) }
   claim if result is some(tier) {
-    is_scored(tier, @scores)
-      and (unmerged.size < old unmerged.size
-        or (unmerged.size == old unmerged.size and tier.members.size > 0))
+    is_scored(tier, @scores) and unmerged.size - tier.members.size < old unmerged.size
+  } else {
+    identical(self, old self)
+      and unmerged.size == 0
+      and old unmerged.size == 0
+      and every score in @queue.waiting { score is none }
   }
 
+  claim if result is some(tier) and (old self).is_merging(old unmerged, rank - 1, is_ahead) {
+    @is_next(tier, old unmerged, unmerged, is_ahead) and @is_gathering(old self, tier, is_ahead)
+  }
+
+  proof @queue.best_is_unbeaten(is_ahead)
   best = @queue.best() else return unmerged.pop()
   if unmerged.last() is some(tier) and not is_ahead(best.score, tier.score) {
     return unmerged.pop()
   }
 
   var tier = Tier { score: best.score, rank, members: SortedMap.new() }
+  prove if @is_merging(unmerged, rank - 1, is_ahead) { @holds(tier, is_ahead) }
   @promote(best.id, best.score, edit tier, is_ahead)
   tier
 }
@@ -147,30 +235,64 @@ fn Board.rerank(edit self, edit tier: Tier<S>, rank: Rank) {
   proved require is_scored(tier, @scores)
 
   claim identical(tier, Tier { ..old tier, rank })
+  claim identical(@queue, old @queue) and identical(@tiers, old @tiers)
+  claim every id, now in @ranks.current {
+    now
+      == if rank != old tier.rank and tier.members.has(Id(id)) {
+        rank
+      } else {
+        (old @ranks.current)[id]
+      }
+  }
 
   if tier.rank == rank { return }
   tier.rank = rank
-  for member in tier.members.iter() { @ranks.assign(member.key, rank) }
+  for done, member in tier.members.iter() {
+    invariant identical(_rest.entries(), tier.members.entries()[done..])
+    invariant @ranks.reported == old @ranks.reported
+    invariant every id, now in @ranks.current {
+      now == if is_among_first(tier, done, id) { rank } else { (old @ranks.current)[id] }
+    }
+
+    @ranks.assign(member.key, rank)
+  }
 }
 
 fn Board.promote_ties(edit self, edit tier: Tier<S>, is_ahead: fn(S, S) -> Bool) {
+  spec was_right = (old self).is_gathering(old self, old tier, is_ahead)
+
   proved require is_scored(tier, @scores)
 
   claim is_scored(tier, @scores) and tier.members.size >= old tier.members.size
+  claim identical(tier, Tier { ..old tier, members: tier.members })
+  claim if was_right {
+    @is_gathering(old self, tier, is_ahead) and @beats_queue(tier, is_ahead)
+  }
 
   while @queue.best() is some(best) and not is_ahead(tier.score, best.score) {
     invariant is_scored(tier, @scores) and tier.members.size >= old tier.members.size
+    invariant identical(tier, Tier { ..old tier, members: tier.members })
+    invariant if was_right { @is_gathering(old self, tier, is_ahead) }
     decreases @queue.waiting.count(score => score is not none)
 
     @promote(best.id, best.score, edit tier, is_ahead)
   }
+
+  proof @queue.best_is_unbeaten(is_ahead)
 }
 
 fn Board.promote(edit self, id: Id, take score: S, edit tier: Tier<S>, is_ahead: fn(S, S) -> Bool) {
-  proved require id < @scores.size and @scores[id] is not none and is_scored(tier, @scores)
+  proved require id < @scores.size
+    and identical(@queue.waiting[id], some(score))
+    and is_scored(tier, @scores)
 
   claim is_scored(tier, @scores) and tier.members.size >= max(old tier.members.size, 1)
+  claim identical(tier, Tier { ..old tier, members: tier.members })
   claim identical(@queue.waiting, (old @queue.waiting).with_item_at(id, none))
+  claim if (old self).is_gathering(old self, old tier, is_ahead)
+      and not is_ahead(tier.score, old score) {
+    @is_gathering(old self, tier, is_ahead)
+  }
 
   @queue.remove(id, is_ahead)
   _ = tier.members.put(id, score)
@@ -180,7 +302,29 @@ fn Board.promote(edit self, id: Id, take score: S, edit tier: Tier<S>, is_ahead:
 fn Board.demote(edit self, tier: Tier<S>, is_ahead: fn(S, S) -> Bool) {
   proved require is_scored(tier, @scores)
 
-  for member in tier.members.iter() {
+  claim if is_ordering(is_ahead) and (old @queue).is_ordered(is_ahead) {
+    @queue.is_ordered(is_ahead)
+  }
+
+  claim @has_demoted(old self, tier)
+
+  for done, member in tier.members.iter() {
+    invariant identical(_rest.entries(), tier.members.entries()[done..])
+    invariant @ranks.reported == old @ranks.reported
+      and @ranks.current.size == @scores.size
+      and @queue.waiting.size == @scores.size
+    invariant if is_ordering(is_ahead) and (old @queue).is_ordered(is_ahead) {
+      @queue.is_ordered(is_ahead)
+    }
+
+    invariant every id, rank in @ranks.current {
+      if is_among_first(tier, done, id) {
+        rank is none and identical(@queue.waiting[id], tier.members.get(Id(id)))
+      } else {
+        rank == (old @ranks.current)[id] and identical(@queue.waiting[id], (old @queue.waiting)[id])
+      }
+    }
+
     @queue.put(member.key, member.value, is_ahead)
     @ranks.assign(member.key, none)
   }
