@@ -36,16 +36,26 @@ pub type Career<E, S> {
     }
   }
 
+  // A spell lasts as long as the rank does.
+  claim every i in 1..@spells.size {
+    @spells[i - 1].until < @spells[i].since or @spells[i - 1].rank != @spells[i].rank
+  }
+
   claim every later in 0..@scores.size {
     every earlier in 0..later { @scores[earlier].at < @scores[later].at }
   }
+
+  // Nobody has a rank before they have a score.
+  claim every spell in @spells { @scores.first() is some(first) and first.at <= spell.since }
 
 internal fn Career.new(take entrant: E, ends: Moment) -> Career<E, S> {
   Career { entrant, spells: [], scores: [], ends }
 }
 
 internal fn Career.record_score<E, S: Copy>(edit self, at: Moment, take score: S) {
-  require if @scores.last() is some(last) { last.at < at }
+  proved require @is_recorded_by(at.micros() - 1)
+
+  claim @is_recorded_by(at.micros())
 
   // The new score holds from this moment on, and the past stays as it was.
   claim every moment: Moment {
@@ -59,11 +69,11 @@ internal fn Career.record_score<E, S: Copy>(edit self, at: Moment, take score: S
 }
 
 // Ends the current spell, if there is one, and starts another unless the rank is none.
-internal fn Career.record_rank(edit self, at: Moment, rank: Rank?) {
-  require at <= @ends
-  require if @spells.last() is some(last) {
-    last.since < at and (last.is_final or last.until <= at)
-  }
+internal fn Career.record_rank<E, S: Copy>(edit self, at: Moment, rank: Rank?) {
+  proved require at <= @ends and @is_recorded_by(at.micros()) and @is_ranked_by(at.micros() - 1)
+  proved require rank != @rank_at(at) and (rank is none or @score_at(at) is not none)
+
+  claim @is_recorded_by(at.micros())
 
   // The new rank holds from this moment on, and the past stays as it was.
   claim every moment: Moment {
@@ -139,4 +149,51 @@ pub fn Career.time_on_top(self) -> Duration {
 
 spec fn micros_at_rank(spell: Spell, rank: Int) -> Int {
   if spell.rank == rank { spell.until.micros() - spell.since.micros() } else { 0 }
+}
+
+// When the contest ends.
+internal spec fn Career.end(self) -> Moment { @ends }
+
+// The rank an instant before a moment. Nothing comes before the earliest Moment.
+internal spec fn Career.rank_before(self, at: Moment) -> Rank? {
+  if at - 1us < at { @rank_at(at - 1us) } else { none }
+}
+
+internal spec fn Career.leads_at(self, at: Moment) -> Bool { @rank_at(at) == 1 }
+internal spec fn Career.leads_before(self, at: Moment) -> Bool { @rank_before(at) == 1 }
+
+// Nothing has been recorded for any later time, in microseconds.
+internal spec fn Career.is_recorded_by(self, time: Int) -> Bool {
+  @is_ranked_by(time) and every dated in @scores { dated.at.micros() <= time }
+}
+
+internal spec fn Career.is_ranked_by(self, time: Int) -> Bool {
+  every spell in @spells {
+    (if spell.is_final { spell.since } else { spell.until }).micros() <= time
+  }
+}
+
+// This is the other career up to a moment, and from then on has this score and rank.
+internal spec fn Career.continues<E: Key, S: Copy>(
+  self,
+  before: Career<E, S>,
+  at: Moment,
+  score: S?,
+  rank: Int?,
+) -> Bool {
+  @entrant == before.entrant
+    and @ends == before.ends
+    and (every moment: Moment {
+      identical(@score_at(moment), if moment < at { before.score_at(moment) } else { score })
+    })
+    and every moment: Moment {
+      @rank_at(moment) == if moment < at { before.rank_at(moment) } else { rank }
+    }
+}
+
+// A career stays as it is after the last thing that was recorded.
+internal proof fn Career.stays_after<E, S: Copy>(self, time: Int, a: Moment, b: Moment) {
+  require @is_recorded_by(time), a.micros() >= time, b.micros() >= time
+
+  claim identical(@score_at(a), @score_at(b)) and @rank_at(a) == @rank_at(b)
 }

@@ -5,12 +5,17 @@
 
 pub module
 
-import ./board { Board }
 import ./career as careers
-import ./comeback { Comebacks, Position }
-import ./ledger { Id, Ledger, Posting }
-import ./ranks { Move }
+import ./chronicle
+import ./comeback
+import ./contest { follow }
+import ./ledger { Ledger, is_first_problem, problem }
+import ./ranks
 import ./score as scores
+import ./spec/history {
+  are_careers_of, are_fresh, are_lead_changes, are_place_changes, is_end, is_last_and_late, is_late,
+}
+import ./spec/ranking { is_ordering }
 import ./spell_index { SpellIndex, Tenure }
 
 // Int and Duration are Scores. For your own type, give `figures(self) -> List<Int>`, with the one
@@ -24,13 +29,10 @@ pub type Reason = ledger.Reason
 pub type Rank = ranks.Rank
 pub type Career<E, S> = careers.Career<E, S>
 pub type Spell = careers.Spell
+pub type LeadChange<E> = chronicle.LeadChange<E>
 pub type Comeback<E> = comeback.Comeback<E>
 
 pub data Standing<E, S> { rank: Rank, entrant: E, score: S }
-
-// Who came to the top at a moment and who left it, each in order of entrant. One who draws level
-// has gained the lead though nobody has lost it, and a tie that's broken is the other way round.
-pub data LeadChange<E> { at: Moment, gained: List<E>, lost: List<E> }
 
 pub data Winner<E> { entrant: E, ahead_since: Moment }
 
@@ -52,6 +54,13 @@ pub type History<E: Key + Ordered + Copy + Owned, S: Score> {
 
   index: SpellIndex = SpellIndex.of([]),
 }
+  claim @careers.strictly_sorted((a, b) => a.entrant < b.entrant)
+
+  // A moment is recorded if somebody's place changed then, and only if it did.
+  claim are_place_changes(@place_changes, @careers)
+
+  // A lead change is recorded if somebody gained or lost the lead, and says just who did.
+  claim are_lead_changes(@lead_changes, @careers)
 
 // Works out the history from changes in any order. An entrant takes part from their first change.
 //
@@ -65,6 +74,26 @@ pub fn History.of(
   places: Rank,
   ends: Moment? = none,
 ) -> History<E, S> fails Refused<E> {
+  // Each entrant has a career, which at every moment has the score that their changes make.
+  claim if succeeds { are_careers_of(result.careers, changes) }
+
+  // At every moment, each entrant's rank is what a fresh ranking of those scores would give.
+  claim if succeeds and is_ordering(is_ahead) { are_fresh(result.careers, is_ahead, places) }
+
+  // The final spells run to the end that's given, or else to the last change.
+  claim if succeeds {
+    every career in result.careers { is_end(career.end(), changes, ends) }
+  }
+
+  // The changes are accepted unless one has a problem or comes too late.
+  claim succeeds == every change in changes {
+    problem(changes, change.entrant, change.at) is none and not is_late(change.at, ends)
+  }
+
+  claim if fails refused {
+    is_first_problem(refused, changes) or is_last_and_late(refused, changes, ends)
+  }
+
   History.replay(ledger.settle(changes), is_ahead, places, ends)
 }
 
@@ -75,64 +104,46 @@ fn History.replay(
   places: Rank,
   ends: Moment?,
 ) -> History<E, S> fails Refused<E> {
+  claim if succeeds and settled.postings.last() is some(last) {
+    follow(result.careers, settled.entrants, settled.postings, ends else last.at)
+  }
+
+  claim if succeeds and settled.postings.size == 0 { result.careers.size == 0 }
+  claim if succeeds and is_ordering(is_ahead) { are_fresh(result.careers, is_ahead, places) }
+  claim fails == (settled.postings.last() is some(last) and is_late(last.at, ends))
+  claim if fails refused {
+    settled.postings.last() is some(last)
+      and refused.at == last.at
+      and refused.entrant == settled.entrants[last.id]
+      and refused.reason == :after_end
+  }
+
   last = settled.postings.last() else return History {}
   end = ends else last.at
   if last.at > end {
     fail Refused { at: last.at, entrant: settled.entrants[last.id], reason: :after_end }
   }
 
-  var history = History<E, S> { careers: settled.entrants.map(entrant => Career.new(entrant, end)) }
-  var top = Board<S>.new(settled.entrants.size, places)
-  var comebacks = Comebacks.new(settled.entrants.size)
-  for postings in settled.postings.chunks_by(posting => posting.at) {
-    at = postings[0].at
-    moves = top.update(postings, is_ahead)
-    history.record(at, postings, moves)
-
-    leader = top.leader() else panic("somebody leads once there's a score")
-    involved = postings.map(posting => posting.id) + moves.map(move => move.id)
-    positions = involved.map(id => history.position(id, at))
-    comebacks.record(at, positions, history.position(leader, at).points)
-  }
-
-  history.largest_comeback = comebacks.largest.map(found => Comeback<E> {
+  (record, largest) = contest.play(settled, is_ahead, places, end)
+  largest_comeback = largest.map(found => Comeback<E> {
     entrant: settled.entrants[found.entrant],
     deficit: found.deficit,
     trailed_at: found.trailed_at,
     led_at: found.led_at,
   })
 
-  history.index_spells()
-  history
+  (all, place_changes, lead_changes) = record.into_lists()
+  index = index_spells(all)
+  History { careers: all, place_changes, lead_changes, largest_comeback, index }
 }
 
-// Records the new scores of one moment, and the moves that they caused.
-fn History.record(edit self, at: Moment, postings: [Posting<S>], moves: [Move]) {
-  for posting in postings { @careers[posting.id].record_score(at, posting.score) }
-  for move in moves { @careers[move.id].record_rank(at, move.after) }
-  if not moves.is_empty() { @place_changes.push(at) }
-
-  gained = @entrants_of(moves.filter(move => move.after == 1))
-  lost = @entrants_of(moves.filter(move => move.before == 1))
-  if gained.size + lost.size > 0 { @lead_changes.push(LeadChange { at, gained, lost }) }
-}
-
-fn History.entrants_of(self, moves: [Move]) -> List<E> {
-  moves.map(move => move.id).sorted().map(id => @careers[id].entrant)
-}
-
-fn History.position(self, id: Id, at: Moment) -> Position {
-  score = @careers[id].score_at(at) else panic("an entrant who's involved has a score")
-  Position { id, points: score.figures()[0], is_leading: @careers[id].rank_at(at) == 1 }
-}
-
-fn History.index_spells(edit self) {
+fn index_spells<E, S>(all: [Career<E, S>]) -> SpellIndex {
   var tenures = List<Tenure>()
-  for id, career in @careers {
+  for id, career in all {
     for spell in career.spells { tenures.push(Tenure { id, spell }) }
   }
 
-  @index = SpellIndex.of(tenures)
+  SpellIndex.of(tenures)
 }
 
 // None if the entrant has no changes.

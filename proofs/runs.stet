@@ -2,7 +2,6 @@
 
 pub proof fn runs_of_sorted<T: Exact, K: Equal + Ordered + Exact>(items: [T], key: fn(T) -> K) {
   require items.sorted((a, b) => key(a) < key(b))
-  decreases items.size
 
   spec runs = items.chunks_by(key)
 
@@ -10,8 +9,31 @@ pub proof fn runs_of_sorted<T: Exact, K: Equal + Ordered + Exact>(items: [T], ke
     any item in items { identical(item, run[0]) }
   }
 
+  claim every item in items {
+    any run in runs { key(run[0]) == key(item) }
+  }
+
+  claim every later in 0..runs.size {
+    every earlier in 0..later { key(runs[earlier][0]) < key(runs[later][0]) }
+  }
+
+  claim every i in 0..runs.size {
+    identical(runs[i], items.filter(item => key(item) == key(runs[i][0])))
+  } by {
+    run_has_its_key(items, key, i, key(runs[i][0]))
+  }
+
+  runs_are_in_order(items, key)
+}
+
+proof fn runs_are_in_order<T: Exact, K: Equal + Ordered + Exact>(items: [T], key: fn(T) -> K) {
+  require items.sorted((a, b) => key(a) < key(b))
+  decreases items.size
+
+  spec runs = items.chunks_by(key)
+
   claim every run in runs {
-    identical(run, items.filter(item => key(item) == key(run[0])))
+    any item in items { identical(item, run[0]) }
   }
 
   claim every item in items {
@@ -23,10 +45,42 @@ pub proof fn runs_of_sorted<T: Exact, K: Equal + Ordered + Exact>(items: [T], ke
   }
 
   if items.size > 0 {
-    end = runs[0].size
-    runs_of_sorted(items[end..], key)
-    prove identical(runs, [items[..end]] + items[end..].chunks_by(key))
-    prove every item in items[..end] { key(item) == key(items[0]) }
-    prove every item in items[end..] { key(items[0]) < key(item) }
+    first_run_of_sorted(items, key)
+    runs_are_in_order(items[runs[0].size..], key)
   }
+}
+
+proof fn run_has_its_key<T: Exact, K: Equal + Ordered + Exact>(
+  items: [T],
+  key: fn(T) -> K,
+  i: Int,
+  wanted: K,
+) {
+  require items.sorted((a, b) => key(a) < key(b)), 0 <= i < items.chunks_by(key).size
+  require wanted == key(items.chunks_by(key)[i][0])
+  decreases items.size
+
+  claim identical(items.chunks_by(key)[i], items.filter(item => key(item) == wanted))
+
+  first_run_of_sorted(items, key)
+  end = items.chunks_by(key)[0].size
+  filter_join(items[..end], items[end..], item => key(item) == wanted)
+  if i == 0 {
+    filter_all(items[..end], item => key(item) == wanted)
+    filter_none(items[end..], item => key(item) == wanted)
+  } else {
+    runs_are_in_order(items, key)
+    filter_none(items[..end], item => key(item) == wanted)
+    run_has_its_key(items[end..], key, i - 1, wanted)
+  }
+}
+
+proof fn first_run_of_sorted<T: Exact, K: Equal + Ordered + Exact>(items: [T], key: fn(T) -> K) {
+  require items.sorted((a, b) => key(a) < key(b)), items.size > 0
+
+  spec end = items.chunks_by(key)[0].size
+
+  claim identical(items.chunks_by(key), [items[..end]] + items[end..].chunks_by(key))
+  claim every item in items[..end] { key(item) == key(items[0]) }
+  claim every item in items[end..] { key(items[0]) < key(item) }
 }

@@ -1,0 +1,113 @@
+// Plays a ledger's postings a moment at a time, and keeps the board and the records in step.
+
+part proofs/contest
+
+import ./board { Board }
+import ./career { Career }
+import ./chronicle { Chronicle }
+import ./comeback { Comeback, Comebacks, Position }
+import ./ledger { Id, Ledger, Posting, is_in_order, latest_score }
+import ./proofs/runs { runs_of_sorted }
+import ./ranks { Rank }
+import ./score { Score }
+import ./spec/history { are_fresh, scores_at }
+import ./spec/ranking { is_fresh_rank, is_ordering }
+
+type Contest<E: Key + Ordered + Copy + Owned, S: Score> {
+  top: Board<S>,
+  chronicle: Chronicle<E, S>,
+  comebacks: Comebacks,
+}
+  claim @top.scores.size == @chronicle.careers.size and @top.ranks.reported == @top.ranks.current
+  claim every id, career in @chronicle.careers {
+    every at: Moment {
+      if at.micros() >= @chronicle.latest {
+        identical(career.score_at(at), @top.scores[id])
+          and career.rank_at(at) == @top.ranks.current[id]
+      }
+    }
+  }
+
+pub fn play<E: Key + Ordered + Copy + Owned, S: Score>(
+  ledger: Ledger<E, S>,
+  is_ahead: fn(S, S) -> Bool,
+  places: Rank,
+  end: Moment,
+) -> (Chronicle<E, S>, Comeback<Id>?) {
+  proved require every posting in ledger.postings { posting.at <= end }
+
+  claim follow(result.0.careers, ledger.entrants, ledger.postings, end)
+  claim if is_ordering(is_ahead) { are_fresh(result.0.careers, is_ahead, places) }
+
+  var contest = Contest<E, S> {
+    top: Board.new(ledger.entrants.size, places),
+    chronicle: Chronicle.new(ledger.entrants, end),
+    comebacks: Comebacks.new(ledger.entrants.size),
+  }
+
+  proof contest.top.new_is_valid(is_ahead)
+  runs = ledger.postings.chunks_by(posting => posting.at)
+  proof runs_of_sorted(ledger.postings, posting => posting.at)
+  prove identical(runs.flat_map(run => run), ledger.postings)
+  for done, postings in runs {
+    invariant follow(
+      contest.chronicle.careers,
+      ledger.entrants,
+      runs[..done].flat_map(run => run),
+      end,
+    )
+    invariant every i in done..runs.size { contest.chronicle.latest < runs[i][0].at.micros() }
+    invariant contest.top.places == places
+    invariant if is_ordering(is_ahead) { contest.is_right(is_ahead) }
+
+    at = postings[0].at
+    proof run_is_one_moment(ledger.postings, postings, at)
+    spec (before, played) = (contest.chronicle.careers, runs[..done].flat_map(run => run))
+    contest.advance(at, postings, is_ahead)
+    proof careers_follow_on(
+      contest.chronicle.careers, before, ledger.entrants, played, postings, at, end,
+    )
+  }
+
+  largest = contest.comebacks.largest
+  (take contest.chronicle, largest)
+}
+
+fn Contest.advance(edit self, at: Moment, postings: [Posting<S>], is_ahead: fn(S, S) -> Bool) {
+  proved require @chronicle.latest < at.micros()
+    and every career in @chronicle.careers { at <= career.end() }
+  proved require every posting in postings { posting.id < @chronicle.careers.size }
+  proved require are_at_one_moment(postings, at)
+
+  claim @chronicle.latest == at.micros() and @top.places == old @top.places
+  claim have_posted(@chronicle.careers, old @chronicle.careers, postings, at)
+  claim if (old self).is_right(is_ahead) { @is_right(is_ahead) }
+
+  moves = @top.update(postings, is_ahead)
+  @chronicle.record(at, postings, moves)
+  prove every id, career in @chronicle.careers {
+    career.continues((old @chronicle.careers)[id], at, @top.scores[id], @top.ranks.current[id])
+  }
+
+  proof if (old self).is_right(is_ahead) {
+    careers_stay_fresh(
+      @chronicle.careers,
+      old @chronicle.careers,
+      at,
+      @top.scores,
+      @top.ranks.current,
+      is_ahead,
+      @top.places,
+    )
+  }
+
+  leader = @top.leader() else panic("somebody leads once there's a score")
+  involved = postings.map(posting => posting.id) + moves.map(move => move.id)
+  positions = involved.map(id => position(@chronicle.careers, id, at))
+  @comebacks.record(at, positions, position(@chronicle.careers, leader, at).points)
+}
+
+fn position<E, S: Score>(careers: [Career<E, S>], id: Id, at: Moment) -> Position {
+  score = careers[id].score_at(at) else panic("an entrant who's involved has a score")
+  Position { id, points: score.figures()[0], is_leading: careers[id].rank_at(at) == 1 }
+}

@@ -1,0 +1,121 @@
+// What a history has to say about the changes, for claims to refer to. Nothing here runs.
+
+import /career { Career }
+import /chronicle { LeadChange }
+import /ledger { Change, Refused, score_after }
+import /score { Score }
+
+import ./ranking { is_fresh_rank }
+
+// There's a career for each entrant who has a change, which at every moment has the score that
+// their changes make.
+pub spec fn are_careers_of<E: Key, S: Score>(
+  careers: [Career<E, S>],
+  changes: [Change<E, S>],
+) -> Bool {
+  (every change in changes {
+    any career in careers { career.entrant == change.entrant }
+  })
+    and every career in careers {
+      changes.any(change => change.entrant == career.entrant) and every at: Moment {
+        identical(career.score_at(at), score_after(changes, career.entrant, at.micros()))
+      }
+    }
+}
+
+// At every moment, each entrant's rank is what a fresh ranking of everyone's scores would give.
+pub spec fn are_fresh<E, S: Copy + Owned>(
+  careers: [Career<E, S>],
+  is_ahead: fn(S, S) -> Bool,
+  places: Int,
+) -> Bool {
+  every at: Moment {
+    every career in careers {
+      is_fresh_rank(
+        career.rank_at(at),
+        career.score_at(at),
+        scores_at(careers, at),
+        is_ahead,
+        places,
+      )
+    }
+  }
+}
+
+pub spec fn scores_at<E, S: Copy + Owned>(careers: [Career<E, S>], at: Moment) -> List<S?> {
+  careers.map(career => career.score_at(at))
+}
+
+// These are the moments at which somebody's rank is different from the instant before, in order.
+pub spec fn are_place_changes<E, S>(moments: [Moment], careers: [Career<E, S>]) -> Bool {
+  moments.strictly_sorted((a, b) => a < b) and every at: Moment {
+    moments.has(at) == any career in careers { career.rank_at(at) != career.rank_before(at) }
+  }
+}
+
+// There's a lead change, in order, for each moment at which somebody gained or lost the lead.
+pub spec fn are_lead_changes<E: Key + Ordered, S>(
+  changes: [LeadChange<E>],
+  careers: [Career<E, S>],
+) -> Bool {
+  changes.strictly_sorted((a, b) => a.at < b.at)
+    and (every change in changes { is_lead_change(change, careers) })
+    and every at: Moment {
+      every career in careers {
+        if career.leads_at(at) != career.leads_before(at) {
+          any change in changes { change.at == at }
+        }
+      }
+    }
+}
+
+pub spec fn is_lead_change<E: Key + Ordered, S>(
+  change: LeadChange<E>,
+  careers: [Career<E, S>],
+) -> Bool {
+  change.gained.size + change.lost.size > 0
+    and lists_just(
+      change.gained,
+      careers,
+      career => career.leads_at(change.at) and not career.leads_before(change.at),
+    )
+    and lists_just(
+      change.lost,
+      careers,
+      career => career.leads_before(change.at) and not career.leads_at(change.at),
+    )
+}
+
+// These are the entrants whose careers pass the test, each once and in order.
+pub spec fn lists_just<E: Key + Ordered, S>(
+  entrants: [E],
+  careers: [Career<E, S>],
+  passes: fn(Career<E, S>) -> Bool,
+) -> Bool {
+  entrants.strictly_sorted((a, b) => a < b)
+    and (every entrant in entrants {
+      any career in careers { career.entrant == entrant and passes(career) }
+    })
+    and every career in careers {
+      if passes(career) { entrants.has(career.entrant) }
+    }
+}
+
+// The end that was given, or else the last change.
+pub spec fn is_end<E, S>(end: Moment, changes: [Change<E, S>], ends: Moment?) -> Bool {
+  changes.all(change => change.at <= end)
+    and if ends is some(given) { end == given } else { changes.any(change => change.at == end) }
+}
+
+pub spec fn is_late(at: Moment, ends: Moment?) -> Bool { ends is some(end) and at > end }
+
+pub spec fn is_last_and_late<E: Key + Ordered, S>(
+  refused: Refused<E>,
+  changes: [Change<E, S>],
+  ends: Moment?,
+) -> Bool {
+  refused.reason == :after_end
+    and is_late(refused.at, ends)
+    and changes.any(change => change.at == refused.at and change.entrant == refused.entrant)
+    and changes.all(change => (change.at, change.entrant) <= (refused.at, refused.entrant))
+}
