@@ -125,7 +125,7 @@ pub fn Career.best_rank(self) -> Rank? {
 
 // The total time at a rank, alone or tied, up to the end of the contest.
 pub fn Career.time_at_rank(self, rank: Rank) -> Duration {
-  claim result.micros() == @spells.sum(spell => micros_at_rank(spell, rank))
+  claim result.micros() == @micros_at_rank(rank)
 
   // Nobody is credited with more time than there was.
   claim if @spells.first() is some(first) { 0s <= result <= @ends - first.since }
@@ -142,9 +142,13 @@ pub fn Career.time_at_rank(self, rank: Rank) -> Duration {
 }
 
 pub fn Career.time_on_top(self) -> Duration {
-  claim result.micros() == @spells.sum(spell => micros_at_rank(spell, 1))
+  claim result.micros() == @micros_at_rank(1)
 
   @time_at_rank(1)
+}
+
+internal spec fn Career.micros_at_rank(self, rank: Int) -> Int {
+  @spells.sum(spell => micros_at_rank(spell, rank))
 }
 
 spec fn micros_at_rank(spell: Spell, rank: Int) -> Int {

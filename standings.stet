@@ -5,6 +5,8 @@
 
 pub module
 
+part proofs/standings
+
 import ./career as careers
 import ./chronicle
 import ./comeback
@@ -14,6 +16,7 @@ import ./ranks
 import ./score as scores
 import ./spec/history {
   are_careers_of, are_fresh, are_lead_changes, are_place_changes, is_end, is_last_and_late, is_late,
+  are_standings, has_led_longest, is_ahead_for_good, leads_alone, lists_just,
 }
 import ./spec/ranking { is_ordering }
 import ./spell_index { SpellIndex, Tenure }
@@ -61,6 +64,8 @@ pub type History<E: Key + Ordered + Copy + Owned, S: Score> {
 
   // A lead change is recorded if somebody gained or lost the lead, and says just who did.
   claim are_lead_changes(@lead_changes, @careers)
+
+  claim is_index_of(@index.tenures, @careers)
 
 // Works out the history from changes in any order. An entrant takes part from their first change.
 //
@@ -138,9 +143,18 @@ fn History.replay(
 }
 
 fn index_spells<E, S>(all: [Career<E, S>]) -> SpellIndex {
+  claim is_index_of(result.tenures, all)
+
   var tenures = List<Tenure>()
   for id, career in all {
-    for spell in career.spells { tenures.push(Tenure { id, spell }) }
+    invariant is_index_of(tenures, all[..id])
+
+    spec earlier = tenures
+    for done, spell in career.spells {
+      invariant tenures == earlier + career.spells[..done].map(each => Tenure { id, spell: each })
+
+      tenures.push(Tenure { id, spell })
+    }
   }
 
   SpellIndex.of(tenures)
@@ -148,43 +162,116 @@ fn index_spells<E, S>(all: [Career<E, S>]) -> SpellIndex {
 
 // None if the entrant has no changes.
 pub fn History.career_of(self, entrant: E) -> read Career<E, S>? {
+  claim (result is none) == not @careers.any(career => career.entrant == entrant)
+  claim every career in @careers {
+    if career.entrant == entrant { identical(result, some(career)) }
+  }
+
   career = try @careers.get(@careers.partition_point(career => career.entrant < entrant))
   if career.entrant == entrant { career } else { none }
 }
 
 // The top places, best first, after all the changes up to and including that moment.
 pub fn History.standings_at(self, at: Moment) -> List<Standing<E, S>> {
+  // There's a row for everyone who has a rank, with that rank and their score, and no other.
+  claim are_standings(result, @careers, at)
+
   tenures = @index.covering(at).sorted_by(tenure => (tenure.spell.rank, tenure.id))
+  proof sorted_tenures_are_the_ranked(tenures, @index.tenures, @careers, at)
   tenures.map(tenure => {
     career = @careers[tenure.id]
-    score = career.score_at(at) else panic("an entrant who has a rank has a score")
+    score = career.score_at(at) else never
     Standing { rank: tenure.spell.rank, entrant: career.entrant, score }
   })
 }
 
 // Every spell at a rank, with its entrant, in order of their start.
 pub fn History.spells_at_rank(self, rank: Rank) -> List<(E, Spell)> {
+  claim every (entrant, spell) in result {
+    spell.rank == rank
+      and any career in @careers { career.entrant == entrant and career.spells.has(spell) }
+  }
+
+  claim every career in @careers {
+    every spell in career.spells {
+      if spell.rank == rank { result.has((career.entrant, spell)) }
+    }
+  }
+
+  claim result.all_distinct(each => each) and result.sorted((a, b) => a.1.since < b.1.since)
+
   tenures = @index.tenures.filter(tenure => tenure.spell.rank == rank)
   tenures.map(tenure => (@careers[tenure.id].entrant, tenure.spell))
 }
 
 // Everyone who was in first place at that moment.
 pub fn History.leaders_at(self, at: Moment) -> List<E> {
+  claim lists_just(result, @careers, career => career.leads_at(at))
+
   @standings_at(at).filter(row => row.rank == 1).map(row => row.entrant)
 }
 
 // Who spent the most time on top, adding up their spells. There are several if they tie on that.
 pub fn History.longest_leaders(self) -> List<E> {
+  claim lists_just(result, @careers, career => has_led_longest(career, @careers))
+
   longest = @careers.map(career => career.time_on_top()).max() else return []
-  @careers.filter_map(career => {
-    if career.best_rank() == 1 and career.time_on_top() == longest { career.entrant } else { none }
-  })
+  prove every career in @careers { career.micros_at_rank(1) <= longest.micros() }
+  prove any career in @careers { career.micros_at_rank(1) == longest.micros() }
+
+  var leaders = List<E>()
+  for done, career in @careers {
+    invariant lists_just(leaders, @careers[..done], each => has_led_longest(each, @careers))
+
+    prove has_led_longest(career, @careers)
+      == (career.best_rank() == 1 and career.micros_at_rank(1) == longest.micros())
+    if career.best_rank() == 1 and career.time_on_top() == longest { leaders.push(career.entrant) }
+  }
+
+  leaders
 }
 
 // Who finished first, and when they went ahead for good, so that nobody was even level with them
 // again. It's none if the contest ended in a tie for first, or had no changes.
 pub fn History.winner(self) -> Winner<E>? {
+  claim if result is some(winner) {
+    is_ahead_for_good(winner.entrant, winner.ahead_since, @careers)
+  }
+
+  // Nobody else went ahead for good, and the winner didn't do so any earlier.
+  claim every since: Moment {
+    every career in @careers {
+      if is_ahead_for_good(career.entrant, since, @careers) {
+        result is some(winner) and winner.entrant == career.entrant and winner.ahead_since <= since
+      }
+    }
+  }
+
+  prove every at: Moment {
+    every career in @careers {
+      if @lead_changes.last() is some(last) {
+        at < last.at or career.leads_at(at) == career.leads_at(last.at)
+      } else {
+        not career.leads_at(at)
+      }
+    }
+  } by {
+    the_last_lead_change_stands(@lead_changes, @careers, career, at)
+  }
+
   last = try @lead_changes.last()
-  [entrant] = @leaders_at(last.at) else return none
+  prove any career in @careers { career.leads_at(last.at) != career.leads_before(last.at) }
+  leaders = @leaders_at(last.at)
+  proof sole_leader(leaders, @careers, last.at)
+  prove every since: Moment {
+    every career in @careers {
+      if is_ahead_for_good(career.entrant, since, @careers) {
+        last.at <= since and leads_alone(career.entrant, last.at, @careers)
+      }
+    }
+  }
+
+  [entrant] = leaders else return none
+  prove leads_alone(entrant, last.at, @careers)
   Winner { entrant, ahead_since: last.at }
 }

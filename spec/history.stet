@@ -4,6 +4,7 @@ import /career { Career }
 import /chronicle { LeadChange }
 import /ledger { Change, Refused, score_after }
 import /score { Score }
+import /standings { Standing }
 
 import ./ranking { is_fresh_rank }
 
@@ -46,6 +47,25 @@ pub spec fn scores_at<E, S: Copy + Owned>(careers: [Career<E, S>], at: Moment) -
   careers.map(career => career.score_at(at))
 }
 
+// There's one row for each entrant who has a rank at that moment, best first and then by entrant.
+pub spec fn are_standings<E: Key + Ordered, S: Copy + Owned>(
+  rows: [Standing<E, S>],
+  careers: [Career<E, S>],
+  at: Moment,
+) -> Bool {
+  rows.strictly_sorted((a, b) => (a.rank, a.entrant) < (b.rank, b.entrant))
+    and (every row in rows {
+      any career in careers {
+        career.entrant == row.entrant
+          and career.rank_at(at) == row.rank
+          and identical(career.score_at(at), some(row.score))
+      }
+    })
+    and every career in careers {
+      career.rank_at(at) is none or any row in rows { row.entrant == career.entrant }
+    }
+}
+
 // These are the moments at which somebody's rank is different from the instant before, in order.
 pub spec fn are_place_changes<E, S>(moments: [Moment], careers: [Career<E, S>]) -> Bool {
   moments.strictly_sorted((a, b) => a < b) and every at: Moment {
@@ -84,6 +104,27 @@ pub spec fn is_lead_change<E: Key + Ordered, S>(
       careers,
       career => career.leads_before(change.at) and not career.leads_at(change.at),
     )
+}
+
+pub spec fn has_led_longest<E, S>(career: Career<E, S>, careers: [Career<E, S>]) -> Bool {
+  career.spells.any(spell => spell.rank == 1)
+    and every other in careers { other.micros_at_rank(1) <= career.micros_at_rank(1) }
+}
+
+// From this moment on, the entrant leads and nobody else does.
+pub spec fn is_ahead_for_good<E: Key, S>(
+  entrant: E,
+  since: Moment,
+  careers: [Career<E, S>],
+) -> Bool {
+  every at: Moment {
+    if at >= since { leads_alone(entrant, at, careers) }
+  }
+}
+
+pub spec fn leads_alone<E: Key, S>(entrant: E, at: Moment, careers: [Career<E, S>]) -> Bool {
+  careers.any(career => career.entrant == entrant)
+    and every career in careers { career.leads_at(at) == (career.entrant == entrant) }
 }
 
 // These are the entrants whose careers pass the test, each once and in order.

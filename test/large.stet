@@ -61,6 +61,8 @@ fn everyone_leads_in_turn() {
   for i in 0..size {
     check(history.leaders_at(second(i)) == [i], "who led in turn")
   }
+
+  check(history.winner()?.ahead_since == second(size - 1), "when the last of them went ahead")
 }
 
 fn everyone_at_once() {

@@ -1,0 +1,73 @@
+// Why the answers that come from the index and the lead changes agree with the careers.
+
+part of standings
+
+// There's one tenure for each spell of each career, and no other.
+spec fn is_index_of<E, S>(tenures: [Tenure], all: [Career<E, S>]) -> Bool {
+  tenures.all_distinct(each => each)
+    and (every tenure in tenures {
+      tenure.id < all.size and all[tenure.id].spells.has(tenure.spell)
+    })
+    and every id, career in all {
+      every spell in career.spells {
+        any tenure in tenures { tenure.id == id and tenure.spell == spell }
+      }
+    }
+}
+
+proof fn sorted_tenures_are_the_ranked<E, S: Copy + Owned>(
+  found: [Tenure],
+  tenures: [Tenure],
+  all: [Career<E, S>],
+  at: Moment,
+) {
+  require is_index_of(tenures, all)
+  require is_permutation(found, tenures.filter(tenure => tenure.spell.covers(at)).reversed())
+
+  claim every tenure in found {
+    tenure.id < all.size
+      and all[tenure.id].rank_at(at) == tenure.spell.rank
+      and all[tenure.id].score_at(at) is not none
+  }
+
+  claim every id, career in all {
+    career.rank_at(at) is none or any tenure in found { tenure.id == id }
+  }
+
+  claim every later in 0..found.size {
+    every earlier in 0..later { found[earlier].id != found[later].id }
+  }
+
+  prove found.all_distinct(each => each)
+  prove every tenure in found { tenures.has(tenure) and tenure.spell.covers(at) }
+}
+
+proof fn the_last_lead_change_stands<E: Key + Ordered, S>(
+  changes: [LeadChange<E>],
+  all: [Career<E, S>],
+  career: Career<E, S>,
+  at: Moment,
+) {
+  require are_lead_changes(changes, all), any other in all { identical(other, career) }
+  decreases at.micros() - Int.min_value()
+
+  claim if changes.last() is some(last) {
+    at < last.at or career.leads_at(at) == career.leads_at(last.at)
+  } else {
+    not career.leads_at(at)
+  }
+
+  if at - 1us < at { the_last_lead_change_stands(changes, all, career, at - 1us) }
+}
+
+proof fn sole_leader<E: Key + Ordered, S>(leaders: [E], all: [Career<E, S>], at: Moment) {
+  require all.strictly_sorted((a, b) => a.entrant < b.entrant)
+  require lists_just(leaders, all, career => career.leads_at(at))
+
+  claim if leaders.size == 1 { leads_alone(leaders[0], at, all) }
+  claim every career in all {
+    if leads_alone(career.entrant, at, all) { leaders.size == 1 and leaders[0] == career.entrant }
+  }
+
+  if leaders.size > 1 { prove leaders[0] < leaders[1] }
+}
