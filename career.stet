@@ -1,5 +1,7 @@
 // One entrant's scores and ranks over time.
 
+part proofs/career
+
 import ./ranks { Rank }
 
 // An unbroken time at one rank, which includes `since` and not `until`. A spell that was still
@@ -144,6 +146,10 @@ pub fn Career.time_at_rank(self, rank: Rank) -> Duration {
 pub fn Career.time_on_top(self) -> Duration {
   claim result.micros() == @micros_at_rank(1)
 
+  // Every microsecond in the lead counts in full, alone or tied, and no other does.
+  claim result.micros() == @micros_held(1)
+
+  proof @spells_measure_time(1)
   @time_at_rank(1)
 }
 
@@ -153,6 +159,17 @@ internal spec fn Career.micros_at_rank(self, rank: Int) -> Int {
 
 spec fn micros_at_rank(spell: Spell, rank: Int) -> Int {
   if spell.rank == rank { spell.until.micros() - spell.since.micros() } else { 0 }
+}
+
+// How many microseconds before the end the entrant had this rank, counted one by one.
+internal spec fn Career.micros_held(self, rank: Rank) -> Int {
+  range_list(Int.min_value(), @ends.micros()).count(time => @held(rank, time))
+}
+
+spec fn Career.held(self, rank: Rank, time: Int) -> Bool {
+  Int.min_value() <= time <= Int.max_value()
+    and Moment.checked_from_micros(time) is some(at)
+    and @rank_at(at) == rank
 }
 
 // When the contest ends.

@@ -4,7 +4,7 @@
 part spec/ledger, proofs/ledger
 
 import ./proofs/runs { runs_of_sorted }
-import ./score { Score, order_of_rows_is_ignored, total, total_of }
+import ./score { Score, order_of_rows_is_ignored, total, total_of, total_of_ints }
 
 pub data Change<E, S> { at: Moment, entrant: E, effect: Effect<S> }
 

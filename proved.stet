@@ -1,7 +1,156 @@
-// The rules that take more than one call to state. This file is only here for its proofs.
+// The rules in SPEC.md, from the caller's changes to the answers that they get. This file is only
+// here for its proofs.
 
-import ./ledger
-import ./standings { Change, History, Rank, Refused, Score }
+part proofs/laws
+
+import ./ledger { effects_at, problem, score_after }
+import ./spec/history { are_careers_of, are_fresh, are_standings, scores_at }
+import ./spec/ranking { count_ahead, is_ordering }
+import ./standings { Career, Change, Effect, History, Rank, Refused, Score, Standing }
+
+// The standings at any moment equal a fresh ranking of all the changes up to then.
+pub fn standings_are_a_fresh_ranking<E: Key + Ordered + Copy + Owned, S: Score>(
+  changes: [Change<E, S>],
+  is_ahead: fn(S, S) -> Bool,
+  places: Rank,
+  ends: Moment?,
+  at: Moment,
+) -> List<Standing<E, S>> fails Refused<E> {
+  claim if succeeds {
+    result.strictly_sorted((a, b) => (a.rank, a.entrant) < (b.rank, b.entrant))
+  }
+
+  // Each row has its entrant's score, and a rank in the top places that counts who's ahead of it.
+  claim if succeeds and is_ordering(is_ahead) {
+    every row in result {
+      identical(some(row.score), score_after(changes, row.entrant, at.micros()))
+        and row.rank == entrants_ahead(changes, at, row.score, is_ahead) + 1
+        and row.rank <= places
+    }
+  }
+
+  // Everyone who's in the top places has a row.
+  claim if succeeds and is_ordering(is_ahead) {
+    every change in changes {
+      if score_after(changes, change.entrant, at.micros()) is some(score) {
+        entrants_ahead(changes, at, score, is_ahead) >= places
+          or any row in result { row.entrant == change.entrant }
+      }
+    }
+  }
+
+  history = History.of(changes, is_ahead, places, ends)
+  proof careers_count_entrants(history.careers, changes, at, is_ahead)
+  history.standings_at(at)
+}
+
+// How many different entrants have a score that beats this one, after the changes up to a moment.
+spec fn entrants_ahead<E: Key + Ordered + Copy + Owned, S: Score>(
+  changes: [Change<E, S>],
+  at: Moment,
+  score: S,
+  is_ahead: fn(S, S) -> Bool,
+) -> Int {
+  distinct_entrants(changes).count(
+    entrant => score_after(changes, entrant, at.micros()) is some(theirs)
+      and is_ahead(theirs, score)
+  )
+}
+
+spec fn distinct_entrants<E: Key + Ordered + Copy + Owned, S: Score>(
+  changes: [Change<E, S>],
+) -> List<E> {
+  claim result.all_distinct(entrant => entrant)
+  claim every entrant in result { changes.any(change => change.entrant == entrant) }
+  claim every change in changes { result.has(change.entrant) }
+
+  last = changes.last() else return []
+  others = distinct_entrants(changes[..changes.size - 1])
+  if others.has(last.entrant) { others } else { others + [last.entrant] }
+}
+
+// Tied leaders share the spell. An entrant is in a spell at the top just when nobody beats them,
+// however few places are followed, and `time_on_top` claims to count all of that time.
+pub fn tied_leaders_share_the_spell<E: Key + Ordered + Copy + Owned, S: Score>(
+  changes: [Change<E, S>],
+  is_ahead: fn(S, S) -> Bool,
+  places: Rank,
+  ends: Moment?,
+  at: Moment,
+) -> History<E, S> fails Refused<E> {
+  claim if succeeds and is_ordering(is_ahead) {
+    every career in result.careers {
+      career.spells.any(spell => spell.rank == 1 and spell.covers(at))
+        == is_unbeaten(career.entrant, changes, at, is_ahead)
+    }
+  }
+
+  history = History.of(changes, is_ahead, places, ends)
+  proof if is_ordering(is_ahead) {
+    leaders_are_the_unbeaten(history.careers, changes, at, is_ahead, places)
+  }
+
+  history
+}
+
+spec fn is_unbeaten<E: Key, S: Score>(
+  entrant: E,
+  changes: [Change<E, S>],
+  at: Moment,
+  is_ahead: fn(S, S) -> Bool,
+) -> Bool {
+  score_after(changes, entrant, at.micros()) is some(own) and every change in changes {
+    if score_after(changes, change.entrant, at.micros()) is some(theirs) {
+      not is_ahead(theirs, own)
+    }
+  }
+}
+
+// No points are lost or made up. If all the changes are additions of Ints, an entrant has a score
+// from their first one on, and it's the plain sum of those so far.
+pub fn points_add_up<E: Key + Ordered + Copy + Owned>(
+  changes: [Change<E, Int>],
+  is_ahead: fn(Int, Int) -> Bool,
+  places: Rank,
+  ends: Moment?,
+  at: Moment,
+) -> History<E, Int> fails Refused<E> {
+  proved require every change in changes { change.effect is :add(_) }
+
+  claim if succeeds {
+    every career in result.careers {
+      is_plain_sum(career.score_at(at), changes, career.entrant, at.micros())
+    }
+  }
+
+  history = History.of(changes, is_ahead, places, ends)
+  prove every career in history.careers {
+    is_plain_sum(
+      score_after(changes, career.entrant, at.micros()),
+      changes,
+      career.entrant,
+      at.micros(),
+    )
+  } by {
+    additions_make_a_sum(changes, career.entrant, at.micros())
+  }
+
+  history
+}
+
+spec fn is_plain_sum<E: Key>(
+  score: Int?,
+  changes: [Change<E, Int>],
+  entrant: E,
+  time: Int,
+) -> Bool {
+  own = changes.filter(change => change.entrant == entrant and change.at.micros() <= time)
+  if own.size == 0 { score is none } else { score == own.sum(change => points(change.effect)) }
+}
+
+spec fn points(effect: Effect<Int>) -> Int {
+  if effect is :add(amount) { amount } else { 0 }
+}
 
 pub type Answer<E: Key + Ordered + Copy + Owned, S: Score> =
   | accepted(History<E, S>)

@@ -85,6 +85,10 @@ pub proof fn order_of_rows_is_ignored<S: Score>(rows: [List<Int>], reordered: [L
   prove identical(column_sums(rows), column_sums(reordered))
 }
 
+pub proof fn total_of_ints(rows: [List<Int>]) {
+  claim if total_of<Int>(rows) is some(sum) { sum == rows.sum(row => row.get(0) else 0) }
+}
+
 // Only the total has to fit an Int, so the order of the numbers can't decide whether it overflows.
 pub fn exact_sum(numbers: [Int]) -> Int? {
   claim match result {

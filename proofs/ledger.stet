@@ -293,3 +293,20 @@ proof fn ledger_is_unique<E: Key + Ordered, S: Score>(
 
   same_members_sorted(a.postings, b.postings, (x, y) => (x.at, x.id) < (y.at, y.id))
 }
+
+pub proof fn outcome_of_additions(before: Int?, effects: [Effect<Int>]) {
+  require effects.size > 0, every effect in effects { effect is :add(_) }
+
+  claim if outcome(before, effects) is some(score) {
+    score
+      == (before else 0) + effects.sum(effect => if effect is :add(amount) { amount } else { 0 })
+  }
+
+  rows = additions(effects)
+  prove sets(effects).size == 0
+  prove identical(rows, effects.map(effect => figures_of(effect)))
+  prove rows.sum(row => row.get(0) else 0)
+    == effects.sum(effect => if effect is :add(amount) { amount } else { 0 })
+  total_of_ints(rows)
+  if before is some(base) { total_of_ints(rows + [base.figures()]) }
+}

@@ -15,7 +15,7 @@ pub spec fn score_after<E: Key, S: Score>(changes: [Change<E, S>], entrant: E, t
   if effects.size == 0 { before } else { outcome(before, effects) }
 }
 
-spec fn effects_at<E: Key, S: Score>(
+pub spec fn effects_at<E: Key, S: Score>(
   changes: [Change<E, S>],
   entrant: E,
   time: Int,
@@ -26,7 +26,7 @@ spec fn effects_at<E: Key, S: Score>(
 }
 
 // The additions, on top of the set if there is one, and otherwise of the score before them.
-spec fn outcome<S: Score>(before: S?, effects: [Effect<S>]) -> S? {
+pub spec fn outcome<S: Score>(before: S?, effects: [Effect<S>]) -> S? {
   opaque
 
   if has_conflict(effects) { return none }
