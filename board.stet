@@ -59,6 +59,7 @@ pub fn Board.update(edit self, postings: [Posting<S>], is_ahead: fn(S, S) -> Boo
 
   // Every rank is what a fresh ranking of all the scores would give.
   claim if (old self).is_valid(is_ahead) { @is_valid(is_ahead) and @is_fresh(is_ahead) }
+  claim if (old self).is_valid(is_ahead) { @is_first_leader(@leader()) }
 
   for done, posting in postings {
     invariant @scores.size == old @scores.size and @ranks.reported == old @ranks.reported
@@ -131,7 +132,9 @@ fn Board.leave_tier(edit self, id: Id) {
 fn Board.fill_places(edit self, is_ahead: fn(S, S) -> Bool) {
   spec was_valid = (old self).is_valid(is_ahead)
 
-  claim if was_valid { @is_valid(is_ahead) and @is_fresh(is_ahead) }
+  claim if was_valid {
+    @is_valid(is_ahead) and @is_fresh(is_ahead) and @is_first_leader(@leader())
+  }
 
   var unmerged = replace(edit @tiers, []), placed = 0
   unmerged.reverse()
@@ -155,7 +158,10 @@ fn Board.fill_places(edit self, is_ahead: fn(S, S) -> Bool) {
     }
   }
 
-  proof if was_valid { @merged_is_fresh(placed, is_ahead) }
+  proof if was_valid {
+    @merged_is_fresh(placed, is_ahead)
+    @first_tier_leads(placed, is_ahead)
+  }
 }
 
 // Ranks the best of those who are left, and returns how many they are. It's none if nobody is left.

@@ -5,11 +5,12 @@ part proofs/contest
 import ./board { Board }
 import ./career { Career }
 import ./chronicle { Chronicle }
-import ./comeback { Comeback, Comebacks, Position }
+import ./comeback { Comeback, Comebacks, Position, are_positions, is_one_step, look_alike }
 import ./ledger { Id, Ledger, Posting, is_in_order, latest_score }
 import ./proofs/runs { runs_of_sorted }
-import ./ranks { Rank }
+import ./ranks { Move, Rank }
 import ./score { Score }
+import ./spec/comebacks { is_largest_comeback, leading_points_at, points_at }
 import ./spec/history { are_fresh, scores_at }
 import ./spec/ranking { is_fresh_rank, is_ordering }
 
@@ -19,6 +20,7 @@ type Contest<E: Key + Ordered + Copy + Owned, S: Score> {
   comebacks: Comebacks,
 }
   claim @top.scores.size == @chronicle.careers.size and @top.ranks.reported == @top.ranks.current
+  claim @comebacks.entrants() == @chronicle.careers.size and @comebacks.latest == @chronicle.latest
   claim every id, career in @chronicle.careers {
     every at: Moment {
       if at.micros() >= @chronicle.latest {
@@ -38,6 +40,8 @@ pub fn play<E: Key + Ordered + Copy + Owned, S: Score>(
 
   claim follow(result.0.careers, ledger.entrants, ledger.postings, end)
   claim if is_ordering(is_ahead) { are_fresh(result.0.careers, is_ahead, places) }
+  claim if is_ordering(is_ahead) { is_largest_comeback(result.1, result.0.careers) }
+  claim if result.1 is some(comeback) { comeback.entrant < ledger.entrants.size }
 
   var contest = Contest<E, S> {
     top: Board.new(ledger.entrants.size, places),
@@ -46,6 +50,7 @@ pub fn play<E: Key + Ordered + Copy + Owned, S: Score>(
   }
 
   proof contest.top.new_is_valid(is_ahead)
+  proof contest.comebacks.new_is_right(contest.chronicle.careers)
   runs = ledger.postings.chunks_by(posting => posting.at)
   proof runs_of_sorted(ledger.postings, posting => posting.at)
   prove identical(runs.flat_map(run => run), ledger.postings)
@@ -101,13 +106,58 @@ fn Contest.advance(edit self, at: Moment, postings: [Posting<S>], is_ahead: fn(S
     )
   }
 
+  prove have_posted(@chronicle.careers, old @chronicle.careers, postings, at)
+  prove every posting in postings { has_score(@chronicle.careers, posting.id, at) }
+  prove have_only_moved(@chronicle.careers, old @chronicle.careers, moves, at)
+
   leader = @top.leader() else panic("somebody leads once there's a score")
+  positions = positions_of(postings, moves, @chronicle.careers, at)
+  leading_points = position(@chronicle.careers, leader, at).points
+  @comebacks.record(at, positions, leading_points)
+  proof if (old self).is_right(is_ahead) {
+    careers_take_one_step(@chronicle.careers, old @chronicle.careers, postings, at)
+    positions_are_complete(
+      positions,
+      @chronicle.careers,
+      old @chronicle.careers,
+      postings,
+      moves,
+      at,
+    )
+    first_leader_has_the_leading_points(@chronicle.careers, leader, at)
+    @comebacks.stays_right(
+      old @comebacks,
+      @chronicle.careers,
+      old @chronicle.careers,
+      at,
+      positions,
+      leading_points,
+    )
+  }
+}
+
+// Where everyone who scored or moved now stands.
+fn positions_of<E, S: Score>(
+  postings: [Posting<S>],
+  moves: [Move],
+  careers: [Career<E, S>],
+  at: Moment,
+) -> List<Position> {
+  proved require every posting in postings { has_score(careers, posting.id, at) }
+  proved require every move in moves { has_score(careers, move.id, at) }
+
+  claim are_positions_of(result, postings, moves, careers, at)
+
   involved = postings.map(posting => posting.id) + moves.map(move => move.id)
-  positions = involved.map(id => position(@chronicle.careers, id, at))
-  @comebacks.record(at, positions, position(@chronicle.careers, leader, at).points)
+  involved.map(id => position(careers, id, at))
 }
 
 fn position<E, S: Score>(careers: [Career<E, S>], id: Id, at: Moment) -> Position {
-  score = careers[id].score_at(at) else panic("an entrant who's involved has a score")
-  Position { id, points: score.figures()[0], is_leading: careers[id].rank_at(at) == 1 }
+  proved require has_score(careers, id, at)
+
+  claim result.id == id and is_position(result, careers, at)
+
+  score = careers[id].score_at(at) else never
+  points = score.figures().first() else panic("a score has to have at least one figure")
+  Position { id, points, is_leading: careers[id].rank_at(at) == 1 }
 }

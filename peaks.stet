@@ -19,10 +19,14 @@ pub type Peaks {
     @unbeaten.any(peak => peak == reading or (peak.at > reading.at and peak.value > reading.value))
   }
 
-pub fn Peaks.new() -> Peaks { Peaks {} }
+pub fn Peaks.new() -> Peaks {
+  claim result.readings.size == 0
+
+  Peaks {}
+}
 
 pub fn Peaks.add(edit self, reading: Reading) {
-  require if @unbeaten.last() is some(last) { last.at < reading.at }
+  proved require every earlier in @readings { earlier.at < reading.at }
 
   claim @readings == old @readings + [reading]
 

@@ -14,6 +14,7 @@ import ./contest { follow }
 import ./ledger { Ledger, is_first_problem, problem }
 import ./ranks
 import ./score as scores
+import ./spec/comebacks { names_largest_comeback }
 import ./spec/history {
   are_careers_of, are_fresh, are_lead_changes, are_place_changes, is_end, is_last_and_late, is_late,
   are_standings, has_led_longest, is_ahead_for_good, leads_alone, lists_just,
@@ -85,6 +86,12 @@ pub fn History.of(
   // At every moment, each entrant's rank is what a fresh ranking of those scores would give.
   claim if succeeds and is_ordering(is_ahead) { are_fresh(result.careers, is_ahead, places) }
 
+  // The comeback is from a deficit that really stood, by someone who led later, and none was
+  // larger.
+  claim if succeeds and is_ordering(is_ahead) {
+    names_largest_comeback(result.largest_comeback, result.careers)
+  }
+
   // The final spells run to the end that's given, or else to the last change.
   claim if succeeds {
     every career in result.careers { is_end(career.end(), changes, ends) }
@@ -115,6 +122,10 @@ fn History.replay(
 
   claim if succeeds and settled.postings.size == 0 { result.careers.size == 0 }
   claim if succeeds and is_ordering(is_ahead) { are_fresh(result.careers, is_ahead, places) }
+  claim if succeeds and is_ordering(is_ahead) {
+    names_largest_comeback(result.largest_comeback, result.careers)
+  }
+
   claim fails == (settled.postings.last() is some(last) and is_late(last.at, ends))
   claim if fails refused {
     settled.postings.last() is some(last)
@@ -138,6 +149,7 @@ fn History.replay(
   })
 
   (all, place_changes, lead_changes) = record.into_lists()
+  prove if is_ordering(is_ahead) { names_largest_comeback(largest_comeback, all) }
   index = index_spells(all)
   History { careers: all, place_changes, lead_changes, largest_comeback, index }
 }

@@ -71,6 +71,14 @@ pub spec fn Board.is_fresh(self, is_ahead: fn(S, S) -> Bool) -> Bool {
   }
 }
 
+// This is the lowest id at the top, which is none only if nobody has a score.
+pub spec fn Board.is_first_leader(self, leader: Id?) -> Bool {
+  id = leader else return every score in @scores { score is none }
+  id < @scores.size
+    and @ranks.current[id] == 1
+    and every other in 0..id { @ranks.current[other] != 1 }
+}
+
 // The score is at least as good as the last of the tiers.
 spec fn is_placed<S: Copy + Owned>(own: S?, tiers: [Tier<S>], is_ahead: fn(S, S) -> Bool) -> Bool {
   own is some(score) and tiers.last() is some(last) and not is_ahead(last.score, score)
@@ -294,6 +302,25 @@ proof fn Board.merged_is_fresh(self, placed: Int, is_ahead: fn(S, S) -> Bool) {
         }
       }
     }
+  }
+}
+
+proof fn Board.first_tier_leads(self, placed: Int, is_ahead: fn(S, S) -> Bool) {
+  require @is_merging([], placed, is_ahead)
+  require placed >= @places or every score in @queue.waiting { score is none }
+
+  claim @is_first_leader(@leader())
+
+  if @tiers.first() is some(top) {
+    top.members.size_counts_entries()
+    prove every score in @scores {
+      if score is some(own) { not is_ahead(own, top.score) }
+    }
+
+    prove top.rank == 1
+    prove every id in 0..@scores.size { (@ranks.current[id] == 1) == top.members.has(Id(id)) }
+  } else {
+    prove placed == 0
   }
 }
 

@@ -3,7 +3,9 @@
 part of contest
 
 spec fn Contest.is_right(self, is_ahead: fn(S, S) -> Bool) -> Bool {
-  @top.is_valid(is_ahead) and are_fresh(@chronicle.careers, is_ahead, @top.places)
+  @top.is_valid(is_ahead)
+    and are_fresh(@chronicle.careers, is_ahead, @top.places)
+    and @comebacks.is_right(@chronicle.careers)
 }
 
 // There's a career for each entrant, which has the scores that were posted.
@@ -39,6 +41,43 @@ spec fn have_posted<E: Key, S: Copy + Owned>(
         latest_score(postings, id, Int.max_value()) else before[id].score_at(at),
         career.rank_at(at),
       )
+  }
+}
+
+spec fn has_score<E, S: Copy + Owned>(careers: [Career<E, S>], id: Id, at: Moment) -> Bool {
+  id < careers.size and careers[id].score_at(at) is not none
+}
+
+spec fn is_position<E, S: Score>(found: Position, careers: [Career<E, S>], at: Moment) -> Bool {
+  found.id < careers.size
+    and points_at(careers[found.id], at) == found.points
+    and careers[found.id].leads_at(at) == found.is_leading
+}
+
+spec fn are_positions_of<E, S: Score>(
+  positions: [Position],
+  postings: [Posting<S>],
+  moves: [Move],
+  careers: [Career<E, S>],
+  at: Moment,
+) -> Bool {
+  (every found in positions { is_position(found, careers, at) })
+    and (every posting in postings {
+      any found in positions { found.id == posting.id }
+    })
+    and every move in moves {
+      any found in positions { found.id == move.id }
+    }
+}
+
+spec fn have_only_moved<E, S>(
+  careers: [Career<E, S>],
+  before: [Career<E, S>],
+  moves: [Move],
+  at: Moment,
+) -> Bool {
+  careers.size == before.size and every id, career in careers {
+    career.rank_at(at) == before[id].rank_at(at) or any move in moves { move.id == id }
   }
 }
 
@@ -117,5 +156,96 @@ proof fn careers_stay_fresh<E: Key, S: Copy + Owned>(
       scores_at(careers, moment),
       if moment < at { scores_at(before, moment) } else { scores },
     )
+  }
+}
+
+proof fn careers_take_one_step<E: Key, S: Score>(
+  careers: [Career<E, S>],
+  before: [Career<E, S>],
+  postings: [Posting<S>],
+  at: Moment,
+) {
+  require have_posted(careers, before, postings, at)
+
+  claim is_one_step(careers, before, at)
+
+  prove every moment: Moment {
+    if moment < at { look_alike(careers, moment, before, moment) }
+  } by {
+    same_standings_look_alike(careers, moment, before, moment)
+  }
+
+  prove every moment: Moment {
+    if moment >= at { look_alike(careers, moment, careers, at) }
+  } by {
+    same_standings_look_alike(careers, moment, careers, at)
+  }
+
+  prove every moment: Moment {
+    if moment >= at { look_alike(before, moment, before, at - 1us) }
+  } by {
+    prove every career in before {
+      identical(career.score_at(moment), career.score_at(at - 1us))
+        and career.rank_at(moment) == career.rank_at(at - 1us)
+    } by {
+      career.stays_after(at.micros() - 1, moment, at - 1us)
+    }
+
+    same_standings_look_alike(before, moment, before, at - 1us)
+  }
+}
+
+proof fn same_standings_look_alike<E, S: Score>(
+  a: [Career<E, S>],
+  at_a: Moment,
+  b: [Career<E, S>],
+  at_b: Moment,
+) {
+  require a.size == b.size
+  require every id, career in a {
+    identical(career.score_at(at_a), b[id].score_at(at_b))
+      and career.rank_at(at_a) == b[id].rank_at(at_b)
+  }
+
+  claim look_alike(a, at_a, b, at_b)
+
+  prove every id, career in a { points_at(career, at_a) == points_at(b[id], at_b) }
+  prove a.find_where(career => career.leads_at(at_a))
+    == b.find_where(career => career.leads_at(at_b))
+}
+
+proof fn first_leader_has_the_leading_points<E, S: Score>(
+  careers: [Career<E, S>],
+  leader: Id,
+  at: Moment,
+) {
+  require leader < careers.size,
+    careers[leader].leads_at(at),
+    every other in 0..leader { not careers[other].leads_at(at) }
+
+  claim leading_points_at(careers, at) == points_at(careers[leader], at)
+}
+
+proof fn positions_are_complete<E: Key, S: Score>(
+  positions: [Position],
+  careers: [Career<E, S>],
+  before: [Career<E, S>],
+  postings: [Posting<S>],
+  moves: [Move],
+  at: Moment,
+) {
+  require are_positions_of(positions, postings, moves, careers, at)
+  require have_posted(careers, before, postings, at), have_only_moved(careers, before, moves, at)
+
+  claim are_positions(positions, careers, before, at)
+
+  prove every id, career in careers {
+    (any posting in postings { posting.id == id })
+      or identical(career.score_at(at), before[id].score_at(at))
+  }
+
+  prove every id, career in careers {
+    (any posting in postings { posting.id == id })
+      or points_at(career, at) == points_at(before[id], at)
   }
 }

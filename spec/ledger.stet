@@ -109,6 +109,9 @@ pub spec fn is_ledger_of<E: Key + Ordered, S: Score>(
 
 // The score in an entrant's last posting up to a time, in microseconds.
 pub spec fn latest_score<S: Copy + Owned>(postings: [Posting<S>], id: Int, time: Int) -> S? {
+  claim (result is not none)
+    == any posting in postings { posting.id == id and posting.at.micros() <= time }
+
   last = postings.last() else return none
   if last.id == id and last.at.micros() <= time { return last.score }
   latest_score(postings[..postings.size - 1], id, time)

@@ -1,0 +1,77 @@
+// What a comeback is, for claims to refer to. Nothing here runs.
+
+import /career { Career }
+import /comeback { Comeback }
+import /ledger { Id }
+import /score { Score }
+
+// The first figure of an entrant's score.
+pub spec fn points_at<E, S: Score>(career: Career<E, S>, at: Moment) -> Int? {
+  opaque
+
+  score = try career.score_at(at)
+  score.figures().get(0) else 0
+}
+
+// The points of the first of the entrants who are on top.
+pub spec fn leading_points_at<E, S: Score>(careers: [Career<E, S>], at: Moment) -> Int? {
+  opaque
+
+  points_at(careers[try careers.find_where(career => career.leads_at(at))], at)
+}
+
+// How far an entrant is from the leader. It's none if they lead, or haven't started.
+pub spec fn deficit_at<E, S: Score>(careers: [Career<E, S>], id: Int, at: Moment) -> Int? {
+  if not 0 <= id < careers.size or careers[id].leads_at(at) { return none }
+  (own, leading) = (try points_at(careers[id], at), try leading_points_at(careers, at))
+  max(leading - own, own - leading)
+}
+
+// The entrant really had that deficit, and next led when the comeback says.
+pub spec fn is_comeback<E, S: Score>(comeback: Comeback<Id>, careers: [Career<E, S>]) -> Bool {
+  comeback.entrant < careers.size
+    and deficit_at(careers, comeback.entrant, comeback.trailed_at) == comeback.deficit
+    and comeback.trailed_at < comeback.led_at
+    and careers[comeback.entrant].leads_at(comeback.led_at)
+    and every at: Moment {
+      if comeback.trailed_at <= at < comeback.led_at { not careers[comeback.entrant].leads_at(at) }
+    }
+}
+
+// The same as `is_largest_comeback`, for a comeback that has its entrant in place of their id.
+pub spec fn names_largest_comeback<E: Key, S: Score>(
+  largest: Comeback<E>?,
+  careers: [Career<E, S>],
+) -> Bool {
+  found = largest else return is_largest_comeback(none, careers)
+  any id, career in careers {
+    career.entrant == found.entrant
+      and is_largest_comeback(
+        Comeback<Id> {
+          entrant: Id(id),
+          deficit: found.deficit,
+          trailed_at: found.trailed_at,
+          led_at: found.led_at,
+        },
+        careers,
+      )
+  }
+}
+
+// It's a comeback, and none is larger. It's none only if there was no comeback at all.
+pub spec fn is_largest_comeback<E, S: Score>(
+  largest: Comeback<Id>?,
+  careers: [Career<E, S>],
+) -> Bool {
+  (if largest is some(found) { is_comeback(found, careers) } else { true })
+    and every other: Comeback<Id> {
+      if is_comeback(other, careers) { largest is some(found) and is_no_worse(found, other) }
+    }
+}
+
+// Of equal deficits, the first to be made up wins, then the first entrant's, and then the earliest.
+pub spec fn is_no_worse(a: Comeback<Id>, b: Comeback<Id>) -> Bool {
+  a.deficit > b.deficit
+    or (a.deficit == b.deficit
+      and (a.led_at, a.entrant, a.trailed_at) <= (b.led_at, b.entrant, b.trailed_at))
+}
