@@ -1,9 +1,9 @@
 // What a comeback is, for claims to refer to. Nothing here runs.
 
-import /career { Career }
-import /comeback { Comeback }
-import /ledger { Id }
-import /score { Score }
+import ../career { Career }
+import ../comeback { Comeback }
+import ../ledger { Id }
+import ../score { Score }
 
 // The first figure of an entrant's score.
 pub spec fn points_at<E, S: Score>(career: Career<E, S>, at: Moment) -> Int? {

@@ -1,10 +1,10 @@
 // What a history has to say about the changes, for claims to refer to. Nothing here runs.
 
-import /career { Career }
-import /chronicle { LeadChange }
-import /ledger { Change, Refused, score_after }
-import /score { Score }
-import /standings { Standing }
+import ../career { Career }
+import ../chronicle { LeadChange }
+import ../ledger { Change, Refused, score_after }
+import ../score { Score }
+import ../standings { Standing }
 
 import ./ranking { is_fresh_rank }
 
