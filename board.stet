@@ -5,7 +5,8 @@ part proofs/board
 
 import sorted { SortedMap }
 
-import ./ledger { Id, Posting, latest_score }
+import ./ledger { Id, Posting, by_id, latest_score }
+import ./misuse
 import ./queue { Queue }
 import ./ranks { Move, Rank, Ranks, are_moves }
 import ./spec/ranking { count_ahead, is_fresh_rank, is_ordering }
@@ -69,9 +70,7 @@ pub fn Board.update(edit self, postings: [Posting<S>], is_ahead: fn(S, S) -> Boo
 
     invariant if (old self).is_valid(is_ahead) { @is_valid(is_ahead) }
 
-    if is_ahead(posting.score, posting.score) {
-      panic("the comparator has to be false for tied scores: use > and not >=")
-    }
+    if is_ahead(posting.score, posting.score) { misuse.comparator_is_not_strict() }
 
     @rescore(posting.id, posting.score, is_ahead)
   }
@@ -120,9 +119,9 @@ fn Board.leave_tier(edit self, id: Id) {
     }
   }
 
-  rank = @ranks.current[id] else return
+  rank = by_id(@ranks.current, id) else return
   edit tier = @tiers.get(@tiers.partition_point(tier => tier.rank < rank))
-    else panic("an entrant who has a rank is in a tier")
+    else misuse.comparator_is_not_an_ordering()
   _ = tier.members.remove(id)
   @ranks.assign(id, none)
 }
@@ -136,16 +135,17 @@ fn Board.fill_places(edit self, is_ahead: fn(S, S) -> Bool) {
     @is_valid(is_ahead) and @is_fresh(is_ahead) and @is_first_leader(@leader())
   }
 
-  var unmerged = replace(edit @tiers, []), placed = 0
+  var unmerged = replace(edit @tiers, []), vacancies = Int(@places)
   unmerged.reverse()
-  while placed < @places {
-    invariant placed >= 0 and every tier in unmerged { is_scored(tier, @scores) }
-    invariant if was_valid { @is_merging(unmerged, placed, is_ahead) }
-    decreases @places - placed + unmerged.size
+  while vacancies > 0 {
+    invariant vacancies <= @places and every tier in unmerged { is_scored(tier, @scores) }
+    invariant if was_valid { @is_merging(unmerged, @places - vacancies, is_ahead) }
+    decreases vacancies + unmerged.size
 
-    placed += @merge_tier(edit unmerged, placed, is_ahead) else break
+    vacancies -= @merge_tier(edit unmerged, @places - vacancies, is_ahead) else break
   }
 
+  spec placed = @places - vacancies
   for left, tier in reverse unmerged {
     invariant if was_valid { @is_merging(unmerged[..left], placed, is_ahead) }
     invariant (unmerged.size == 0 and every score in @queue.waiting { score is none })
@@ -173,7 +173,8 @@ fn Board.merge_tier(
 ) -> Size? {
   spec was_merging = (old self).is_merging(old unmerged, placed, is_ahead)
 
-  proved require 0 <= placed < @places and every tier in unmerged { is_scored(tier, @scores) }
+  require 0 <= placed < @places
+  proved require every tier in unmerged { is_scored(tier, @scores) }
 
   claim every tier in unmerged { is_scored(tier, @scores) }
   claim if result is some(count) {

@@ -3,7 +3,7 @@
 part proofs/chronicle
 
 import ./career { Career }
-import ./ledger { Id, Posting, latest_score }
+import ./ledger { Id, Posting, by_id, latest_score }
 import ./ranks { Move }
 import ./spec/history { are_lead_changes, are_place_changes, is_lead_change }
 
@@ -129,7 +129,7 @@ fn record_scores<E: Key, S: Copy + Owned>(
       identical(careers[postings[i].id], (old careers)[postings[i].id])
     }
 
-    careers[posting.id].record_score(at, posting.score)
+    by_id(edit careers, posting.id).record_score(at, posting.score)
   }
 }
 
@@ -172,7 +172,7 @@ fn record_ranks<E: Key, S: Copy + Owned>(
       identical(careers[moves[i].id], (old careers)[moves[i].id])
     }
 
-    careers[move.id].record_rank(at, move.after)
+    by_id(edit careers, move.id).record_rank(at, move.after)
   }
 }
 
@@ -199,5 +199,5 @@ fn entrants_of<E: Key + Ordered + Copy + Owned, S: Copy + Owned>(
 
   ids = moves.filter(passes).map(move => move.id).sorted()
   prove ids.strictly_sorted((a, b) => a < b)
-  ids.map(id => careers[id].entrant)
+  ids.map(id => by_id(careers, id).entrant)
 }

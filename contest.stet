@@ -7,6 +7,7 @@ import ./career { Career }
 import ./chronicle { Chronicle }
 import ./comeback { Comeback, Comebacks, Position, are_positions, is_one_step, look_alike }
 import ./ledger { Id, Ledger, Posting, is_in_order, latest_score }
+import ./misuse
 import ./proofs/runs { runs_of_sorted }
 import ./ranks { Move, Rank }
 import ./score { Score }
@@ -110,7 +111,7 @@ fn Contest.advance(edit self, at: Moment, postings: [Posting<S>], is_ahead: fn(S
   prove every posting in postings { has_score(@chronicle.careers, posting.id, at) }
   prove have_only_moved(@chronicle.careers, old @chronicle.careers, moves, at)
 
-  leader = @top.leader() else panic("somebody leads once there's a score")
+  leader = @top.leader() else misuse.comparator_is_not_an_ordering()
   positions = positions_of(postings, moves, @chronicle.careers, at)
   leading_points = position(@chronicle.careers, leader, at).points
   @comebacks.record(at, positions, leading_points)
@@ -158,6 +159,6 @@ fn position<E, S: Score>(careers: [Career<E, S>], id: Id, at: Moment) -> Positio
   claim result.id == id and is_position(result, careers, at)
 
   score = careers[id].score_at(at) else never
-  points = score.figures().first() else panic("a score has to have at least one figure")
+  points = score.figures().first() else misuse.figures_are_missing()
   Position { id, points, is_leading: careers[id].rank_at(at) == 1 }
 }

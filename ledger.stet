@@ -27,6 +27,11 @@ pub Refused<E: Shown> is Shown {
 // An entrant's position in the sorted list of all of them.
 pub type Id = Size
 
+// An entrant's item, in a list that has one for each. `History.of` claims that this never panics.
+pub inline fn by_id<T>(items: [T], id: Id) -> edit T {
+  items.get(id) else panic("an id is an entrant's position")
+}
+
 // An entrant's score, once all of their changes at a moment have been applied.
 pub data Posting<S> { at: Moment, id: Id, score: S }
 
@@ -95,7 +100,7 @@ fn number<E: Key + Ordered + Copy + Owned, S: Score>(
 
   changes.map(change => Change<Id, S> {
     at: change.at,
-    entrant: ids[change.entrant],
+    entrant: ids.get(change.entrant) else panic("every entrant has an id"),
     effect: change.effect,
   })
 }
@@ -150,12 +155,12 @@ fn post<S: Score>(changes: [Change<Id, S>], entrants: Size) -> List<Posting<S>> 
     }
 
     prove changes.any(change => change.at == at and change.entrant == id)
-    score = apply_together(scores[id], effects) catch reason {
+    score = apply_together(by_id(scores, id), effects) catch reason {
       fail Refused { at, entrant: id, reason }
     }
 
     prove is_right(Posting { at, id, score }, changes)
-    scores[id] = score
+    by_id(edit scores, id) = score
     postings.push(Posting { at, id, score })
   }
 

@@ -1,6 +1,6 @@
 // The entrants who are waiting for a place, with the best first.
 
-import ./ledger { Id }
+import ./ledger { Id, by_id }
 import ./spec/ranking { is_ordering }
 
 // A heap can't drop an item from its middle, so an entrant whose score changes is queued again with
@@ -81,8 +81,8 @@ pub fn Queue.put(edit self, id: Id, take score: S, is_ahead: fn(S, S) -> Bool) {
   claim identical(@waiting, (old @waiting).with_item_at(id, some(old score)))
   claim if is_ordering(is_ahead) and (old self).is_ordered(is_ahead) { @is_ordered(is_ahead) }
 
-  @tickets_issued += 1
-  @tickets[id] = @tickets_issued
+  count_ticket(edit @tickets_issued)
+  by_id(edit @tickets, id) = @tickets_issued
   @waiting = proof_only(@waiting.with_item_at(id, some(score)))
   @heap.push(Candidate { id, score, ticket: @tickets_issued }, (a, b) => is_ahead(a.score, b.score))
   drop_stale(edit @heap, @tickets, is_ahead)
@@ -94,10 +94,13 @@ pub fn Queue.remove(edit self, id: Id, is_ahead: fn(S, S) -> Bool) {
   claim identical(@waiting, (old @waiting).with_item_at(id, none))
   claim if is_ordering(is_ahead) and (old self).is_ordered(is_ahead) { @is_ordered(is_ahead) }
 
-  @tickets[id] = none
+  by_id(edit @tickets, id) = none
   @waiting = proof_only(@waiting.with_item_at(id, none))
   drop_stale(edit @heap, @tickets, is_ahead)
 }
+
+// This has a function of its own so that `History.of` can allow just its overflow, at 2^63 tickets.
+pub fn count_ticket(edit issued: Int) { issued += 1 }
 
 // Drops candidates from the top until one has its entrant's current ticket.
 fn drop_stale<S: Copy + Owned>(
@@ -114,7 +117,7 @@ fn drop_stale<S: Copy + Owned>(
     is_heap(heap.items(), (a, b) => is_ahead(a.score, b.score))
   }
 
-  while heap.peek() is some(top) and tickets[top.id] != top.ticket {
+  while heap.peek() is some(top) and by_id(tickets, top.id) != top.ticket {
     invariant only_lost_stale(heap.items(), (old heap).items(), tickets)
     invariant if is_ordering(is_ahead)
         and is_heap((old heap).items(), (a, b) => is_ahead(a.score, b.score)) {

@@ -1,5 +1,7 @@
 // What a score is, and how scores are added.
 
+import ./misuse
+
 // A score is one or more whole numbers, such as points, goal difference and goals. The package adds
 // them up itself, exactly, so no type of score can make the order of additions matter.
 pub trait Score: Copy + Owned + Equal {
@@ -29,7 +31,7 @@ pub fn total<S: Score>(amounts: [S]) -> S? {
 
   rows = amounts.map(amount => amount.figures())
   width = rows[0].size
-  if rows.any(row => row.size != width) { panic("scores have different numbers of figures") }
+  if rows.any(row => row.size != width) { misuse.figures_are_missing() }
 
   var sums = List<Int>()
   for column in 0..width {

@@ -6,15 +6,15 @@ import ./ledger { Id }
 
 pub data Tenure { id: Id, spell: Spell }
 
-// The tenures are in order of their start. Those in `skips[i]..i` don't outlast the one at i, so a
-// search that's going backward, and finds that one over, can skip them too.
+// The tenures are in order of their start. The `skips[i]` that come just before the one at i don't
+// outlast it, so a search that's going backward, and finds that one over, can skip them too.
 pub type SpellIndex { pub readonly tenures: List<Tenure> = [], skips: List<Size> = [] }
   claim @skips.size == @tenures.size
   claim every later in 0..@tenures.size {
     every earlier in 0..later { @tenures[earlier].spell.since <= @tenures[later].spell.since }
   }
 
-  claim every i in 0..@skips.size { can_skip(@tenures, @skips[i], i) }
+  claim every i in 0..@skips.size { can_skip(@tenures, i - @skips[i], i) }
 
 spec fn can_skip(tenures: [Tenure], start: Int, end: Int) -> Bool {
   0 <= start <= end < tenures.size
@@ -30,16 +30,16 @@ pub fn SpellIndex.of(take unsorted: List<Tenure>) -> SpellIndex {
   var tenures = unsorted, skips = List<Size>()
   tenures.sort_by_int(tenure => tenure.spell.since.micros())
   for i, tenure in tenures {
-    invariant skips.size == i and every done in 0..i { can_skip(tenures, skips[done], done) }
+    invariant skips.size == i and every done in 0..i { can_skip(tenures, done - skips[done], done) }
 
     var start = i
     while start > 0 and not outlasts(tenures[start - 1].spell, tenure.spell) {
       decreases start
 
-      start = skips[start - 1]
+      start -= 1 + skips[start - 1]
     }
 
-    skips.push(start)
+    skips.push(i - start)
   }
 
   SpellIndex { tenures, skips }
@@ -59,7 +59,7 @@ pub fn SpellIndex.covering(self, at: Moment) -> List<Tenure> {
       found.push(tenure)
       left -= 1
     } else {
-      left = @skips[left - 1]
+      left -= 1 + @skips[left - 1]
     }
   }
 

@@ -5,13 +5,16 @@
 
 pub module
 
+must only panic explicitly
+must terminate
+
 part proofs/standings
 
 import ./career as careers
 import ./chronicle
 import ./comeback
 import ./contest { follow }
-import ./ledger { Ledger, is_first_problem, problem }
+import ./ledger { Ledger, by_id, is_first_problem, problem }
 import ./ranks
 import ./score as scores
 import ./spec/comebacks { names_largest_comeback }
@@ -137,12 +140,12 @@ fn History.replay(
   last = settled.postings.last() else return History {}
   end = ends else last.at
   if last.at > end {
-    fail Refused { at: last.at, entrant: settled.entrants[last.id], reason: :after_end }
+    fail Refused { at: last.at, entrant: by_id(settled.entrants, last.id), reason: :after_end }
   }
 
   (record, largest) = contest.play(settled, is_ahead, places, end)
   largest_comeback = largest.map(found => Comeback<E> {
-    entrant: settled.entrants[found.entrant],
+    entrant: by_id(settled.entrants, found.entrant),
     deficit: found.deficit,
     trailed_at: found.trailed_at,
     led_at: found.led_at,
