@@ -52,6 +52,7 @@ pub fn Board.new(entrants: Size, places: Rank) -> Board<S> {
 // Every call has to pass the same comparator.
 pub fn Board.update(edit self, postings: [Posting<S>], is_ahead: fn(S, S) -> Bool) -> List<Move> {
   proved require every posting in postings { posting.id < @scores.size }
+  proved require if is_ordering(is_ahead) { @is_valid(is_ahead) }
 
   claim @ranks.reported == @ranks.current and are_moves(result, old @ranks.reported, @ranks.current)
   claim every id, score in @scores {
@@ -70,7 +71,7 @@ pub fn Board.update(edit self, postings: [Posting<S>], is_ahead: fn(S, S) -> Boo
 
     invariant if (old self).is_valid(is_ahead) { @is_valid(is_ahead) }
 
-    if is_ahead(posting.score, posting.score) { misuse.comparator_is_not_strict() }
+    if is_ahead(posting.score, posting.score) { misuse.comparator_is_not_strict(is_ahead) }
 
     @rescore(posting.id, posting.score, is_ahead)
   }
@@ -89,17 +90,19 @@ pub fn Board.leader(self) -> Id? {
 // Moves an entrant to the queue, with a new score.
 fn Board.rescore(edit self, id: Id, take score: S, is_ahead: fn(S, S) -> Bool) {
   proved require id < @scores.size
+  proved require if is_ordering(is_ahead) { @is_valid(is_ahead) }
 
   claim identical(@scores, (old @scores).with_item_at(id, some(old score)))
   claim if (old self).is_valid(is_ahead) { @is_valid(is_ahead) }
 
-  @leave_tier(id)
+  @leave_tier(id, is_ahead)
   @scores = proof_only(@scores.with_item_at(id, some(score)))
   @queue.put(id, score, is_ahead)
 }
 
-fn Board.leave_tier(edit self, id: Id) {
+fn Board.leave_tier(edit self, id: Id, is_ahead: fn(S, S) -> Bool) {
   proved require id < @scores.size
+  proved require if is_ordering(is_ahead) { @is_valid(is_ahead) }
 
   claim identical(@queue, old @queue)
     and @ranks.current == (old @ranks.current).with_item_at(id, none)
@@ -121,7 +124,7 @@ fn Board.leave_tier(edit self, id: Id) {
 
   rank = by_id(@ranks.current, id) else return
   edit tier = @tiers.get(@tiers.partition_point(tier => tier.rank < rank))
-    else misuse.comparator_is_not_an_ordering()
+    else misuse.comparator_is_not_an_ordering(is_ahead)
   _ = tier.members.remove(id)
   @ranks.assign(id, none)
 }

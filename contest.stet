@@ -84,6 +84,7 @@ fn Contest.advance(edit self, at: Moment, postings: [Posting<S>], is_ahead: fn(S
     and every career in @chronicle.careers { at <= career.end() }
   proved require every posting in postings { posting.id < @chronicle.careers.size }
   proved require are_at_one_moment(postings, at)
+  proved require if is_ordering(is_ahead) { @is_right(is_ahead) }
 
   claim @chronicle.latest == at.micros() and @top.places == old @top.places
   claim have_posted(@chronicle.careers, old @chronicle.careers, postings, at)
@@ -111,7 +112,7 @@ fn Contest.advance(edit self, at: Moment, postings: [Posting<S>], is_ahead: fn(S
   prove every posting in postings { has_score(@chronicle.careers, posting.id, at) }
   prove have_only_moved(@chronicle.careers, old @chronicle.careers, moves, at)
 
-  leader = @top.leader() else misuse.comparator_is_not_an_ordering()
+  leader = @top.leader() else misuse.comparator_is_not_an_ordering(is_ahead)
   positions = positions_of(postings, moves, @chronicle.careers, at)
   leading_points = position(@chronicle.careers, leader, at).points
   @comebacks.record(at, positions, leading_points)

@@ -27,7 +27,7 @@ pub Refused<E: Shown> is Shown {
 // An entrant's position in the sorted list of all of them.
 pub type Id = Size
 
-// An entrant's item, in a list that has one for each. `History.of` claims that this never panics.
+// An entrant's item, in a list that has one for each. proved.stet claims that this never panics.
 pub inline fn by_id<T>(items: [T], id: Id) -> edit T {
   items.get(id) else panic("an id is an entrant's position")
 }

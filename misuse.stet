@@ -1,10 +1,16 @@
-// The only ways in which the package is meant to panic. `History.of` claims that it has no other.
+// The only ways in which the package is meant to panic. proved.stet claims that it has no other.
 
-pub fn comparator_is_not_strict() -> never {
+import ./spec/ranking { is_ordering }
+
+pub fn comparator_is_not_strict<S: Copy + Owned>(_is_ahead: fn(S, S) -> Bool) -> never {
+  proved require not is_ordering(_is_ahead)
+
   panic("the comparator has to be false for tied scores: use > and not >=")
 }
 
-pub fn comparator_is_not_an_ordering() -> never {
+pub fn comparator_is_not_an_ordering<S: Copy + Owned>(_is_ahead: fn(S, S) -> Bool) -> never {
+  proved require not is_ordering(_is_ahead)
+
   panic("the comparator has to order scores as a sort's does")
 }
 

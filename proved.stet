@@ -3,7 +3,11 @@
 
 part proofs/laws
 
+import sorted
+
 import ./ledger { effects_at, problem, score_after }
+import ./misuse
+import ./queue
 import ./spec/history { are_careers_of, are_fresh, are_standings, scores_at }
 import ./spec/ranking { count_ahead, is_ordering }
 import ./standings { Career, Change, Effect, History, Rank, Refused, Score, Standing }
@@ -179,4 +183,23 @@ pub fn order_of_changes_is_ignored<E: Key + Ordered + Copy + Owned, S: Score>(
 
   proof ledger.only_one_settlement(changes, reordered)
   (answer(changes, is_ahead, places, ends), answer(reordered, is_ahead, places, ends))
+}
+
+// Working out a history ends, and it doesn't panic unless the package is misused.
+pub fn only_misuse_panics<E: Key + Ordered + Copy + Owned, S: Score>(
+  changes: [Change<E, S>],
+  is_ahead: fn(S, S) -> Bool,
+  places: Rank,
+  ends: Moment?,
+) -> History<E, S> fails Refused<E> {
+  claim terminates
+  claim never panics except [
+    misuse.comparator_is_not_strict,
+    misuse.comparator_is_not_an_ordering,
+    misuse.figures_are_missing,
+    queue.count_ticket,
+    sorted.SortedMap.count_one_more,
+  ]
+
+  History.of(changes, is_ahead, places, ends)
 }

@@ -99,7 +99,7 @@ pub fn Queue.remove(edit self, id: Id, is_ahead: fn(S, S) -> Bool) {
   drop_stale(edit @heap, @tickets, is_ahead)
 }
 
-// This has a function of its own so that `History.of` can allow just its overflow, at 2^63 tickets.
+// This has a function of its own so that proved.stet can allow just its overflow, at 2^63 tickets.
 pub fn count_ticket(edit issued: Int) { issued += 1 }
 
 // Drops candidates from the top until one has its entrant's current ticket.

@@ -187,3 +187,38 @@ test "a comparator that isn't strict panics, and doesn't loop forever" {
     () => History.of(changes, (a, b) => a >= b, places: 1).careers.size
   ) fails tasks.StopReport { reason: :panic, .. }
 }
+
+data Ragged { numbers: List<Int> }
+
+Ragged is Score {
+  fn figures(self) -> List<Int> { @numbers }
+  fn from_figures(figures: [Int]) -> Ragged? { Ragged { numbers: figures } }
+}
+
+test "scores with no figures, or with different numbers of them, panic" {
+  sim.allow_panics(1)
+  scores: List<List<Int>> = if each(false, true) { [[]] } else { [[1], [1, 2]] }
+  changes = scores.map(numbers => Change<Text, Ragged> {
+    at: day(1),
+    entrant: "ann",
+    effect: :add(Ragged { numbers }),
+  })
+
+  expect tasks.isolated(
+    () => History.of(changes, (a, b) => a.numbers > b.numbers, places: 1).careers.size
+  ) fails tasks.StopReport { reason: :panic, .. }
+}
+
+test "a contest can span the earliest moment and the latest" {
+  earliest = Moment.epoch() - Duration.from_ms(Int.max_value())
+  latest = Moment.epoch() + Duration.from_ms(Int.max_value())
+  changes: List<Change<Text, Int>> = [
+    Change { at: latest, entrant: "bo", effect: :add(2) },
+    Change { at: earliest, entrant: "ann", effect: :add(1) },
+  ]
+
+  history = History.of(changes, (a, b) => a > b, places: 1)
+  expect history.place_changes == [earliest, latest]
+  expect history.careers[0].time_on_top().micros() == latest.micros() - earliest.micros()
+  expect history.winner() == Winner<Text> { entrant: "bo", ahead_since: latest }
+}
