@@ -63,14 +63,8 @@ pub fn Board.update(edit self, postings: [Posting<S>], is_ahead: fn(S, S) -> Boo
   claim if (old self).is_valid(is_ahead) { @is_valid(is_ahead) and @is_fresh(is_ahead) }
   claim if (old self).is_valid(is_ahead) { @is_first_leader(@leader()) }
 
-  for done, posting in postings {
-    invariant @scores.size == old @scores.size and @ranks.reported == old @ranks.reported
-    invariant every id, score in @scores {
-      identical(score, latest_score(postings[..done], id, Int.max_value()) else (old @scores)[id])
-    }
-
-    invariant if (old self).is_valid(is_ahead) { @is_valid(is_ahead) }
-
+  for posting in postings {
+    // A `>=` would make ranks that are quietly wrong, and is an easy mistake to catch.
     if is_ahead(posting.score, posting.score) { misuse.comparator_is_not_strict(is_ahead) }
 
     @rescore(posting.id, posting.score, is_ahead)
@@ -141,7 +135,6 @@ fn Board.fill_places(edit self, is_ahead: fn(S, S) -> Bool) {
   var unmerged = replace(edit @tiers, []), vacancies = Int(@places)
   unmerged.reverse()
   while vacancies > 0 {
-    invariant vacancies <= @places and every tier in unmerged { is_scored(tier, @scores) }
     invariant if was_valid { @is_merging(unmerged, @places - vacancies, is_ahead) }
     decreases vacancies + unmerged.size
 
@@ -151,8 +144,6 @@ fn Board.fill_places(edit self, is_ahead: fn(S, S) -> Bool) {
   spec placed = @places - vacancies
   for left, tier in reverse unmerged {
     invariant if was_valid { @is_merging(unmerged[..left], placed, is_ahead) }
-    invariant (unmerged.size == 0 and every score in @queue.waiting { score is none })
-      or placed >= @places
 
     spec before = self
     @demote(tier, is_ahead)
@@ -236,7 +227,6 @@ fn Board.next_tier(
   }
 
   var tier = Tier { score: best.score, rank, members: SortedMap.new() }
-  prove if @is_merging(unmerged, rank - 1, is_ahead) { @holds(tier, is_ahead) }
   @promote(best.id, best.score, edit tier, is_ahead)
   tier
 }
@@ -259,7 +249,6 @@ fn Board.rerank(edit self, edit tier: Tier<S>, rank: Rank) {
   tier.rank = rank
   for done, member in tier.members.iter() {
     invariant identical(_rest.entries(), tier.members.entries()[done..])
-    invariant @ranks.reported == old @ranks.reported
     invariant every id, now in @ranks.current {
       now == if is_among_first(tier, done, id) { rank } else { (old @ranks.current)[id] }
     }
@@ -268,6 +257,7 @@ fn Board.rerank(edit self, edit tier: Tier<S>, rank: Rank) {
   }
 }
 
+// Brings in everyone from the queue who ties with the tier.
 fn Board.promote_ties(edit self, edit tier: Tier<S>, is_ahead: fn(S, S) -> Bool) {
   spec was_right = (old self).is_gathering(old self, old tier, is_ahead)
 
@@ -280,8 +270,7 @@ fn Board.promote_ties(edit self, edit tier: Tier<S>, is_ahead: fn(S, S) -> Bool)
   }
 
   while @queue.best() is some(best) and not is_ahead(tier.score, best.score) {
-    invariant is_scored(tier, @scores) and tier.members.size >= old tier.members.size
-    invariant identical(tier, Tier { ..old tier, members: tier.members })
+    // Those who join tie with the tier, since nobody in the queue beats it.
     invariant if was_right { @is_gathering(old self, tier, is_ahead) }
     decreases @queue.waiting.count(score => score is not none)
 
@@ -291,6 +280,7 @@ fn Board.promote_ties(edit self, edit tier: Tier<S>, is_ahead: fn(S, S) -> Bool)
   proof @queue.best_is_unbeaten(is_ahead)
 }
 
+// Moves an entrant from the queue to a tier.
 fn Board.promote(edit self, id: Id, take score: S, edit tier: Tier<S>, is_ahead: fn(S, S) -> Bool) {
   proved require id < @scores.size
     and identical(@queue.waiting[id], some(score))
@@ -309,6 +299,7 @@ fn Board.promote(edit self, id: Id, take score: S, edit tier: Tier<S>, is_ahead:
   @ranks.assign(id, tier.rank)
 }
 
+// Moves the members of a tier that no longer has a place to the queue.
 fn Board.demote(edit self, tier: Tier<S>, is_ahead: fn(S, S) -> Bool) {
   proved require is_scored(tier, @scores)
 

@@ -211,10 +211,3 @@ internal spec fn Career.continues<E: Key, S: Copy>(
       @rank_at(moment) == if moment < at { before.rank_at(moment) } else { rank }
     }
 }
-
-// A career stays as it is after the last thing that was recorded.
-internal proof fn Career.stays_after<E, S: Copy>(self, time: Int, a: Moment, b: Moment) {
-  require @is_recorded_by(time), a.micros() >= time, b.micros() >= time
-
-  claim identical(@score_at(a), @score_at(b)) and @rank_at(a) == @rank_at(b)
-}

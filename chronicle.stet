@@ -198,6 +198,5 @@ fn entrants_of<E: Key + Ordered + Copy + Owned, S: Copy + Owned>(
   }
 
   ids = moves.filter(passes).map(move => move.id).sorted()
-  prove ids.strictly_sorted((a, b) => a < b)
   ids.map(id => by_id(careers, id).entrant)
 }

@@ -67,7 +67,6 @@ pub fn Comebacks.record(edit self, at: Moment, positions: [Position], leading_po
     invariant has_offered(@largest, old self, at, positions[..done])
 
     worst = worst_so_far(@chases[position.id], @highs, @lows)
-    prove position.is_leading or worst == (old self).worst_of(position.id)
     @chases[position.id] = chase_from(position, at, worst)
     if position.is_leading and worst is some(deficit) {
       @largest = larger(@largest, completed(position.id, deficit, at))

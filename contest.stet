@@ -92,9 +92,6 @@ fn Contest.advance(edit self, at: Moment, postings: [Posting<S>], is_ahead: fn(S
 
   moves = @top.update(postings, is_ahead)
   @chronicle.record(at, postings, moves)
-  prove every id, career in @chronicle.careers {
-    career.continues((old @chronicle.careers)[id], at, @top.scores[id], @top.ranks.current[id])
-  }
 
   proof if (old self).is_right(is_ahead) {
     careers_stay_fresh(
@@ -108,9 +105,7 @@ fn Contest.advance(edit self, at: Moment, postings: [Posting<S>], is_ahead: fn(S
     )
   }
 
-  prove have_posted(@chronicle.careers, old @chronicle.careers, postings, at)
   prove every posting in postings { has_score(@chronicle.careers, posting.id, at) }
-  prove have_only_moved(@chronicle.careers, old @chronicle.careers, moves, at)
 
   leader = @top.leader() else misuse.comparator_is_not_an_ordering(is_ahead)
   positions = positions_of(postings, moves, @chronicle.careers, at)

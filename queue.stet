@@ -48,12 +48,6 @@ pub fn Queue.new(entrants: Size) -> Queue<S> {
   }
 }
 
-pub proof fn Queue.empty_is_ordered(self, is_ahead: fn(S, S) -> Bool) {
-  require every score in @waiting { score is none }
-
-  claim @is_ordered(is_ahead)
-}
-
 pub fn Queue.best(self) -> read Candidate<S>? {
   claim if result is some(best) {
     best.id < @waiting.size and identical(@waiting[best.id], some(best.score))
@@ -70,8 +64,6 @@ pub proof fn Queue.best_is_unbeaten(self, is_ahead: fn(S, S) -> Bool) {
       if other is some(score) { not is_ahead(score, best.score) }
     }
   }
-
-  heap_root_is_minimum(@heap.items(), (a, b) => is_ahead(a.score, b.score))
 }
 
 // Adds an entrant, or gives a new score to one who's already waiting.
@@ -118,12 +110,6 @@ fn drop_stale<S: Copy + Owned>(
   }
 
   while heap.peek() is some(top) and by_id(tickets, top.id) != top.ticket {
-    invariant only_lost_stale(heap.items(), (old heap).items(), tickets)
-    invariant if is_ordering(is_ahead)
-        and is_heap((old heap).items(), (a, b) => is_ahead(a.score, b.score)) {
-      is_heap(heap.items(), (a, b) => is_ahead(a.score, b.score))
-    }
-
     decreases heap.size
 
     heap.pop((a, b) => is_ahead(a.score, b.score))

@@ -39,13 +39,11 @@ pub fn Ranks.take_moves(edit self) -> List<Move> {
   claim are_moves(result, old @reported, @current)
 
   var moves = List<Move>()
-  for done, id in @touched {
+  for id in @touched {
     invariant @reported.size == @current.size and are_moves(moves, old @reported, @reported)
     invariant every other, rank in @reported {
       rank == @current[other] or rank == (old @reported)[other]
     }
-
-    invariant every i in 0..done { @reported[@touched[i]] == @current[@touched[i]] }
 
     if @reported[id] != @current[id] {
       moves.push(Move { id, before: @reported[id], after: @current[id] })

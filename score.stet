@@ -79,12 +79,9 @@ pub proof fn order_of_rows_is_ignored<S: Score>(rows: [List<Int>], reordered: [L
 
   claim identical(total_of<S>(rows), total_of<S>(reordered))
 
-  prove widest(rows) == widest(reordered)
   prove every column in 0..widest(rows) {
     column_sum(rows, column) == column_sum(reordered, column)
   }
-
-  prove identical(column_sums(rows), column_sums(reordered))
 }
 
 pub proof fn total_of_ints(rows: [List<Int>]) {

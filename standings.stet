@@ -19,8 +19,8 @@ import ./ranks
 import ./score as scores
 import ./spec/comebacks { names_largest_comeback }
 import ./spec/history {
-  are_careers_of, are_fresh, are_lead_changes, are_place_changes, is_end, is_last_and_late, is_late,
-  are_standings, has_led_longest, is_ahead_for_good, leads_alone, lists_just,
+  are_careers_of, are_fresh, are_lead_changes, are_place_changes, are_standings, has_led_longest,
+  is_ahead_for_good, is_end, is_last_and_late, is_late, leads_alone, lists_just,
 }
 import ./spec/ranking { is_ordering }
 import ./spell_index { SpellIndex, Tenure }
@@ -152,7 +152,6 @@ fn History.replay(
   })
 
   (all, place_changes, lead_changes) = record.into_lists()
-  prove if is_ordering(is_ahead) { names_largest_comeback(largest_comeback, all) }
   index = index_spells(all)
   History { careers: all, place_changes, lead_changes, largest_comeback, index }
 }

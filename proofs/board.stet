@@ -179,8 +179,6 @@ pub proof fn Board.new_is_valid(self, is_ahead: fn(S, S) -> Bool) {
   require @is_new()
 
   claim if is_ordering(is_ahead) { @is_valid(is_ahead) and @is_fresh(is_ahead) }
-
-  @queue.empty_is_ordered(is_ahead)
 }
 
 pub spec fn Board.is_new(self) -> Bool {
@@ -266,17 +264,6 @@ proof fn Board.demotion_keeps_merging(
 
   demoted = unmerged[unmerged.size - 1]
   prove before.holds(demoted, is_ahead)
-  prove every id, score in @scores {
-    if ties(score, demoted.score, is_ahead) {
-      identical(@queue.waiting[id], score) and @ranks.current[id] is none
-    } else {
-      @ranks.current[id] == before.ranks.current[id]
-        and identical(@queue.waiting[id], before.queue.waiting[id])
-    }
-  }
-
-  prove every tier in @tiers { @holds(tier, is_ahead) }
-  prove every i in 0..unmerged.size - 1 { @holds(unmerged[i], is_ahead) }
 }
 
 // Once the places are full or the queue is empty, whoever is in the queue is outside the places.
@@ -285,24 +272,6 @@ proof fn Board.merged_is_fresh(self, placed: Int, is_ahead: fn(S, S) -> Bool) {
   require placed >= @places or every score in @queue.waiting { score is none }
 
   claim @is_fresh(is_ahead)
-
-  prove every id in 0..@scores.size {
-    is_fresh_rank(@ranks.current[id], @scores[id], @scores, is_ahead, @places)
-  } by {
-    if @scores[id] is some(own) {
-      if @queue.waiting[id] is not none {
-        prove every score in @scores {
-          if is_placed(score, @tiers, is_ahead) { score is some(theirs) and is_ahead(theirs, own) }
-        }
-
-        prove placed <= count_ahead(@scores, own, is_ahead)
-      } else {
-        if @tiers.first_where(tier => ties(own, tier.score, is_ahead)) is some(tier) {
-          tied_scores_count_alike(@scores, own, tier.score, is_ahead)
-        }
-      }
-    }
-  }
 }
 
 proof fn Board.first_tier_leads(self, placed: Int, is_ahead: fn(S, S) -> Bool) {
@@ -312,25 +281,8 @@ proof fn Board.first_tier_leads(self, placed: Int, is_ahead: fn(S, S) -> Bool) {
   claim @is_first_leader(@leader())
 
   if @tiers.first() is some(top) {
-    top.members.size_counts_entries()
     prove every score in @scores {
       if score is some(own) { not is_ahead(own, top.score) }
     }
-
-    prove top.rank == 1
-    prove every id in 0..@scores.size { (@ranks.current[id] == 1) == top.members.has(Id(id)) }
-  } else {
-    prove placed == 0
   }
-}
-
-proof fn tied_scores_count_alike<S: Copy + Owned>(
-  scores: [S?],
-  a: S,
-  b: S,
-  is_ahead: fn(S, S) -> Bool,
-) {
-  require is_ordering(is_ahead), ties(a, b, is_ahead)
-
-  claim count_ahead(scores, a, is_ahead) == count_ahead(scores, b, is_ahead)
 }

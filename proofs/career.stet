@@ -6,9 +6,6 @@ internal proof fn Career.spells_measure_time(self, rank: Rank) {
   claim @micros_at_rank(rank) == @micros_held(rank)
 
   count_in_spells(@spells, rank, @ends.micros())
-  prove every time in Int.min_value()..@ends.micros() {
-    @held(rank, time) == is_in_spells(@spells, rank, time)
-  }
 }
 
 spec fn is_in_spells(spells: [Spell], rank: Int, time: Int) -> Bool {
@@ -32,10 +29,6 @@ proof fn count_in_spells(spells: [Spell], rank: Int, end: Int) {
   if spells.last() is some(last) {
     (earlier, since, until) = (spells[..spells.size - 1], last.since.micros(), last.until.micros())
     count_in_spells(earlier, rank, since)
-    prove identical(
-      range_list(Int.min_value(), end),
-      range_list(Int.min_value(), since) + range_list(since, until) + range_list(until, end),
-    )
     prove range_list(Int.min_value(), since).count(time => is_in_spells(spells, rank, time))
       == range_list(Int.min_value(), since).count(time => is_in_spells(earlier, rank, time))
     prove range_list(since, until).count(time => is_in_spells(spells, rank, time))

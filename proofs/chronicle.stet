@@ -81,9 +81,7 @@ proof fn only_this_moment_is_new<E: Key, S: Copy + Owned>(
   require are_continued(careers, before, at)
 
   claim have_same_past(careers, before, at)
-  claim every id in 0..careers.size { careers[id].rank_before(at) == before[id].rank_at(at) } by {
-    before[id].stays_after(at.micros() - 1, at - 1us, at)
-  }
+  claim every id in 0..careers.size { careers[id].rank_before(at) == before[id].rank_at(at) }
 
   claim every career in careers {
     every moment: Moment {

@@ -231,10 +231,6 @@ pub proof fn Comebacks.new_is_right<E, S: Score>(self, careers: [Career<E, S>]) 
   }
 
   claim @is_right(careers)
-
-  prove every career in careers {
-    every at: Moment { points_at(career, at) is none }
-  }
 }
 
 pub proof fn Comebacks.stays_right<E, S: Score>(
@@ -294,21 +290,6 @@ proof fn Comebacks.worst_is_found<E, S: Score>(self, careers: [Career<E, S>], id
     is_chase_right(@chases[id], @highs.readings, careers, id)
 
   claim is_worst(@worst_of(id), careers, id, at.micros())
-
-  if @chases[id].stretch is some(stretch) {
-    worst = worst_in(stretch, @highs, @lows)
-    prove if worst is some(deficit) {
-      stretch.since <= deficit.at < at
-        and is_open(careers, id, deficit.at)
-        and deficit_at(careers, id, deficit.at) == deficit.size
-    }
-
-    prove every moment: Moment {
-      if moment >= stretch.since and deficit_at(careers, id, moment) is some(size) {
-        is_as_bad(worst, size, moment)
-      }
-    }
-  }
 }
 
 // A step leaves the earlier deficits as they were, and closes them only if the entrant now leads.
@@ -380,10 +361,6 @@ proof fn idle_chase_is_right<E, S: Score>(
   claim is_chase_right(chase, readings, careers, id)
 
   open_deficits_after(careers, before, id, at)
-  if chase.stretch is none {
-    prove not is_open(before, id, at)
-    prove points_at(before[id], at) is none or before[id].leads_at(at)
-  }
 }
 
 proof fn largest_stays_right<E, S: Score>(
@@ -408,7 +385,6 @@ proof fn largest_stays_right<E, S: Score>(
   } by {
     comeback_after(other, careers, before, at)
     if other.led_at == at {
-      prove any position in positions { position.id == other.entrant and position.is_leading }
       prove is_as_bad(was.worst_of(other.entrant), other.deficit, other.trailed_at)
     }
   }

@@ -110,7 +110,6 @@ proof fn careers_follow_on<E: Key, S: Copy + Owned>(
     }
   } by {
     latest_score_of_both(played, run, id, at, moment)
-    before[id].stays_after(at.micros() - 1, at, max(at, moment))
   }
 }
 
@@ -177,8 +176,6 @@ proof fn careers_take_one_step<E: Key, S: Score>(
 
   prove every moment: Moment {
     if moment >= at { look_alike(careers, moment, careers, at) }
-  } by {
-    same_standings_look_alike(careers, moment, careers, at)
   }
 
   prove every moment: Moment {
@@ -187,11 +184,7 @@ proof fn careers_take_one_step<E: Key, S: Score>(
     prove every career in before {
       identical(career.score_at(moment), career.score_at(at - 1us))
         and career.rank_at(moment) == career.rank_at(at - 1us)
-    } by {
-      career.stays_after(at.micros() - 1, moment, at - 1us)
     }
-
-    same_standings_look_alike(before, moment, before, at - 1us)
   }
 }
 
@@ -210,8 +203,6 @@ proof fn same_standings_look_alike<E, S: Score>(
   claim look_alike(a, at_a, b, at_b)
 
   prove every id, career in a { points_at(career, at_a) == points_at(b[id], at_b) }
-  prove a.find_where(career => career.leads_at(at_a))
-    == b.find_where(career => career.leads_at(at_b))
 }
 
 proof fn first_leader_has_the_leading_points<E, S: Score>(
@@ -238,14 +229,4 @@ proof fn positions_are_complete<E: Key, S: Score>(
   require have_posted(careers, before, postings, at), have_only_moved(careers, before, moves, at)
 
   claim are_positions(positions, careers, before, at)
-
-  prove every id, career in careers {
-    (any posting in postings { posting.id == id })
-      or identical(career.score_at(at), before[id].score_at(at))
-  }
-
-  prove every id, career in careers {
-    (any posting in postings { posting.id == id })
-      or points_at(career, at) == points_at(before[id], at)
-  }
 }

@@ -28,8 +28,6 @@ proof fn same_members_are_a_permutation<E: Key>(a: [E], b: [E]) {
   require every each in a { b.has(each) }, every each in b { a.has(each) }
 
   claim is_permutation(a, b)
-
-  prove every each in a { a.count_of(each) == 1 and b.count_of(each) == 1 }
 }
 
 proof fn leaders_are_the_unbeaten<E: Key, S: Score>(

@@ -159,7 +159,6 @@ proof fn run_has_the_effects<S: Score>(
 
   own = changes.filter(change => change.entrant == id and change.at.micros() == at.micros())
   prove identical(own, changes.filter(change => (change.at, change.entrant) == (at, id)))
-  prove is_permutation(run, own)
 }
 
 proof fn nothing_is_later<S: Score>(postings: [Posting<S>], id: Int, time: Int) {
@@ -217,8 +216,6 @@ pub proof fn only_one_settlement<E: Key + Ordered + Copy + Owned, S: Score>(
 
   claim every refused: Refused<E> {
     if is_first_problem(refused, changes) { is_first_problem(refused, reordered) }
-  } by {
-    first_problem_is_kept(refused, changes, reordered)
   }
 
   claim every refused: Refused<E> {
@@ -245,7 +242,6 @@ proof fn first_problem_is_kept<E: Key + Ordered, S: Score>(
 
   claim is_first_problem(refused, reordered)
 
-  reordering_keeps_scores(changes, reordered, refused.entrant)
   prove every change in reordered {
     problem(changes, change.entrant, change.at) == problem(reordered, change.entrant, change.at)
   } by {
@@ -283,14 +279,6 @@ proof fn ledger_is_unique<E: Key + Ordered, S: Score>(
     reordering_keeps_scores(changes, reordered, entrant)
   }
 
-  prove every x in a.postings {
-    any y in b.postings { identical(x, y) }
-  }
-
-  prove every x in b.postings {
-    any y in a.postings { identical(x, y) }
-  }
-
   same_members_sorted(a.postings, b.postings, (x, y) => (x.at, x.id) < (y.at, y.id))
 }
 
@@ -303,10 +291,7 @@ pub proof fn outcome_of_additions(before: Int?, effects: [Effect<Int>]) {
   }
 
   rows = additions(effects)
-  prove sets(effects).size == 0
-  prove identical(rows, effects.map(effect => figures_of(effect)))
   prove rows.sum(row => row.get(0) else 0)
     == effects.sum(effect => if effect is :add(amount) { amount } else { 0 })
-  total_of_ints(rows)
   if before is some(base) { total_of_ints(rows + [base.figures()]) }
 }

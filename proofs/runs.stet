@@ -65,10 +65,7 @@ proof fn run_has_its_key<T: Exact, K: Equal + Ordered + Exact>(
   first_run_of_sorted(items, key)
   end = items.chunks_by(key)[0].size
   filter_join(items[..end], items[end..], item => key(item) == wanted)
-  if i == 0 {
-    filter_all(items[..end], item => key(item) == wanted)
-    filter_none(items[end..], item => key(item) == wanted)
-  } else {
+  if i > 0 {
     runs_are_in_order(items, key)
     filter_none(items[..end], item => key(item) == wanted)
     run_has_its_key(items[end..], key, i - 1, wanted)

@@ -68,6 +68,4 @@ proof fn sole_leader<E: Key + Ordered, S>(leaders: [E], all: [Career<E, S>], at:
   claim every career in all {
     if leads_alone(career.entrant, at, all) { leaders.size == 1 and leaders[0] == career.entrant }
   }
-
-  if leaders.size > 1 { prove leaders[0] < leaders[1] }
 }
