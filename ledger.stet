@@ -51,7 +51,8 @@ pub fn settle<E: Key + Ordered + Copy + Owned, S: Score>(changes: [Change<E, S>]
   claim if fails refused { is_first_problem(refused, changes) }
 
   entrants = entrants_of(changes)
-  numbered = number(changes, entrants)
+  unsorted = number(changes, entrants)
+  spec numbered = unsorted
   prove every id, entrant in entrants { has_same_changes(changes, entrant, numbered, Id(id)) } by {
     numbering_keeps_changes(numbered, changes, entrants, Id(id))
   }
@@ -60,7 +61,7 @@ pub fn settle<E: Key + Ordered + Copy + Owned, S: Score>(changes: [Change<E, S>]
     same_changes_make_same_scores(changes, entrant, numbered, Id(id))
   }
 
-  postings = post(numbered, entrants.size) catch refused {
+  postings = post(unsorted, entrants.size) catch refused {
     fail Refused { at: refused.at, entrant: entrants[refused.entrant], reason: refused.reason }
   }
 
@@ -106,7 +107,10 @@ fn number<E: Key + Ordered + Copy + Owned, S: Score>(
 }
 
 // Applies the changes in order of time, one entrant's simultaneous ones at once.
-fn post<S: Score>(changes: [Change<Id, S>], entrants: Size) -> List<Posting<S>> fails Refused<Id> {
+fn post<S: Score>(take unsorted: List<Change<Id, S>>, entrants: Size) -> List<Posting<S>>
+    fails Refused<Id> {
+  spec changes = old unsorted
+
   proved require every change in changes { change.entrant < entrants }
 
   claim if succeeds {
@@ -119,7 +123,8 @@ fn post<S: Score>(changes: [Change<Id, S>], entrants: Size) -> List<Posting<S>> 
   }
 
   var scores = List<S?>.filled(entrants, none), postings = List<Posting<S>>()
-  sorted = changes.sorted_by(change => (change.at, change.entrant))
+  var sorted = unsorted
+  sorted.sort_by(change => (change.at, change.entrant))
   runs = sorted.chunks_by(change => (change.at, change.entrant))
   proof runs_of_sorted(sorted, change => (change.at, change.entrant))
   for done, together in runs {
