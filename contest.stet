@@ -155,6 +155,6 @@ fn position<E, S: Score>(careers: [Career<E, S>], id: Id, at: Moment) -> Positio
   claim result.id == id and is_position(result, careers, at)
 
   score = careers[id].score_at(at) else never
-  points = score.figures().first() else misuse.figures_are_missing()
+  points = score.figures().first() else misuse.figures_are_missing<S>()
   Position { id, points, is_leading: careers[id].rank_at(at) == 1 }
 }

@@ -1,5 +1,6 @@
 // The only ways in which the package is meant to panic. proved.stet claims that it has no other.
 
+import ./score { Score }
 import ./spec/ranking { is_ordering }
 
 pub fn comparator_is_not_strict<S: Copy + Owned>(_is_ahead: fn(S, S) -> Bool) -> never {
@@ -14,6 +15,14 @@ pub fn comparator_is_not_an_ordering<S: Copy + Owned>(_is_ahead: fn(S, S) -> Boo
   panic("the comparator has to order scores as a sort's does")
 }
 
-pub fn figures_are_missing() -> never {
+pub fn figures_are_missing<S: Score>() -> never {
+  proved require not has_all_figures<S>()
+
   panic("every score has to have the same number of figures, and at least one")
+}
+
+spec fn has_all_figures<S: Score>() -> Bool {
+  every a: S {
+    every b: S { 0 < a.figures().size == b.figures().size }
+  }
 }
