@@ -57,11 +57,13 @@ and everyone who ties for the last place is kept.
 
 `History.of` fails with a `Refused`, which says who, when and why, if a score doesn't fit its type,
 if simultaneous changes set one to different values, or if a change comes after `ends`. It panics if
-the comparator says that a score beats itself, as `>=` does.
+the comparator says that a score beats itself, as `>=` does. Other comparators that a sort couldn't
+use, such as one where a beats b, b beats c and c beats a, give meaningless ranks.
 
 ## Other kinds of score
 Int and Duration are ready to use. Any other score lists its whole numbers, which the package adds
-up exactly. Deficits are measured in the first of them, which here is cents.
+up exactly. Deficits are measured in the first of them, which here is cents. Every score of a type
+has to list as many, and at least one, or `History.of` may panic.
 
 ```stet
 import contests/standings { Score }
@@ -83,24 +85,47 @@ So following more places costs more: the top thousand make ten million spells, i
 and 1.2 GB.
 
 ## What's proved
-- An entrant's spells never overlap. This relies on ranks being recorded in order of time, which is
-  checked on every call.
-- A sum of figures is exact, or is refused because it doesn't fit an Int, whatever their order.
-  Gathering the figures to add is only tested.
-- An entrant's best rank, time at each rank and rank at a moment agree with their spells, and their
-  score at a moment is the last that was recorded by then. Their time on top is never more than the
-  time from their first spell to the end.
-- The search behind `standings_at` finds, of the spells that it was given, exactly those that cover
-  the moment.
-- The search behind `largest_comeback` finds the highest of the values that it was given since
-  a moment.
+These hold from the changes that you pass to the answers that you get, for any type of entrant and
+score. proved.stet and standings.stet have the claims, and spec/ defines the words that they use.
 
-The proofs are checked for Int entrants and Int scores.
+For any comparator:
+- Listing the changes in another order gives the very same history, or the very same refusal.
+- An entrant's score at any moment is what their changes up to then make of it, with exact sums. For
+  Ints that are only added, that's the plain sum.
+- The changes are refused if a score doesn't fit, two sets conflict or a change comes after the end,
+  and never otherwise. The refusal names a change that has that fault.
+- An entrant's spells never overlap, and each lasts as long as their rank does. Their best rank and
+  their time at each rank agree with those spells.
+- `place_changes` has just the moments when somebody's rank changed, and `lead_changes` has just
+  those when the leaders changed, with who gained and lost the lead.
+- `standings_at`, `leaders_at`, `spells_at_rank`, `longest_leaders`, `winner` and `career_of` agree
+  with the entrants' careers.
+
+For any comparator that orders scores as a sort's has to:
+- The standings at any moment equal a fresh ranking of all the changes up to then.
+- Tied leaders share the spell. An entrant is in a spell at the top just when nobody beats them, and
+  their time on top counts all of that time, up to the end.
+- The comeback is from a deficit that really stood, by someone who led later, and none was larger.
+  There's no comeback only if nobody came back.
+
+Every loop ends, and no index or sum can fail, apart from the counter below. `History.of` panics
+only if the comparator isn't an ordering, a score's figures are missing, or it reaches 2^48 tied
+entrants or 2^63 entries to its queue. `stet add` still reports that counter as a guard, and some
+calls of `panic`. Those are for the misuses above, and for lookups by id that are proved not to
+fail.
+
+The proofs stop at your own code. They take it that your comparator, `figures` and `from_figures`
+return, have no effects, and give the same answer each time. A score is whatever your `from_figures`
+makes of the sums, so nothing checks that it undoes `figures`. Running out of memory isn't covered.
 
 ## What's only tested
-That the right scores and spells are recorded in the first place is only tested. So are the rules
-that depend on it: the standings equal a fresh ranking, the order of the changes makes no
-difference, and tied leaders share the spell. The same goes for lead changes, the winner and the
-comeback. The tests compare every answer with a plain model that ranks all the changes afresh, on
-random contests with three comparators and on a full set of very small ones. test/large.stet runs a
-million changes at a time.
+- That Durations are turned into figures and back correctly, and the wording of a refusal.
+- That a score which can't be worked out is reported ahead of a change that's too late.
+- That spells which start together are listed by entrant in `spells_at_rank`.
+- That a `>=` comparator or a score with missing figures does panic, which is checked at run time.
+- Speed. test/large.stet runs a million changes at a time. Memory was only measured by hand.
+- That another program can add the package. test/install.sh runs the first example here in one.
+
+The tests also compare every answer and refusal with a plain model that shares no code with the
+package or its claims. They use four comparators on random contests, with Int scores and with named
+entrants and a tiebreak, and one on a full set of very small contests.
