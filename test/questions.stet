@@ -1,5 +1,6 @@
 // Checks that a short answer comes quickly, however large the contest is.
 
+import random
 import standings { Change, History }
 
 const entrants = 100_000
@@ -49,7 +50,66 @@ fn the_survivor_of_a_knockout() {
   check_quick("the end of a knockout", () => history.standings_at(second(entrants)).size)
 }
 
+// In a round, each entrant has one change. It's the same for all, or depends on when their turn is.
+type Round = up_one | down_one | later_is_better | later_is_worse | scattered
+type Order = first_to_last | last_to_first | shuffled
+
+fn one_round(round: Round, order: Order, edit rng: random.Rng) -> List<Change<Int, Int>> {
+  var turns = List.filled_by(entrants, i => i)
+  match order {
+    :first_to_last => {}
+    :last_to_first => turns.reverse()
+    :shuffled => rng.shuffle(edit turns)
+  }
+
+  List.filled_by(entrants, turn => gain(turn + 1, turns[turn], match round {
+    :up_one => 1
+    :down_one => -1
+    :later_is_better => turn + 1
+    :later_is_worse => entrants - turn
+    :scattered => rng.below(entrants)
+  }))
+}
+
+// Asks everything that's about one moment, rank or entrant, from before the start to after the end.
+fn check_every_question(contest: Str, history: History<Int, Int>) {
+  // The winner is found among the final leaders, so a tie for first counts as that many rows.
+  check_quick("the winner of {contest}", () => {
+    if history.winner() is none { history.leaders_at(second(entrants)).size } else { 1 }
+  })
+
+  for rank in 1..=4 {
+    check_quick("rank {rank} of {contest}", () => history.spells_at_rank(rank).size)
+  }
+
+  for number in [-1, 0, 1, 2, 3, entrants / 2, entrants - 1, entrants, entrants + 1] {
+    at = second(number)
+    check_quick("the standings at {number} of {contest}", () => history.standings_at(at).size)
+    check_quick("the leaders at {number} of {contest}", () => history.leaders_at(at).size)
+    check_quick("entrant {number} of {contest}", () => {
+      career = history.career_of(number) else return 0
+      Int(career.rank_at(at) is not none) + Int(career.score_at(at) is not none)
+    })
+  }
+}
+
+fn every_shape_of_contest() {
+  var rng = random.new(1)
+  for round in Round.all {
+    for order in Order.all {
+      changes = one_round(round, order, edit rng)
+      from_zero = all_at_zero() + copy changes
+      for places in [1, 3] {
+        contest = "{round}, {order}, top {places}"
+        check_every_question(contest, highest_wins(changes, places))
+        check_every_question("{contest}, from zero", highest_wins(from_zero, places))
+      }
+    }
+  }
+}
+
 fn main() {
+  every_shape_of_contest()
   two_rivals_ahead_of_a_large_tie()
   a_rank_with_one_spell_among_many()
   the_survivor_of_a_knockout()
