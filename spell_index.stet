@@ -6,43 +6,58 @@ import ./ledger { Id }
 
 pub data Tenure { id: Id, spell: Spell }
 
-// The tenures are in order of their start. The `skips[i]` that come just before the one at i don't
-// outlast it, so a search that's going backward, and finds that one over, can skip them too.
-pub type SpellIndex { pub readonly tenures: List<Tenure> = [], skips: List<Size> = [] }
-  claim @skips.size == @tenures.size
+// The tenures are in order of their start. As in a Fenwick tree, each is the last of a block whose
+// size is a power of two, and `over_by` says when all of that block are over. So a search that's
+// going backward can skip a whole block at a time.
+pub type SpellIndex { pub readonly tenures: List<Tenure> = [], over_by: List<Int> = [] }
+  claim @over_by.size == @tenures.size
   claim every later in 0..@tenures.size {
     every earlier in 0..later { @tenures[earlier].spell.since <= @tenures[later].spell.since }
   }
 
-  claim every i in 0..@skips.size { can_skip(@tenures, i - @skips[i], i) }
+  claim every i, time in @over_by { are_over(@tenures, block_start(i + 1), i + 1, time) }
 
-spec fn can_skip(tenures: [Tenure], start: Int, end: Int) -> Bool {
-  0 <= start <= end < tenures.size
-    and every i in start..end { not outlasts(tenures[i].spell, tenures[end].spell) }
+spec fn are_over(tenures: [Tenure], start: Int, end: Int, time: Int) -> Bool {
+  0 <= start <= end <= tenures.size and every i in start..end { end_of(tenures[i].spell) <= time }
 }
 
-fn outlasts(a: Spell, b: Spell) -> Bool { not b.is_final and (a.is_final or a.until > b.until) }
+// When a spell is over, in microseconds. A final spell outlasts every Moment.
+fn end_of(spell: Spell) -> Int {
+  if spell.is_final { Int.max_value() } else { spell.until.micros() }
+}
+
+// Where the block that ends just before this position starts.
+fn block_start(end: Size) -> Size {
+  require end > 0
+
+  claim result < end
+
+  end & (end - 1)
+}
 
 // Tenures that start together stay in the order that they're given.
 pub fn SpellIndex.of(take unsorted: List<Tenure>) -> SpellIndex {
   claim is_permutation(result.tenures, old unsorted)
 
-  var tenures = unsorted, skips = List<Size>()
+  var tenures = unsorted, over_by = List<Int>()
   tenures.sort_by_int(tenure => tenure.spell.since.micros())
   for i, tenure in tenures {
-    invariant skips.size == i and every done in 0..i { can_skip(tenures, done - skips[done], done) }
+    invariant over_by.size == i
+      and every done, time in over_by { are_over(tenures, block_start(done + 1), done + 1, time) }
 
-    var start = i
-    while start > 0 and not outlasts(tenures[start - 1].spell, tenure.spell) {
+    var start = i, latest = end_of(tenure.spell)
+    while start > block_start(i + 1) {
+      invariant start <= i and are_over(tenures, start, i + 1, latest)
       decreases start
 
-      start -= 1 + skips[start - 1]
+      latest = max(latest, over_by[start - 1])
+      start = block_start(start)
     }
 
-    skips.push(i - start)
+    over_by.push(latest)
   }
 
-  SpellIndex { tenures, skips }
+  SpellIndex { tenures, over_by }
 }
 
 // Returns the tenures that cover a moment, latest first.
@@ -54,12 +69,11 @@ pub fn SpellIndex.covering(self, at: Moment) -> List<Tenure> {
     invariant found == @tenures[left..].filter(tenure => tenure.spell.covers(at)).reversed()
     decreases left
 
-    tenure = @tenures[left - 1]
-    if tenure.spell.covers(at) {
-      found.push(tenure)
-      left -= 1
+    if @over_by[left - 1] <= at.micros() {
+      left = block_start(left)
     } else {
-      left -= 1 + @skips[left - 1]
+      left -= 1
+      if @tenures[left].spell.covers(at) { found.push(@tenures[left]) }
     }
   }
 
