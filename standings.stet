@@ -15,6 +15,7 @@ import ./chronicle
 import ./comeback
 import ./contest { follow }
 import ./ledger { Ledger, by_id, is_first_problem, problem }
+import ./rank_index { RankIndex }
 import ./ranks
 import ./score as scores
 import ./spec/comebacks { names_largest_comeback }
@@ -60,6 +61,7 @@ pub type History<E: Key + Ordered + Copy + Owned, S: Score> {
   pub readonly largest_comeback: Comeback<E>? = none,
 
   index: SpellIndex = SpellIndex.of([]),
+  by_rank: RankIndex = RankIndex.of([]),
 }
   claim @careers.strictly_sorted((a, b) => a.entrant < b.entrant)
 
@@ -70,6 +72,7 @@ pub type History<E: Key + Ordered + Copy + Owned, S: Score> {
   claim are_lead_changes(@lead_changes, @careers)
 
   claim is_index_of(@index.tenures, @careers)
+  claim @by_rank.is_for(@index.tenures)
 
 // Works out the history from changes in any order. An entrant takes part from their first change.
 //
@@ -153,7 +156,8 @@ fn History.replay(
 
   (all, place_changes, lead_changes) = record.into_lists()
   index = index_spells(all)
-  History { careers: all, place_changes, lead_changes, largest_comeback, index }
+  by_rank = RankIndex.of(index.tenures)
+  History { careers: all, place_changes, lead_changes, largest_comeback, index, by_rank }
 }
 
 fn index_spells<E, S>(all: [Career<E, S>]) -> SpellIndex {
@@ -214,7 +218,7 @@ pub fn History.spells_at_rank(self, rank: Rank) -> List<(E, Spell)> {
 
   claim result.all_distinct(each => each) and result.sorted((a, b) => a.1.since < b.1.since)
 
-  tenures = @index.tenures.filter(tenure => tenure.spell.rank == rank)
+  tenures = @by_rank.find(rank, @index.tenures)
   tenures.map(tenure => (@careers[tenure.id].entrant, tenure.spell))
 }
 
