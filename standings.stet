@@ -62,6 +62,9 @@ pub type History<E: Key + Ordered + Copy + Owned, S: Score> {
 
   index: SpellIndex = SpellIndex.of([]),
   by_rank: RankIndex = RankIndex.of([]),
+
+  // Just the spells at the top, so that finding the leaders doesn't take a look at anyone else.
+  leads: SpellIndex = SpellIndex.of([]),
 }
   claim @careers.strictly_sorted((a, b) => a.entrant < b.entrant)
 
@@ -73,6 +76,7 @@ pub type History<E: Key + Ordered + Copy + Owned, S: Score> {
 
   claim is_index_of(@index.tenures, @careers)
   claim @by_rank.is_for(@index.tenures)
+  claim is_permutation(@leads.tenures, @index.tenures.filter(tenure => tenure.spell.rank == 1))
 
 // Works out the history from changes in any order. An entrant takes part from their first change.
 //
@@ -157,7 +161,8 @@ fn History.replay(
   (all, place_changes, lead_changes) = record.into_lists()
   index = index_spells(all)
   by_rank = RankIndex.of(index.tenures)
-  History { careers: all, place_changes, lead_changes, largest_comeback, index, by_rank }
+  leads = SpellIndex.of(by_rank.find(1, index.tenures))
+  History { careers: all, place_changes, lead_changes, largest_comeback, index, by_rank, leads }
 }
 
 fn index_spells<E, S>(all: [Career<E, S>]) -> SpellIndex {
@@ -226,7 +231,9 @@ pub fn History.spells_at_rank(self, rank: Rank) -> List<(E, Spell)> {
 pub fn History.leaders_at(self, at: Moment) -> List<E> {
   claim lists_just(result, @careers, career => career.leads_at(at))
 
-  @standings_at(at).filter(row => row.rank == 1).map(row => row.entrant)
+  tenures = @leads.covering(at).sorted_by(tenure => tenure.id)
+  proof sorted_leads_are_the_leaders(tenures, @leads.tenures, @index.tenures, @careers, at)
+  tenures.map(tenure => @careers[tenure.id].entrant)
 }
 
 // Who spent the most time on top, adding up their spells. There are several if they tie on that.

@@ -42,6 +42,39 @@ proof fn sorted_tenures_are_the_ranked<E, S: Copy + Owned>(
   prove every tenure in found { tenures.has(tenure) and tenure.spell.covers(at) }
 }
 
+proof fn sorted_leads_are_the_leaders<E, S: Copy + Owned>(
+  found: [Tenure],
+  leads: [Tenure],
+  tenures: [Tenure],
+  all: [Career<E, S>],
+  at: Moment,
+) {
+  require is_index_of(tenures, all)
+  require is_permutation(leads, tenures.filter(tenure => tenure.spell.rank == 1))
+  require is_permutation(found, leads.filter(tenure => tenure.spell.covers(at)).reversed())
+
+  claim every tenure in found { tenure.id < all.size and all[tenure.id].leads_at(at) }
+  claim every id, career in all {
+    if career.leads_at(at) {
+      any tenure in found { tenure.id == id }
+    }
+  }
+
+  claim every later in 0..found.size {
+    every earlier in 0..later { found[earlier].id != found[later].id }
+  }
+
+  prove leads.all_distinct(each => each)
+  prove found.all_distinct(each => each)
+  prove every tenure in leads { tenures.has(tenure) and tenure.spell.rank == 1 }
+  prove every tenure in found { leads.has(tenure) and tenure.spell.covers(at) }
+  prove every tenure in tenures {
+    if tenure.spell.rank == 1 and tenure.spell.covers(at) {
+      leads.has(tenure) and found.has(tenure)
+    }
+  }
+}
+
 proof fn the_last_lead_change_stands<E: Key + Ordered, S>(
   changes: [LeadChange<E>],
   all: [Career<E, S>],
