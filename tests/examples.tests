@@ -209,6 +209,25 @@ test "scores with no figures, or with different numbers of them, panic" {
   ) fails tasks.StopReport { reason: :panic, .. }
 }
 
+// Its `from_figures` is written as the README's is, so it's none if there are no figures.
+data Unlisted { points: Int }
+
+Unlisted is Score {
+  fn figures(self) -> List<Int> { [] }
+  fn from_figures(figures: [Int]) -> Unlisted? { Unlisted { points: try figures.first() } }
+}
+
+test "a score with no figures panics, and isn't blamed for being out of range" {
+  sim.allow_panics(1)
+  changes: List<Change<Text, Unlisted>> = [
+    Change { at: day(1), entrant: "ann", effect: :add(Unlisted { points: 1 }) },
+  ]
+
+  expect tasks.isolated(
+    () => History.of(changes, (a, b) => a.points > b.points, places: 1).careers.size
+  ) fails tasks.StopReport { reason: :panic, .. }
+}
+
 test "a contest can span the earliest moment and the latest" {
   earliest = Moment.epoch() - Duration.from_ms(Int.max_value())
   latest = Moment.epoch() + Duration.from_ms(Int.max_value())
