@@ -29,6 +29,9 @@ pub fn total<S: Score>(amounts: [S]) -> S? {
 
   claim identical(result, total_of<S>(amounts.map(amount => amount.figures())))
 
+  // Missing figures never get an answer, so they can't pass for a total that doesn't fit.
+  claim every amount in amounts { 0 < amount.figures().size == amounts[0].figures().size }
+
   rows = amounts.map(amount => amount.figures())
   width = rows[0].size
   if rows.any(row => row.size != width) { misuse.figures_are_missing<S>() }
