@@ -34,7 +34,7 @@ pub fn total<S: Score>(amounts: [S]) -> S? {
 
   rows = amounts.map(amount => amount.figures())
   width = rows[0].size
-  if rows.any(row => row.size != width) { misuse.figures_are_missing<S>() }
+  if width == 0 or rows.any(row => row.size != width) { misuse.figures_are_missing<S>() }
 
   var sums = List<Int>()
   for column in 0..width {
