@@ -311,9 +311,13 @@ fn Board.demote(edit self, tier: Tier<S>, is_ahead: fn(S, S) -> Bool) {
 
   for done, member in tier.members.iter() {
     invariant identical(_rest.entries(), tier.members.entries()[done..])
+
+    // No move is reported yet, and nobody joins or leaves the contest.
     invariant @ranks.reported == old @ranks.reported
       and @ranks.current.size == @scores.size
       and @queue.waiting.size == @scores.size
+
+    // Each member joins the queue in their proper place.
     invariant if is_ordering(is_ahead) and (old @queue).is_ordered(is_ahead) {
       @queue.is_ordered(is_ahead)
     }

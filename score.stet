@@ -82,6 +82,7 @@ pub proof fn order_of_rows_is_ignored<S: Score>(rows: [List<Int>], reordered: [L
 
   claim identical(total_of<S>(rows), total_of<S>(reordered))
 
+  // The total is made of the columns' sums, and none of those depends on the order.
   prove every column in 0..widest(rows) {
     column_sum(rows, column) == column_sum(reordered, column)
   }
