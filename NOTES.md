@@ -10,6 +10,23 @@
 - **Does drawing level count as leading?** We say yes, since tied leaders share the spell. So it's a
   lead change, earns time on top and completes a comeback. But it isn't going "ahead for good".
 - **When does the last spell end?** At the last change, unless the caller gives a later end.
+- **Is a tie at the start a shared lead?** We say yes, like any tie. So if everyone starts at zero,
+  everyone's best rank is 1, even if they never score. And 100,000 such entrants make 100,000 spells
+  for each place that's followed. The alternative is to rank nobody until they've scored, but still
+  count their deficit from the start.
+- **Should a faulty comparator be caught?** We only catch one by which a score beats itself. With
+  `a.points > b.points or a.goals > b.goals`, whoever had the latest change can take the lead, with
+  no warning. Trying each comparison both ways would catch most such mistakes. Only taking a sort
+  key in place of the spec's comparator would rule them all out.
+- **What's a deficit if the comparator doesn't rank by the first figure?** We still use the distance
+  in that figure. So in a table by goals, someone who's 49 points ahead can "come back from 49", and
+  renaming tied leaders can change the deficit. The alternative is for the caller to pass the measure.
+- **Must `from_figures` undo `figures`?** We trust it, so that a type can cap or tidy its totals. But
+  one that swaps two figures by mistake gives wrong scores with no warning. The alternative is to
+  panic when a total doesn't come back as it went in.
+- **Will anyone follow thousands of places?** We assume not, so each moment takes a pass over them. A
+  million changes with 10,000 places take about 50 seconds, even if few ranks change. The
+  alternative is a board that only visits the ranks that move, which would need new proofs.
 
 ## What must always hold
 1. The standings at any moment are what I'd get by ranking all the changes up to then afresh.
@@ -18,7 +35,8 @@
 4. An entrant's spells never overlap.
 5. A moment is recorded only if somebody's place changed then, and every such moment is recorded.
 6. The comeback is from a deficit that really stood, by someone who led later, and none was larger.
-7. A score is exact, or the changes are refused.
+7. A score is made from exact sums, or the changes are refused.
+8. Asking about one moment or rank doesn't take a pass over the whole contest.
 
 ## Other rules
 - Entrants who tie are listed in the order of their type's `<`.

@@ -41,7 +41,8 @@ any `:add`. Without `ends`, the contest ends at its last change.
 
 The comparator says whether the first score beats the second, so pass `(a, b) => a < b` if the
 lowest wins. Two scores tie if neither beats the other. Tied entrants share a rank, as in 1, 1, 3,
-and everyone who ties for the last place is kept.
+and everyone who ties for the last place is kept. A tie at zero is like any other. So if you start
+everyone there, they all have a best rank of 1, and earn time on top until somebody scores.
 
 | On a History | What it gives |
 |-|-|
@@ -58,12 +59,17 @@ and everyone who ties for the last place is kept.
 `History.of` fails with a `Refused`, which says who, when and why, if a score doesn't fit its type,
 if simultaneous changes set one to different values, or if a change comes after `ends`. It panics if
 the comparator says that a score beats itself, as `>=` does. Other comparators that a sort couldn't
-use, such as one where a beats b, b beats c and c beats a, give meaningless ranks.
+use give meaningless ranks, with no warning. So write a tiebreak as
+`(a.points, a.goals) > (b.points, b.goals)`, and never as `a.points > b.points or a.goals > b.goals`,
+by which two scores can beat each other.
 
 ## Other kinds of score
 Int and Duration are ready to use. Any other score lists its whole numbers, which the package adds
-up exactly. Deficits are measured in the first of them, which here is cents. Every score of a type
-has to list as many, and at least one, or `History.of` may panic.
+up exactly. Every score of a type has to list as many, and at least one, or `History.of` may panic.
+
+Deficits are measured in the first figure, which is microseconds for a Duration, and cents below.
+Make it the one that your comparator looks at first. Otherwise the ranks are right but the comeback
+isn't, since a lead in that figure counts as a deficit too.
 
 ```stet
 import contests/standings { Score }
@@ -80,9 +86,16 @@ demo/main.stet is a football league that ranks by points and then goal differenc
 
 ## Cost
 A million changes among 100,000 entrants take about two seconds for the top ten. Memory grows with
-the changes and the spells, and each moment takes a pass over the distinct scores in the top places.
-So following more places costs more: the top thousand make ten million spells, in about eight seconds
-and 1.2 GB.
+the changes and the spells, and following more places costs more: the top thousand make ten million
+spells, in about ten seconds and 1.3 GB. Two kinds of contest cost more than their size suggests:
+- **A large tie in the top places.** Each of its members starts a new spell whenever its rank
+  changes. If those 100,000 all start at zero, the top hundred already make ten million spells.
+- **Thousands of places.** Each moment takes a pass over the distinct scores in the top places, even
+  if nobody moves. Placing all 50,000 finishers of a race takes about twelve seconds.
+
+Once you have a History, `standings_at`, `leaders_at`, `spells_at_rank` and `winner` take a search
+and time for each row that they find. `longest_leaders` reads every spell, and a career's
+`best_rank` and times read all of its own.
 
 ## What's proved
 These hold from the changes that you pass to the answers that you get, for any type of entrant and
@@ -106,7 +119,8 @@ For any comparator that orders scores as a sort's has to:
 - Tied leaders share the spell. An entrant is in a spell at the top just when nobody beats them, and
   their time on top counts all of that time, up to the end.
 - The comeback is from a deficit that really stood, by someone who led later, and none was larger.
-  There's no comeback only if nobody came back.
+  There's no comeback only if nobody came back. A deficit here is just the distance from the leader
+  in the first figure, and nothing checks that your comparator ranks by that.
 
 Every loop ends, and no index or sum can fail, apart from the counter below. `History.of` panics
 only if the comparator isn't an ordering, a score's figures are missing, or it reaches 2^48 tied
@@ -122,8 +136,10 @@ makes of the sums, so nothing checks that it undoes `figures`. Running out of me
 - That Durations are turned into figures and back correctly, and the wording of a refusal.
 - That a score which can't be worked out is reported ahead of a change that's too late.
 - That spells which start together are listed by entrant in `spells_at_rank`.
-- That a `>=` comparator or a score with missing figures does panic, which is checked at run time.
-- Speed. test/large.stet runs a million changes at a time. Memory was only measured by hand.
+- That a `>=` comparator does panic. It's checked at run time, and so is that the scores which are
+  added together have all their figures.
+- Speed. test/large.stet runs a million changes at a time, and test/questions.stet checks that short
+  answers come quickly. Memory was only measured by hand.
 - That another program can add the package. test/install.sh runs the first example here in one.
 
 The tests also compare every answer and refusal with a plain model that shares no code with the
