@@ -20,12 +20,13 @@
   key in place of the spec's comparator would rule them all out.
 - **What's a deficit if the comparator doesn't rank by the first figure?** We still use the distance
   in that figure. So in a table by goals, someone who's 49 points ahead can "come back from 49", and
-  renaming tied leaders can change the deficit. The alternative is for the caller to pass the measure.
-- **Must `from_figures` undo `figures`?** We trust it, so that a type can cap or tidy its totals. But
-  one that swaps two figures by mistake gives wrong scores with no warning. The alternative is to
-  panic when a total doesn't come back as it went in.
-- **Will anyone follow thousands of places?** We assume not, so each moment takes a pass over them. A
-  million changes with 10,000 places take about 50 seconds, even if few ranks change. The
+  renaming tied leaders can change the deficit. The alternative is for the caller to pass the
+  measure.
+- **Must `from_figures` undo `figures`?** We trust it, so that a type can cap or tidy its totals.
+  But one that swaps two figures by mistake gives wrong scores with no warning. The alternative is
+  to panic when a total doesn't come back as it went in.
+- **Will anyone follow thousands of places?** We assume not, so each moment takes a pass over them.
+  A million changes with 10,000 places take about 50 seconds, even if few ranks change. The
   alternative is a board that only visits the ranks that move, which would need new proofs.
 
 ## What must always hold

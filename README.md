@@ -60,8 +60,8 @@ everyone there, they all have a best rank of 1, and earn time on top until someb
 if simultaneous changes set one to different values, or if a change comes after `ends`. It panics if
 the comparator says that a score beats itself, as `>=` does. Other comparators that a sort couldn't
 use give meaningless ranks, with no warning. So write a tiebreak as
-`(a.points, a.goals) > (b.points, b.goals)`, and never as `a.points > b.points or a.goals > b.goals`,
-by which two scores can beat each other.
+`(a.points, a.goals) > (b.points, b.goals)`, and never as
+`a.points > b.points or a.goals > b.goals`, by which two scores can beat each other.
 
 ## Other kinds of score
 Int and Duration are ready to use. Any other score lists its whole numbers, which the package adds
