@@ -1,19 +1,6 @@
 # Notes
 
 ## Open questions
-- **Is an entrant in the contest before their first change?** We say no, so they have no rank and no
-  deficit until then. Ranking them at zero would put a golfer who hasn't started in the lead. A
-  caller who wants everyone ranked from the start sets each score to zero at the start.
-- **Can a change replace a score?** The spec names only additions, but ratings and corrections need
-  more, so a change can also set a score. Among simultaneous changes the set comes first, wherever
-  it's listed. Setting one entrant to two different scores at one moment is refused.
-- **Does drawing level count as leading?** We say yes, since tied leaders share the spell. So it's a
-  lead change, earns time on top and completes a comeback. But it isn't going "ahead for good".
-- **When does the last spell end?** At the last change, unless the caller gives a later end.
-- **Is a tie at the start a shared lead?** We say yes, like any tie. So if everyone starts at zero,
-  everyone's best rank is 1, even if they never score. And 100,000 such entrants make 100,000 spells
-  for each place that's followed. The alternative is to rank nobody until they've scored, but still
-  count their deficit from the start.
 - **Should a faulty comparator be caught?** We only catch one by which a score beats itself. With
   `a.points > b.points or a.goals > b.goals`, whoever had the latest change can take the lead, with
   no warning. Trying each comparison both ways would catch most such mistakes. Only taking a sort
@@ -22,12 +9,6 @@
   in that figure. So in a table by goals, someone who's 49 points ahead can "come back from 49", and
   renaming tied leaders can change the deficit. The alternative is for the caller to pass the
   measure.
-- **Must `from_figures` undo `figures`?** We trust it, so that a type can cap or tidy its totals.
-  But one that swaps two figures by mistake gives wrong scores with no warning. The alternative is
-  to panic when a total doesn't come back as it went in.
-- **Will anyone follow thousands of places?** We assume not, so each moment takes a pass over them.
-  A million changes with 10,000 places take about 50 seconds, even if few ranks change. The
-  alternative is a board that only visits the ranks that move, which would need new proofs.
 
 ## What must always hold
 1. The standings at any moment are what I'd get by ranking all the changes up to then afresh.
@@ -40,6 +21,15 @@
 8. Asking about one moment or rank doesn't take a pass over the whole contest.
 
 ## Other rules
+- An entrant takes part from their first change, and has no rank and no deficit until then.
+- Among simultaneous changes a set comes first, wherever it's listed. Setting one entrant to two
+  different scores at one moment is refused.
+- Drawing level is leading. So it's a lead change, earns time on top and completes a comeback. But
+  it isn't going ahead for good.
+- The contest ends at its last change, unless the caller gives an end.
+- A tie at the start is a shared lead, like any other, even if everyone is at zero.
+- `from_figures` is trusted, so a type can cap or tidy its totals.
+- Following thousands of places may be as slow as README.md says.
 - Entrants who tie are listed in the order of their type's `<`.
 - A spell lasts as long as the entrant's rank does, whoever joins or leaves a tie with them.
 - The final standings hold after the end, but earn no more time. A rank that's reached at the very
