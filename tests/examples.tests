@@ -5,6 +5,7 @@ import standings { Change, Comeback, History, LeadChange, Refused, Score, Spell,
 import tasks
 
 import ./model { day }
+import ./records { Record }
 
 // Each row is a day, an entrant and the points that they gain.
 fn gains(rows: [(Int, Str, Int)]) -> List<Change<Text, Int>> {
@@ -136,13 +137,6 @@ test "drawing level completes a comeback, and so does the leader's fall" {
 
 test "an entrant has no deficit before their first change" {
   expect highest_wins([(1, "ann", 10), (2, "bo", 11)]).largest_comeback is none
-}
-
-data Record { points: Int, goals: Int }
-
-Record is Score {
-  fn figures(self) -> List<Int> { [@points, @goals] }
-  fn from_figures(figures: [Int]) -> Record? { Record { points: figures[0], goals: figures[1] } }
 }
 
 // Each row is a day, an entrant, and the points and goals that they gain.
