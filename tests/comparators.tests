@@ -1,5 +1,6 @@
 // Comparators that a sort couldn't use.
 
+import random
 import runtime
 import sim
 import standings { Change, Comeback, History, LeadChange, Refused, Winner }
@@ -80,4 +81,68 @@ test "changes are still refused, even if two earlier scores beat each other" {
     points_or_goals,
     places: 3,
   ) fails Refused { at: day(5), entrant: "Bo", reason: :out_of_range }
+}
+
+// Each entrant's score is set on some of the days.
+fn random_sets<S: Copy + Owned>(edit rng: random.Rng, scores: [S]) -> List<Change<Int, S>> {
+  var changes = List<Change<Int, S>>()
+  entrants = 1 + rng.below(8)
+  for on in 0..1 + rng.below(5) {
+    for entrant in 0..entrants {
+      if rng.below(2) == 0 { continue }
+      changes.push(Change { at: day(on), entrant, effect: :set(scores[rng.below(scores.size)]) })
+    }
+  }
+
+  changes
+}
+
+// The higher score wins, apart from these upsets. In each, the first also beats the second.
+fn beats_with_upsets(a: Int, b: Int, upsets: [(Int, Int)]) -> Bool { a > b or upsets.has((a, b)) }
+
+test "a history is never made once two scores that beat each other were compared" (seed: u64) {
+  var rng = random.new(seed)
+  for _ in 0..20 {
+    scores = List.filled_by(2 + rng.below(10), i => i)
+    changes = random_sets(edit rng, scores)
+    places = 1 + rng.below(4)
+    upsets = List.filled_by(rng.below(3), _ => {
+      higher = 1 + rng.below(scores.size - 1)
+      (rng.below(higher), higher)
+    })
+
+    message = panic_of(() => {
+      var was_upset_compared = false
+      history = History.of(changes, (a, b) => {
+        if upsets.has((min(a, b), max(a, b))) { was_upset_compared = true }
+        beats_with_upsets(a, b, upsets)
+      }, places)
+
+      if was_upset_compared { panic("History.of compared them and carried on") }
+      history.careers.size
+    })
+
+    effects = changes.map(change => change.effect)
+    can_meet = upsets.any(((a, b)) => effects.has(:set(a)) and effects.has(:set(b)))
+    expect message is none or (can_meet and message == beat_each_other)
+  }
+}
+
+test "the faulty tiebreak either panics or gives the sound one's answers" (seed: u64) {
+  var rng = random.new(seed)
+  for _ in 0..20 {
+    scores = List.filled_by(6, i => Record { points: i + rng.below(3), goals: i + rng.below(3) })
+    changes = random_sets(edit rng, scores)
+    places = 1 + rng.below(4)
+    if panic_of(() => History.of(changes, points_or_goals, places).careers.size) is some(message) {
+      expect message == beat_each_other
+      continue
+    }
+
+    faulty = History.of(changes, points_or_goals, places)
+    sound = History.of(changes, by_points_then_goals, places)
+    expect faulty.winner() == sound.winner() and faulty.lead_changes == sound.lead_changes
+    expect faulty.largest_comeback == sound.largest_comeback
+    expect faulty.careers.map(career => career.spells) == sound.careers.map(career => career.spells)
+  }
 }
