@@ -1,10 +1,6 @@
 # Notes
 
 ## Open questions
-- **Should a faulty comparator be caught?** We only catch one by which a score beats itself. With
-  `a.points > b.points or a.goals > b.goals`, whoever had the latest change can take the lead, with
-  no warning. Trying each comparison both ways would catch most such mistakes. Only taking a sort
-  key in place of the spec's comparator would rule them all out.
 - **What's a deficit if the comparator doesn't rank by the first figure?** We still use the distance
   in that figure. So in a table by goals, someone who's 49 points ahead can "come back from 49", and
   renaming tied leaders can change the deficit. The alternative is for the caller to pass the
@@ -19,6 +15,7 @@
 6. The comeback is from a deficit that really stood, by someone who led later, and none was larger.
 7. A score is made from exact sums, or the changes are refused.
 8. Asking about one moment or rank doesn't take a pass over the whole contest.
+9. A sound comparator never causes a panic. Comparing two scores that beat each other always does.
 
 ## Other rules
 - An entrant takes part from their first change, and has no rank and no deficit until then.
@@ -30,6 +27,7 @@
 - A tie at the start is a shared lead, like any other, even if everyone is at zero.
 - `from_figures` is trusted, so a type can cap or tidy its totals.
 - Following thousands of places may be as slow as README.md says.
+- Changes that have to be refused are refused before the comparator can cause a panic.
 - Entrants who tie are listed in the order of their type's `<`.
 - A spell lasts as long as the entrant's rank does, whoever joins or leaves a tie with them.
 - The final standings hold after the end, but earn no more time. A rank that's reached at the very

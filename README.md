@@ -57,11 +57,14 @@ everyone there, they all have a best rank of 1, and earn time on top until someb
 | `careers`, `career_of(entrant)` | An entrant's `spells`, `best_rank()`, `time_on_top()`, `time_at_rank(rank)`, `rank_at(moment)` and `score_at(moment)`. Only ranks in the top places count |
 
 `History.of` fails with a `Refused`, which says who, when and why, if a score doesn't fit its type,
-if simultaneous changes set one to different values, or if a change comes after `ends`. It panics if
-the comparator says that a score beats itself, as `>=` does. Other comparators that a sort couldn't
-use give meaningless ranks, with no warning. So write a tiebreak as
-`(a.points, a.goals) > (b.points, b.goals)`, and never as
-`a.points > b.points or a.goals > b.goals`, by which two scores can beat each other.
+if simultaneous changes set one to different values, or if a change comes after `ends`.
+
+It panics if the comparator says that a score beats itself, as `>=` does, or if it compares two
+scores that beat each other. So write a tiebreak as `(a.points, a.goals) > (b.points, b.goals)`, and
+never as `a.points > b.points or a.goals > b.goals`. It only checks the pairs that it has to compare
+anyway, which can include a score that has since been replaced. It doesn't look for other such
+pairs, or for circles of three or more, in which a beats b, b beats c and c beats a. So a comparator
+that a sort couldn't use can still give meaningless ranks, with no warning.
 
 ## Other kinds of score
 Int and Duration are ready to use. Any other score lists its whole numbers, which the package adds
@@ -136,8 +139,8 @@ makes of the sums, so nothing checks that it undoes `figures`. Running out of me
 - That Durations are turned into figures and back correctly, and the wording of a refusal.
 - That a score which can't be worked out is reported ahead of a change that's too late.
 - That spells which start together are listed by entrant in `spells_at_rank`.
-- That a `>=` comparator does panic. It's checked at run time, and so is that the scores which are
-  added together have all their figures.
+- That a `>=` comparator does panic, and so does comparing two scores that beat each other. Both are
+  checked at run time, and so is that the scores which are added together have all their figures.
 - Speed. test/large.stet runs a million changes at a time, and test/questions.stet checks that short
   answers come quickly. Memory was only measured by hand.
 - That another program can add the package. test/install.sh runs the first example here in one.

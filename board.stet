@@ -5,6 +5,7 @@ part proofs/board
 
 import sorted { SortedMap }
 
+import ./comparator { beats }
 import ./ledger { Id, Posting, by_id, latest_score }
 import ./misuse
 import ./queue { Queue }
@@ -64,7 +65,7 @@ pub fn Board.update(edit self, postings: [Posting<S>], is_ahead: fn(S, S) -> Boo
   claim if (old self).is_valid(is_ahead) { @is_first_leader(@leader()) }
 
   for posting in postings {
-    // A `>=` would make ranks that are quietly wrong, and is an easy mistake to catch.
+    // A `>=` is caught before any two scores are compared, so that it gets its own message.
     if is_ahead(posting.score, posting.score) { misuse.comparator_is_not_strict(is_ahead) }
 
     @rescore(posting.id, posting.score, is_ahead)
@@ -222,7 +223,7 @@ fn Board.next_tier(
 
   proof @queue.best_is_unbeaten(is_ahead)
   best = @queue.best() else return unmerged.pop()
-  if unmerged.last() is some(tier) and not is_ahead(best.score, tier.score) {
+  if unmerged.last() is some(tier) and not beats(best.score, tier.score, is_ahead) {
     return unmerged.pop()
   }
 
@@ -269,7 +270,7 @@ fn Board.promote_ties(edit self, edit tier: Tier<S>, is_ahead: fn(S, S) -> Bool)
     @is_gathering(old self, tier, is_ahead) and @beats_queue(tier, is_ahead)
   }
 
-  while @queue.best() is some(best) and not is_ahead(tier.score, best.score) {
+  while @queue.best() is some(best) and not beats(tier.score, best.score, is_ahead) {
     // Those who join tie with the tier, since nobody in the queue beats it.
     invariant if was_right { @is_gathering(old self, tier, is_ahead) }
     decreases @queue.waiting.count(score => score is not none)

@@ -9,6 +9,12 @@ pub fn comparator_is_not_strict<S: Copy + Owned>(_is_ahead: fn(S, S) -> Bool) ->
   panic("the comparator has to be false for tied scores: use > and not >=")
 }
 
+pub fn scores_beat_each_other<S: Copy + Owned>(_is_ahead: fn(S, S) -> Bool) -> never {
+  proved require not is_ordering(_is_ahead)
+
+  panic("two scores beat each other: write a tiebreak as (a.points, a.goals) > (b.points, b.goals)")
+}
+
 pub fn comparator_is_not_an_ordering<S: Copy + Owned>(_is_ahead: fn(S, S) -> Bool) -> never {
   proved require not is_ordering(_is_ahead)
 

@@ -195,6 +195,7 @@ pub fn only_misuse_panics<E: Key + Ordered + Copy + Owned, S: Score>(
   claim terminates
   claim never panics except [
     misuse.comparator_is_not_strict,
+    misuse.scores_beat_each_other,
     misuse.comparator_is_not_an_ordering,
     misuse.figures_are_missing,
     queue.count_ticket,

@@ -1,5 +1,6 @@
 // The entrants who are waiting for a place, with the best first.
 
+import ./comparator { beats }
 import ./ledger { Id, by_id }
 import ./spec/ranking { is_ordering }
 
@@ -76,7 +77,10 @@ pub fn Queue.put(edit self, id: Id, take score: S, is_ahead: fn(S, S) -> Bool) {
   count_ticket(edit @tickets_issued)
   by_id(edit @tickets, id) = @tickets_issued
   @waiting = proof_only(@waiting.with_item_at(id, some(score)))
-  @heap.push(Candidate { id, score, ticket: @tickets_issued }, (a, b) => is_ahead(a.score, b.score))
+  @heap.push(
+    Candidate { id, score, ticket: @tickets_issued },
+    (a, b) => beats(a.score, b.score, is_ahead),
+  )
   drop_stale(edit @heap, @tickets, is_ahead)
 }
 
@@ -112,7 +116,7 @@ fn drop_stale<S: Copy + Owned>(
   while heap.peek() is some(top) and by_id(tickets, top.id) != top.ticket {
     decreases heap.size
 
-    heap.pop((a, b) => is_ahead(a.score, b.score))
+    heap.pop((a, b) => beats(a.score, b.score, is_ahead))
   }
 }
 

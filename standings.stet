@@ -81,9 +81,9 @@ pub type History<E: Key + Ordered + Copy + Owned, S: Score> {
 // Works out the history from changes in any order. An entrant takes part from their first change.
 //
 // `is_ahead(a, b)` says whether score a beats score b. It has to order scores as a sort's
-// comparator does, and two scores tie if neither beats the other. Ranks from 1 to `places` are
-// followed, however many entrants share them. The contest ends at `ends`, or else at its last
-// change.
+// comparator does, and two scores tie if neither beats the other. It's a panic if a score beats
+// itself, or if two that are compared beat each other. Ranks from 1 to `places` are followed,
+// however many entrants share them. The contest ends at `ends`, or else at its last change.
 pub fn History.of(
   changes: [Change<E, S>],
   is_ahead: fn(S, S) -> Bool,
