@@ -15,6 +15,7 @@ import ./chronicle
 import ./comeback
 import ./contest { follow }
 import ./ledger { Ledger, by_id, is_first_problem, problem }
+import ./misuse
 import ./rank_index { RankIndex }
 import ./ranks
 import ./score as scores
@@ -89,6 +90,7 @@ pub fn History.of(
   is_ahead: fn(S, S) -> Bool,
   places: Rank,
   ends: Moment? = none,
+  measure: fn(S) -> Int = first_figure,
 ) -> History<E, S> fails Refused<E> {
   // Each entrant has a career, which at every moment has the score that their changes make.
   claim if succeeds { are_careers_of(result.careers, changes) }
@@ -117,6 +119,11 @@ pub fn History.of(
   }
 
   History.replay(ledger.settle(changes), is_ahead, places, ends)
+}
+
+// The measure of deficits, unless the caller gives another.
+pub fn first_figure<S: Score>(score: S) -> Int {
+  score.figures().first() else misuse.figures_are_missing<S>()
 }
 
 // This never sees the list of changes, so their order can't affect it.
