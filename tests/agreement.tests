@@ -3,10 +3,13 @@
 import random
 import standings { Change, History, Reason, Score }
 
-import ./model { Model, Rule, day }
+import ./model { Measure, Model, Rule, day }
 
 fn history_of<E: Key + Ordered + Copy + Owned, S: Score>(model: Model<E, S>) -> History<E, S> {
-  History.of(model.changes, (a, b) => model.rule.is_ahead(a, b), model.places, model.ends)
+  Model { changes, rule, places, ends, .. } = model
+  measure =
+    model.measure else return History.of(changes, (a, b) => rule.is_ahead(a, b), places, ends)
+  History.of(changes, (a, b) => rule.is_ahead(a, b), places, ends, score => measure.of(score))
 }
 
 // The moment of each change, the instant before it, and one that's long after the end.
@@ -159,6 +162,14 @@ test "a random contest agrees with the model" (seed: u64) {
 test "a random league with a tiebreak agrees with the model" (seed: u64) {
   var rng = random.new(seed)
   expect_agreement(random_league(edit rng))
+}
+
+test "with any measure, every answer agrees with the model" (seed: u64) {
+  var rng = random.new(seed)
+  measure = Measure.all[rng.below(Measure.all.size)]
+  expect_agreement(Model { ..random_contest(edit rng), measure })
+  expect_agreement(Model { ..random_league(edit rng), measure })
+  expect_agreement(Model { ..risky_contest(edit rng), measure })
 }
 
 test "a contest is refused when and as the model says, in whatever order it's listed" (seed: u64) {

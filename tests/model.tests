@@ -18,11 +18,27 @@ pub fn Rule.is_ahead<S: Score>(self, a: S, b: S) -> Bool {
   }
 }
 
+pub type Measure = last_figure | threes | reversed | remainder | extreme
+
+// Each agrees with some of the rules and not with others. The last two don't add up, so a score's
+// measure can't be found from those of its changes.
+pub fn Measure.of<S: Score>(self, score: S) -> Int {
+  first = score.figures()[0]
+  match self {
+    :last_figure => score.figures().reversed()[0]
+    :threes => first.floor_div(3)
+    :reversed => ~first
+    :remainder => first.floor_mod(4)
+    :extreme => if first > 0 { Int.max_value() } else { Int.min_value() }
+  }
+}
+
 pub data Model<E: Key + Ordered + Copy + Owned, S: Score> {
   changes: List<Change<E, S>>,
   rule: Rule,
   places: Int,
   ends: Moment?,
+  measure: Measure? = none,
 }
 
 pub fn Model.entrants(self) -> List<E> { Set.of(@changes.map(c => c.entrant)).keys().sorted() }
@@ -163,6 +179,10 @@ pub fn Model.winner(self) -> Winner<E>? {
   none
 }
 
+fn Model.measured(self, score: S) -> i128 {
+  if @measure is some(measure) { measure.of(score) } else { score.figures()[0] }
+}
+
 // Tries every entrant at every moment when they weren't leading.
 pub fn Model.largest_comeback(self) -> Comeback<E>? {
   var all = List<Comeback<E>>()
@@ -174,7 +194,7 @@ pub fn Model.largest_comeback(self) -> Comeback<E>? {
 
       later = @moments().filter(at => at > trailed_at and @rank(entrant, at) == 1)
       led_at = later.first() else continue
-      gap = i128(leader.score.figures()[0]) - i128(score.figures()[0])
+      gap = @measured(leader.score) - @measured(score)
       all.push(Comeback { entrant, deficit: u64(max(gap, -gap)), trailed_at, led_at })
     }
   }
