@@ -6,7 +6,7 @@ import ./board { Board }
 import ./career { Career }
 import ./chronicle { Chronicle }
 import ./comeback { Comeback, Comebacks, Position, are_positions, is_one_step, look_alike }
-import ./ledger { Id, Ledger, Posting, is_in_order, latest_score }
+import ./ledger { Id, Ledger, Posting, by_id, is_in_order, latest_score }
 import ./misuse
 import ./proofs/runs { runs_of_sorted }
 import ./ranks { Move, Rank }
@@ -36,12 +36,13 @@ pub fn play<E: Key + Ordered + Copy + Owned, S: Score>(
   is_ahead: fn(S, S) -> Bool,
   places: Rank,
   end: Moment,
+  measure: fn(S) -> Int,
 ) -> (Chronicle<E, S>, Comeback<Id>?) {
   proved require every posting in ledger.postings { posting.at <= end }
 
   claim follow(result.0.careers, ledger.entrants, ledger.postings, end)
   claim if is_ordering(is_ahead) { are_fresh(result.0.careers, is_ahead, places) }
-  claim if is_ordering(is_ahead) { is_largest_comeback(result.1, result.0.careers) }
+  claim if is_ordering(is_ahead) { is_largest_comeback(result.1, result.0.careers, measure) }
   claim if result.1 is some(comeback) { comeback.entrant < ledger.entrants.size }
 
   var contest = Contest<E, S> {
@@ -51,7 +52,7 @@ pub fn play<E: Key + Ordered + Copy + Owned, S: Score>(
   }
 
   proof contest.top.new_is_valid(is_ahead)
-  proof contest.comebacks.new_is_right(contest.chronicle.careers)
+  proof contest.comebacks.new_is_right(contest.chronicle.careers, measure)
   runs = ledger.postings.chunks_by(posting => posting.at)
   proof runs_of_sorted(ledger.postings, posting => posting.at)
   prove identical(runs.flat_map(run => run), ledger.postings)
@@ -64,12 +65,12 @@ pub fn play<E: Key + Ordered + Copy + Owned, S: Score>(
     )
     invariant every i in done..runs.size { contest.chronicle.latest < runs[i][0].at.micros() }
     invariant contest.top.places == places
-    invariant if is_ordering(is_ahead) { contest.is_right(is_ahead) }
+    invariant if is_ordering(is_ahead) { contest.is_right(is_ahead, measure) }
 
     at = postings[0].at
     proof run_is_one_moment(ledger.postings, postings, at)
     spec (before, played) = (contest.chronicle.careers, runs[..done].flat_map(run => run))
-    contest.advance(at, postings, is_ahead)
+    contest.advance(at, postings, is_ahead, measure)
     proof careers_follow_on(
       contest.chronicle.careers, before, ledger.entrants, played, postings, at, end,
     )
@@ -79,21 +80,27 @@ pub fn play<E: Key + Ordered + Copy + Owned, S: Score>(
   (take contest.chronicle, largest)
 }
 
-fn Contest.advance(edit self, at: Moment, postings: [Posting<S>], is_ahead: fn(S, S) -> Bool) {
+fn Contest.advance(
+  edit self,
+  at: Moment,
+  postings: [Posting<S>],
+  is_ahead: fn(S, S) -> Bool,
+  measure: fn(S) -> Int,
+) {
   proved require @chronicle.latest < at.micros()
     and every career in @chronicle.careers { at <= career.end() }
   proved require every posting in postings { posting.id < @chronicle.careers.size }
   proved require are_at_one_moment(postings, at)
-  proved require if is_ordering(is_ahead) { @is_right(is_ahead) }
+  proved require if is_ordering(is_ahead) { @is_right(is_ahead, measure) }
 
   claim @chronicle.latest == at.micros() and @top.places == old @top.places
   claim have_posted(@chronicle.careers, old @chronicle.careers, postings, at)
-  claim if (old self).is_right(is_ahead) { @is_right(is_ahead) }
+  claim if (old self).is_right(is_ahead, measure) { @is_right(is_ahead, measure) }
 
   moves = @top.update(postings, is_ahead)
   @chronicle.record(at, postings, moves)
 
-  proof if (old self).is_right(is_ahead) {
+  proof if (old self).is_right(is_ahead, measure) {
     careers_stay_fresh(
       @chronicle.careers,
       old @chronicle.careers,
@@ -108,11 +115,11 @@ fn Contest.advance(edit self, at: Moment, postings: [Posting<S>], is_ahead: fn(S
   prove every posting in postings { has_score(@chronicle.careers, posting.id, at) }
 
   leader = @top.leader() else misuse.comparator_is_not_an_ordering(is_ahead)
-  positions = positions_of(postings, moves, @chronicle.careers, at)
-  leading_points = position(@chronicle.careers, leader, at).points
+  positions = positions_of(postings, moves, @chronicle.careers, at, measure)
+  leading_points = position(@chronicle.careers, leader, at, measure).points
   @comebacks.record(at, positions, leading_points)
-  proof if (old self).is_right(is_ahead) {
-    careers_take_one_step(@chronicle.careers, old @chronicle.careers, postings, at)
+  proof if (old self).is_right(is_ahead, measure) {
+    careers_take_one_step(@chronicle.careers, old @chronicle.careers, postings, at, measure)
     positions_are_complete(
       positions,
       @chronicle.careers,
@@ -120,8 +127,9 @@ fn Contest.advance(edit self, at: Moment, postings: [Posting<S>], is_ahead: fn(S
       postings,
       moves,
       at,
+      measure,
     )
-    first_leader_has_the_leading_points(@chronicle.careers, leader, at)
+    first_leader_has_the_leading_points(@chronicle.careers, leader, at, measure)
     @comebacks.stays_right(
       old @comebacks,
       @chronicle.careers,
@@ -129,6 +137,7 @@ fn Contest.advance(edit self, at: Moment, postings: [Posting<S>], is_ahead: fn(S
       at,
       positions,
       leading_points,
+      measure,
     )
   }
 }
@@ -139,22 +148,29 @@ fn positions_of<E, S: Score>(
   moves: [Move],
   careers: [Career<E, S>],
   at: Moment,
+  measure: fn(S) -> Int,
 ) -> List<Position> {
   proved require every posting in postings { has_score(careers, posting.id, at) }
   proved require every move in moves { has_score(careers, move.id, at) }
 
-  claim are_positions_of(result, postings, moves, careers, at)
+  claim are_positions_of(result, postings, moves, careers, at, measure)
 
   involved = postings.map(posting => posting.id) + moves.map(move => move.id)
-  involved.map(id => position(careers, id, at))
+  involved.map(id => position(careers, id, at, measure))
 }
 
-fn position<E, S: Score>(careers: [Career<E, S>], id: Id, at: Moment) -> Position {
+fn position<E, S: Score>(
+  careers: [Career<E, S>],
+  id: Id,
+  at: Moment,
+  measure: fn(S) -> Int,
+) -> Position {
   proved require has_score(careers, id, at)
 
-  claim result.id == id and is_position(result, careers, at)
+  claim result.id == id and is_position(result, careers, at, measure)
 
-  score = careers[id].score_at(at) else never
+  career = by_id(careers, id)
+  score = career.score_at(at) else panic("an entrant who scored or moved has a score")
   points = score.figures().first() else misuse.figures_are_missing<S>()
-  Position { id, points, is_leading: careers[id].rank_at(at) == 1 }
+  Position { id, points, is_leading: career.rank_at(at) == 1 }
 }

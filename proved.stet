@@ -8,9 +8,10 @@ import sorted
 import ./ledger { effects_at, problem, score_after }
 import ./misuse
 import ./queue
+import ./spec/comebacks { names_largest_comeback }
 import ./spec/history { are_careers_of, are_fresh, are_standings, scores_at }
 import ./spec/ranking { count_ahead, is_ordering }
-import ./standings { Career, Change, Effect, History, Rank, Refused, Score, Standing }
+import ./standings { Career, Change, Effect, History, Rank, Refused, Score, Standing, first_figure }
 
 // The standings at any moment equal a fresh ranking of all the changes up to then.
 pub fn standings_are_a_fresh_ranking<E: Key + Ordered + Copy + Owned, S: Score>(
@@ -18,6 +19,7 @@ pub fn standings_are_a_fresh_ranking<E: Key + Ordered + Copy + Owned, S: Score>(
   is_ahead: fn(S, S) -> Bool,
   places: Rank,
   ends: Moment?,
+  measure: fn(S) -> Int,
   at: Moment,
 ) -> List<Standing<E, S>> fails Refused<E> {
   claim if succeeds {
@@ -43,7 +45,7 @@ pub fn standings_are_a_fresh_ranking<E: Key + Ordered + Copy + Owned, S: Score>(
     }
   }
 
-  history = History.of(changes, is_ahead, places, ends)
+  history = History.of(changes, is_ahead, places, ends, measure)
   proof careers_count_entrants(history.careers, changes, at, is_ahead)
   history.standings_at(at)
 }
@@ -80,6 +82,7 @@ pub fn tied_leaders_share_the_spell<E: Key + Ordered + Copy + Owned, S: Score>(
   is_ahead: fn(S, S) -> Bool,
   places: Rank,
   ends: Moment?,
+  measure: fn(S) -> Int,
   at: Moment,
 ) -> History<E, S> fails Refused<E> {
   claim if succeeds and is_ordering(is_ahead) {
@@ -89,7 +92,7 @@ pub fn tied_leaders_share_the_spell<E: Key + Ordered + Copy + Owned, S: Score>(
     }
   }
 
-  history = History.of(changes, is_ahead, places, ends)
+  history = History.of(changes, is_ahead, places, ends, measure)
   proof if is_ordering(is_ahead) {
     leaders_are_the_unbeaten(history.careers, changes, at, is_ahead, places)
   }
@@ -117,6 +120,7 @@ pub fn points_add_up<E: Key + Ordered + Copy + Owned>(
   is_ahead: fn(Int, Int) -> Bool,
   places: Rank,
   ends: Moment?,
+  measure: fn(Int) -> Int,
   at: Moment,
 ) -> History<E, Int> fails Refused<E> {
   proved require every change in changes { change.effect is :add(_) }
@@ -127,7 +131,7 @@ pub fn points_add_up<E: Key + Ordered + Copy + Owned>(
     }
   }
 
-  history = History.of(changes, is_ahead, places, ends)
+  history = History.of(changes, is_ahead, places, ends, measure)
   prove every career in history.careers {
     is_plain_sum(
       score_after(changes, career.entrant, at.micros()),
@@ -156,6 +160,20 @@ spec fn points(effect: Effect<Int>) -> Int {
   if effect is :add(amount) { amount } else { 0 }
 }
 
+// Without a measure, the largest comeback is measured in the first figure.
+pub fn the_usual_measure_is_the_first_figure<E: Key + Ordered + Copy + Owned, S: Score>(
+  changes: [Change<E, S>],
+  is_ahead: fn(S, S) -> Bool,
+  places: Rank,
+  ends: Moment?,
+) -> History<E, S> fails Refused<E> {
+  claim if succeeds and is_ordering(is_ahead) {
+    names_largest_comeback(result.largest_comeback, result.careers, first_figure)
+  }
+
+  History.of(changes, is_ahead, places, ends)
+}
+
 pub type Answer<E: Key + Ordered + Copy + Owned, S: Score> =
   | accepted(History<E, S>)
   | refused(Refused<E>)
@@ -165,8 +183,11 @@ fn answer<E: Key + Ordered + Copy + Owned, S: Score>(
   is_ahead: fn(S, S) -> Bool,
   places: Rank,
   ends: Moment?,
+  measure: fn(S) -> Int,
 ) -> Answer<E, S> {
-  :accepted(History.of(changes, is_ahead, places, ends) catch refused { return :refused(refused) })
+  :accepted(History.of(changes, is_ahead, places, ends, measure) catch refused {
+    return :refused(refused)
+  })
 }
 
 // Listing the changes in another order gives the very same history, or the very same refusal.
@@ -176,13 +197,17 @@ pub fn order_of_changes_is_ignored<E: Key + Ordered + Copy + Owned, S: Score>(
   is_ahead: fn(S, S) -> Bool,
   places: Rank,
   ends: Moment?,
+  measure: fn(S) -> Int,
 ) -> (Answer<E, S>, Answer<E, S>) {
   proved require is_permutation(changes, reordered)
 
   claim identical(result.0, result.1)
 
   proof ledger.only_one_settlement(changes, reordered)
-  (answer(changes, is_ahead, places, ends), answer(reordered, is_ahead, places, ends))
+  (
+    answer(changes, is_ahead, places, ends, measure),
+    answer(reordered, is_ahead, places, ends, measure),
+  )
 }
 
 // Working out a history ends, and it doesn't panic unless the package is misused.
@@ -191,6 +216,7 @@ pub fn only_misuse_panics<E: Key + Ordered + Copy + Owned, S: Score>(
   is_ahead: fn(S, S) -> Bool,
   places: Rank,
   ends: Moment?,
+  measure: fn(S) -> Int,
 ) -> History<E, S> fails Refused<E> {
   claim terminates
   claim never panics except [
@@ -202,5 +228,5 @@ pub fn only_misuse_panics<E: Key + Ordered + Copy + Owned, S: Score>(
     sorted.SortedMap.count_one_more,
   ]
 
-  History.of(changes, is_ahead, places, ends)
+  History.of(changes, is_ahead, places, ends, measure)
 }

@@ -98,10 +98,10 @@ pub fn History.of(
   // At every moment, each entrant's rank is what a fresh ranking of those scores would give.
   claim if succeeds and is_ordering(is_ahead) { are_fresh(result.careers, is_ahead, places) }
 
-  // The comeback is from a deficit that really stood, by someone who led later, and none was
-  // larger.
+  // The comeback is from a deficit that really stood in that measure, by someone who led later, and
+  // none was larger.
   claim if succeeds and is_ordering(is_ahead) {
-    names_largest_comeback(result.largest_comeback, result.careers)
+    names_largest_comeback(result.largest_comeback, result.careers, measure)
   }
 
   // The final spells run to the end that's given, or else to the last change.
@@ -118,11 +118,13 @@ pub fn History.of(
     is_first_problem(refused, changes) or is_last_and_late(refused, changes, ends)
   }
 
-  History.replay(ledger.settle(changes), is_ahead, places, ends)
+  History.replay(ledger.settle(changes), is_ahead, places, ends, measure)
 }
 
 // The measure of deficits, unless the caller gives another.
 pub fn first_figure<S: Score>(score: S) -> Int {
+  claim result == score.figures()[0]
+
   score.figures().first() else misuse.figures_are_missing<S>()
 }
 
@@ -132,6 +134,7 @@ fn History.replay(
   is_ahead: fn(S, S) -> Bool,
   places: Rank,
   ends: Moment?,
+  measure: fn(S) -> Int,
 ) -> History<E, S> fails Refused<E> {
   claim if succeeds and settled.postings.last() is some(last) {
     follow(result.careers, settled.entrants, settled.postings, ends else last.at)
@@ -140,7 +143,7 @@ fn History.replay(
   claim if succeeds and settled.postings.size == 0 { result.careers.size == 0 }
   claim if succeeds and is_ordering(is_ahead) { are_fresh(result.careers, is_ahead, places) }
   claim if succeeds and is_ordering(is_ahead) {
-    names_largest_comeback(result.largest_comeback, result.careers)
+    names_largest_comeback(result.largest_comeback, result.careers, measure)
   }
 
   claim fails == (settled.postings.last() is some(last) and is_late(last.at, ends))
@@ -157,7 +160,7 @@ fn History.replay(
     fail Refused { at: last.at, entrant: by_id(settled.entrants, last.id), reason: :after_end }
   }
 
-  (record, largest) = contest.play(settled, is_ahead, places, end)
+  (record, largest) = contest.play(settled, is_ahead, places, end, measure)
   largest_comeback = largest.map(found => Comeback<E> {
     entrant: by_id(settled.entrants, found.entrant),
     deficit: found.deficit,

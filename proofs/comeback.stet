@@ -93,10 +93,17 @@ spec fn is_as_large(largest: Comeback<Id>?, other: Comeback<Id>?) -> Bool {
 }
 
 // The entrant trailed at this moment, and hasn't led since.
-spec fn is_open<E, S: Score>(careers: [Career<E, S>], id: Int, at: Moment) -> Bool {
-  0 <= id < careers.size and deficit_at(careers, id, at) is not none and every later: Moment {
-    if later >= at { not careers[id].leads_at(later) }
-  }
+spec fn is_open<E, S: Score>(
+  careers: [Career<E, S>],
+  id: Int,
+  at: Moment,
+  measure: fn(S) -> Int,
+) -> Bool {
+  0 <= id < careers.size
+    and deficit_at(careers, id, at, measure) is not none
+    and every later: Moment {
+      if later >= at { not careers[id].leads_at(later) }
+    }
 }
 
 // It's the worst of the entrant's open deficits before a time, in microseconds.
@@ -105,18 +112,19 @@ spec fn is_worst<E, S: Score>(
   careers: [Career<E, S>],
   id: Int,
   until: Int,
+  measure: fn(S) -> Int,
 ) -> Bool {
   (if worst is some(deficit) {
     deficit.at.micros() < until
-      and is_open(careers, id, deficit.at)
-      and deficit_at(careers, id, deficit.at) == deficit.size
+      and is_open(careers, id, deficit.at, measure)
+      and deficit_at(careers, id, deficit.at, measure) == deficit.size
   } else {
     true
   })
     and every at: Moment {
       if at.micros() < until
-          and is_open(careers, id, at)
-          and deficit_at(careers, id, at) is some(size) {
+          and is_open(careers, id, at, measure)
+          and deficit_at(careers, id, at, measure) is some(size) {
         is_as_bad(worst, size, at)
       }
     }
@@ -127,46 +135,60 @@ spec fn is_chase_right<E, S: Score>(
   readings: [Reading],
   careers: [Career<E, S>],
   id: Int,
+  measure: fn(S) -> Int,
 ) -> Bool {
   if not 0 <= id < careers.size { return false }
   stretch = chase.stretch
-    else return chase.worst is none and every at: Moment { not is_open(careers, id, at) }
+    else return chase.worst is none and every at: Moment { not is_open(careers, id, at, measure) }
   (any reading in readings { reading.at == stretch.since })
-    and is_worst(chase.worst, careers, id, stretch.since.micros())
+    and is_worst(chase.worst, careers, id, stretch.since.micros(), measure)
     and every at: Moment {
       if at >= stretch.since {
-        points_at(careers[id], at) == stretch.points and not careers[id].leads_at(at)
+        points_at(careers[id], at, measure) == stretch.points and not careers[id].leads_at(at)
       }
     }
 }
 
 // Each reading has the leader's points, which stay the same until the next.
-spec fn are_readings_right<E, S: Score>(readings: [Reading], careers: [Career<E, S>]) -> Bool {
-  (every reading in readings { leading_points_at(careers, reading.at) == reading.value })
+spec fn are_readings_right<E, S: Score>(
+  readings: [Reading],
+  careers: [Career<E, S>],
+  measure: fn(S) -> Int,
+) -> Bool {
+  (every reading in readings {
+    leading_points_at(careers, reading.at, measure) == reading.value
+  })
     and every at: Moment {
       every earlier in readings {
         if earlier.at <= at {
           any reading in readings {
-            earlier.at <= reading.at <= at and leading_points_at(careers, at) == reading.value
+            earlier.at <= reading.at <= at
+              and leading_points_at(careers, at, measure) == reading.value
           }
         }
       }
     }
 }
 
-spec fn is_always_led<E, S: Score>(careers: [Career<E, S>]) -> Bool {
+spec fn is_always_led<E, S: Score>(careers: [Career<E, S>], measure: fn(S) -> Int) -> Bool {
   every at: Moment {
     every career in careers {
-      points_at(career, at) is none or leading_points_at(careers, at) is not none
+      points_at(career, at, measure) is none or leading_points_at(careers, at, measure) is not none
     }
   }
 }
 
-pub spec fn Comebacks.is_right<E, S: Score>(self, careers: [Career<E, S>]) -> Bool {
-  are_readings_right(@highs.readings, careers)
-    and is_always_led(careers)
-    and (every id, chase in @chases { is_chase_right(chase, @highs.readings, careers, id) })
-    and is_largest_comeback(@largest, careers)
+pub spec fn Comebacks.is_right<E, S: Score>(
+  self,
+  careers: [Career<E, S>],
+  measure: fn(S) -> Int,
+) -> Bool {
+  are_readings_right(@highs.readings, careers, measure)
+    and is_always_led(careers, measure)
+    and (every id, chase in @chases {
+      is_chase_right(chase, @highs.readings, careers, id, measure)
+    })
+    and is_largest_comeback(@largest, careers, measure)
 }
 
 // Two moments of two sets of careers have the same points and the same leaders.
@@ -175,11 +197,12 @@ pub spec fn look_alike<E, S: Score>(
   at_a: Moment,
   b: [Career<E, S>],
   at_b: Moment,
+  measure: fn(S) -> Int,
 ) -> Bool {
   a.size == b.size
-    and leading_points_at(a, at_a) == leading_points_at(b, at_b)
+    and leading_points_at(a, at_a, measure) == leading_points_at(b, at_b, measure)
     and every id, career in a {
-      points_at(career, at_a) == points_at(b[id], at_b)
+      points_at(career, at_a, measure) == points_at(b[id], at_b, measure)
         and career.leads_at(at_a) == b[id].leads_at(at_b)
     }
 }
@@ -189,19 +212,21 @@ pub spec fn is_one_step<E, S: Score>(
   careers: [Career<E, S>],
   before: [Career<E, S>],
   at: Moment,
+  measure: fn(S) -> Int,
 ) -> Bool {
   careers.size == before.size
     and (every moment: Moment {
-      if moment < at { look_alike(careers, moment, before, moment) }
+      if moment < at { look_alike(careers, moment, before, moment, measure) }
     })
     and (every moment: Moment {
-      if moment >= at { look_alike(careers, moment, careers, at) }
+      if moment >= at { look_alike(careers, moment, careers, at, measure) }
     })
     and (every moment: Moment {
-      if moment >= at { look_alike(before, moment, before, at - 1us) }
+      if moment >= at { look_alike(before, moment, before, at - 1us, measure) }
     })
-    and (at - 1us < at
-      or every career in before { points_at(career, at) is none and not career.leads_at(at) })
+    and (at - 1us < at or every career in before {
+      points_at(career, at, measure) is none and not career.leads_at(at)
+    })
 }
 
 // The positions are right, and include everyone whose points or lead changed.
@@ -210,27 +235,32 @@ pub spec fn are_positions<E, S: Score>(
   careers: [Career<E, S>],
   before: [Career<E, S>],
   at: Moment,
+  measure: fn(S) -> Int,
 ) -> Bool {
   careers.size == before.size
     and (every position in positions {
       position.id < careers.size
-        and points_at(careers[position.id], at) == position.points
+        and points_at(careers[position.id], at, measure) == position.points
         and careers[position.id].leads_at(at) == position.is_leading
     })
     and every id, career in careers {
       (any position in positions { position.id == id })
-        or (points_at(career, at) == points_at(before[id], at)
+        or (points_at(career, at, measure) == points_at(before[id], at, measure)
           and career.leads_at(at) == before[id].leads_at(at))
     }
 }
 
-pub proof fn Comebacks.new_is_right<E, S: Score>(self, careers: [Career<E, S>]) {
+pub proof fn Comebacks.new_is_right<E, S: Score>(
+  self,
+  careers: [Career<E, S>],
+  measure: fn(S) -> Int,
+) {
   require @is_new(), careers.size == @entrants()
   require every career in careers {
     every at: Moment { career.score_at(at) is none }
   }
 
-  claim @is_right(careers)
+  claim @is_right(careers, measure)
 }
 
 pub proof fn Comebacks.stays_right<E, S: Score>(
@@ -241,30 +271,43 @@ pub proof fn Comebacks.stays_right<E, S: Score>(
   at: Moment,
   positions: [Position],
   leading_points: Int,
+  measure: fn(S) -> Int,
 ) {
-  require was.is_right(before), was.latest < at.micros(), was.entrants() == careers.size
+  require was.is_right(before, measure), was.latest < at.micros(), was.entrants() == careers.size
   require @has_recorded(was, at, positions, leading_points)
-  require is_one_step(careers, before, at), are_positions(positions, careers, before, at)
-  require leading_points_at(careers, at) == leading_points
+  require is_one_step(careers, before, at, measure),
+    are_positions(positions, careers, before, at, measure)
+  require leading_points_at(careers, at, measure) == leading_points
 
-  claim @is_right(careers)
+  claim @is_right(careers, measure)
 
-  readings_stay_right(@highs.readings, was.highs.readings, careers, before, at)
-  prove every id in 0..careers.size { is_worst(was.worst_of(id), before, id, at.micros()) } by {
-    was.worst_is_found(before, id, at)
+  readings_stay_right(@highs.readings, was.highs.readings, careers, before, at, measure)
+  prove every id in 0..careers.size {
+    is_worst(was.worst_of(id), before, id, at.micros(), measure)
+  } by {
+    was.worst_is_found(before, id, at, measure)
   }
 
   prove every id in 0..careers.size {
-    is_chase_right(@chases[id], @highs.readings, careers, id)
+    is_chase_right(@chases[id], @highs.readings, careers, id, measure)
   } by {
     if positions.first_where(position => position.id == id) is some(position) {
-      new_chase_is_right(position, was.worst_of(id), @highs.readings, careers, before, at)
+      new_chase_is_right(position, was.worst_of(id), @highs.readings, careers, before, at, measure)
     } else {
-      idle_chase_is_right(@chases[id], @highs.readings, was.highs.readings, careers, before, id, at)
+      idle_chase_is_right(
+        @chases[id],
+        @highs.readings,
+        was.highs.readings,
+        careers,
+        before,
+        id,
+        at,
+        measure,
+      )
     }
   }
 
-  largest_stays_right(@largest, was, careers, before, at, positions)
+  largest_stays_right(@largest, was, careers, before, at, positions, measure)
 }
 
 proof fn readings_stay_right<E, S: Score>(
@@ -273,23 +316,30 @@ proof fn readings_stay_right<E, S: Score>(
   careers: [Career<E, S>],
   before: [Career<E, S>],
   at: Moment,
+  measure: fn(S) -> Int,
 ) {
-  require is_one_step(careers, before, at), are_readings_right(earlier, before)
+  require is_one_step(careers, before, at, measure), are_readings_right(earlier, before, measure)
   require earlier.is_prefix_of(readings),
     readings.size == earlier.size + 1,
     every reading in earlier { reading.at < at }
   require readings[earlier.size].at == at,
-    leading_points_at(careers, at) == readings[earlier.size].value
+    leading_points_at(careers, at, measure) == readings[earlier.size].value
 
-  claim are_readings_right(readings, careers)
+  claim are_readings_right(readings, careers, measure)
 }
 
-proof fn Comebacks.worst_is_found<E, S: Score>(self, careers: [Career<E, S>], id: Int, at: Moment) {
+proof fn Comebacks.worst_is_found<E, S: Score>(
+  self,
+  careers: [Career<E, S>],
+  id: Int,
+  at: Moment,
+  measure: fn(S) -> Int,
+) {
   require 0 <= id < @chases.size, @latest < at.micros()
-  require are_readings_right(@highs.readings, careers),
-    is_chase_right(@chases[id], @highs.readings, careers, id)
+  require are_readings_right(@highs.readings, careers, measure),
+    is_chase_right(@chases[id], @highs.readings, careers, id, measure)
 
-  claim is_worst(@worst_of(id), careers, id, at.micros())
+  claim is_worst(@worst_of(id), careers, id, at.micros(), measure)
 }
 
 // A step leaves the earlier deficits as they were, and closes them only if the entrant now leads.
@@ -298,25 +348,27 @@ proof fn open_deficits_after<E, S: Score>(
   before: [Career<E, S>],
   id: Int,
   at: Moment,
+  measure: fn(S) -> Int,
 ) {
-  require is_one_step(careers, before, at), 0 <= id < careers.size
+  require is_one_step(careers, before, at, measure), 0 <= id < careers.size
 
   claim every moment: Moment {
     if moment < at {
-      deficit_at(careers, id, moment) == deficit_at(before, id, moment)
+      deficit_at(careers, id, moment, measure) == deficit_at(before, id, moment, measure)
     }
   }
 
   claim every moment: Moment {
     if moment < at {
-      is_open(careers, id, moment) == (is_open(before, id, moment) and not careers[id].leads_at(at))
+      is_open(careers, id, moment, measure)
+        == (is_open(before, id, moment, measure) and not careers[id].leads_at(at))
     }
   }
 
   claim every moment: Moment {
     if moment >= at {
       careers[id].leads_at(moment) == careers[id].leads_at(at)
-        and points_at(careers[id], moment) == points_at(careers[id], at)
+        and points_at(careers[id], moment, measure) == points_at(careers[id], at, measure)
     }
   }
 }
@@ -328,17 +380,18 @@ proof fn new_chase_is_right<E, S: Score>(
   careers: [Career<E, S>],
   before: [Career<E, S>],
   at: Moment,
+  measure: fn(S) -> Int,
 ) {
-  require is_one_step(careers, before, at),
+  require is_one_step(careers, before, at, measure),
     position.id < careers.size,
     any reading in readings { reading.at == at }
-  require is_worst(worst, before, position.id, at.micros())
-  require points_at(careers[position.id], at) == position.points,
+  require is_worst(worst, before, position.id, at.micros(), measure)
+  require points_at(careers[position.id], at, measure) == position.points,
     careers[position.id].leads_at(at) == position.is_leading
 
-  claim is_chase_right(chase_from(position, at, worst), readings, careers, position.id)
+  claim is_chase_right(chase_from(position, at, worst), readings, careers, position.id, measure)
 
-  open_deficits_after(careers, before, position.id, at)
+  open_deficits_after(careers, before, position.id, at, measure)
 }
 
 proof fn idle_chase_is_right<E, S: Score>(
@@ -349,18 +402,19 @@ proof fn idle_chase_is_right<E, S: Score>(
   before: [Career<E, S>],
   id: Int,
   at: Moment,
+  measure: fn(S) -> Int,
 ) {
-  require is_one_step(careers, before, at),
+  require is_one_step(careers, before, at, measure),
     0 <= id < careers.size,
-    is_chase_right(chase, earlier, before, id),
-    is_always_led(before)
+    is_chase_right(chase, earlier, before, id, measure),
+    is_always_led(before, measure)
   require earlier.is_prefix_of(readings), every reading in earlier { reading.at < at }
-  require points_at(careers[id], at) == points_at(before[id], at),
+  require points_at(careers[id], at, measure) == points_at(before[id], at, measure),
     careers[id].leads_at(at) == before[id].leads_at(at)
 
-  claim is_chase_right(chase, readings, careers, id)
+  claim is_chase_right(chase, readings, careers, id, measure)
 
-  open_deficits_after(careers, before, id, at)
+  open_deficits_after(careers, before, id, at, measure)
 }
 
 proof fn largest_stays_right<E, S: Score>(
@@ -370,20 +424,24 @@ proof fn largest_stays_right<E, S: Score>(
   before: [Career<E, S>],
   at: Moment,
   positions: [Position],
+  measure: fn(S) -> Int,
 ) {
-  require is_one_step(careers, before, at),
-    are_positions(positions, careers, before, at),
+  require is_one_step(careers, before, at, measure),
+    are_positions(positions, careers, before, at, measure),
     was.latest < at.micros()
-  require is_largest_comeback(was.largest, before), has_offered(largest, was, at, positions)
-  require every id in 0..careers.size { is_worst(was.worst_of(id), before, id, at.micros()) }
+  require is_largest_comeback(was.largest, before, measure),
+    has_offered(largest, was, at, positions)
+  require every id in 0..careers.size {
+    is_worst(was.worst_of(id), before, id, at.micros(), measure)
+  }
 
-  claim is_largest_comeback(largest, careers)
+  claim is_largest_comeback(largest, careers, measure)
 
-  if largest is some(found) { comeback_after(found, careers, before, at) }
+  if largest is some(found) { comeback_after(found, careers, before, at, measure) }
   prove every other: Comeback<Id> {
-    if is_comeback(other, careers) { is_as_large(largest, other) }
+    if is_comeback(other, careers, measure) { is_as_large(largest, other) }
   } by {
-    comeback_after(other, careers, before, at)
+    comeback_after(other, careers, before, at, measure)
     if other.led_at == at {
       prove is_as_bad(was.worst_of(other.entrant), other.deficit, other.trailed_at)
     }
@@ -396,21 +454,24 @@ proof fn comeback_after<E, S: Score>(
   careers: [Career<E, S>],
   before: [Career<E, S>],
   at: Moment,
+  measure: fn(S) -> Int,
 ) {
-  require is_one_step(careers, before, at)
+  require is_one_step(careers, before, at, measure)
 
   claim if comeback.led_at < at {
-    is_comeback(comeback, careers) == is_comeback(comeback, before)
+    is_comeback(comeback, careers, measure) == is_comeback(comeback, before, measure)
   }
 
-  claim if comeback.led_at > at { not is_comeback(comeback, careers) }
+  claim if comeback.led_at > at { not is_comeback(comeback, careers, measure) }
   claim if comeback.led_at == at {
-    is_comeback(comeback, careers)
+    is_comeback(comeback, careers, measure)
       == (comeback.trailed_at < at
-        and is_open(before, comeback.entrant, comeback.trailed_at)
-        and deficit_at(before, comeback.entrant, comeback.trailed_at) == comeback.deficit
+        and is_open(before, comeback.entrant, comeback.trailed_at, measure)
+        and deficit_at(before, comeback.entrant, comeback.trailed_at, measure) == comeback.deficit
         and careers[comeback.entrant].leads_at(at))
   }
 
-  if comeback.entrant < careers.size { open_deficits_after(careers, before, comeback.entrant, at) }
+  if comeback.entrant < careers.size {
+    open_deficits_after(careers, before, comeback.entrant, at, measure)
+  }
 }

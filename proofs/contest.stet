@@ -2,10 +2,10 @@
 
 part of contest
 
-spec fn Contest.is_right(self, is_ahead: fn(S, S) -> Bool) -> Bool {
+spec fn Contest.is_right(self, is_ahead: fn(S, S) -> Bool, measure: fn(S) -> Int) -> Bool {
   @top.is_valid(is_ahead)
     and are_fresh(@chronicle.careers, is_ahead, @top.places)
-    and @comebacks.is_right(@chronicle.careers)
+    and @comebacks.is_right(@chronicle.careers, measure)
 }
 
 // There's a career for each entrant, which has the scores that were posted.
@@ -48,9 +48,14 @@ spec fn has_score<E, S: Copy + Owned>(careers: [Career<E, S>], id: Id, at: Momen
   id < careers.size and careers[id].score_at(at) is not none
 }
 
-spec fn is_position<E, S: Score>(found: Position, careers: [Career<E, S>], at: Moment) -> Bool {
+spec fn is_position<E, S: Score>(
+  found: Position,
+  careers: [Career<E, S>],
+  at: Moment,
+  measure: fn(S) -> Int,
+) -> Bool {
   found.id < careers.size
-    and points_at(careers[found.id], at) == found.points
+    and points_at(careers[found.id], at, measure) == found.points
     and careers[found.id].leads_at(at) == found.is_leading
 }
 
@@ -60,8 +65,9 @@ spec fn are_positions_of<E, S: Score>(
   moves: [Move],
   careers: [Career<E, S>],
   at: Moment,
+  measure: fn(S) -> Int,
 ) -> Bool {
-  (every found in positions { is_position(found, careers, at) })
+  (every found in positions { is_position(found, careers, at, measure) })
     and (every posting in postings {
       any found in positions { found.id == posting.id }
     })
@@ -163,23 +169,24 @@ proof fn careers_take_one_step<E: Key, S: Score>(
   before: [Career<E, S>],
   postings: [Posting<S>],
   at: Moment,
+  measure: fn(S) -> Int,
 ) {
   require have_posted(careers, before, postings, at)
 
-  claim is_one_step(careers, before, at)
+  claim is_one_step(careers, before, at, measure)
 
   prove every moment: Moment {
-    if moment < at { look_alike(careers, moment, before, moment) }
+    if moment < at { look_alike(careers, moment, before, moment, measure) }
   } by {
-    same_standings_look_alike(careers, moment, before, moment)
+    same_standings_look_alike(careers, moment, before, moment, measure)
   }
 
   prove every moment: Moment {
-    if moment >= at { look_alike(careers, moment, careers, at) }
+    if moment >= at { look_alike(careers, moment, careers, at, measure) }
   }
 
   prove every moment: Moment {
-    if moment >= at { look_alike(before, moment, before, at - 1us) }
+    if moment >= at { look_alike(before, moment, before, at - 1us, measure) }
   } by {
     prove every career in before {
       identical(career.score_at(moment), career.score_at(at - 1us))
@@ -193,6 +200,7 @@ proof fn same_standings_look_alike<E, S: Score>(
   at_a: Moment,
   b: [Career<E, S>],
   at_b: Moment,
+  measure: fn(S) -> Int,
 ) {
   require a.size == b.size
   require every id, career in a {
@@ -200,21 +208,24 @@ proof fn same_standings_look_alike<E, S: Score>(
       and career.rank_at(at_a) == b[id].rank_at(at_b)
   }
 
-  claim look_alike(a, at_a, b, at_b)
+  claim look_alike(a, at_a, b, at_b, measure)
 
-  prove every id, career in a { points_at(career, at_a) == points_at(b[id], at_b) }
+  prove every id, career in a {
+    points_at(career, at_a, measure) == points_at(b[id], at_b, measure)
+  }
 }
 
 proof fn first_leader_has_the_leading_points<E, S: Score>(
   careers: [Career<E, S>],
   leader: Id,
   at: Moment,
+  measure: fn(S) -> Int,
 ) {
   require leader < careers.size,
     careers[leader].leads_at(at),
     every other in 0..leader { not careers[other].leads_at(at) }
 
-  claim leading_points_at(careers, at) == points_at(careers[leader], at)
+  claim leading_points_at(careers, at, measure) == points_at(careers[leader], at, measure)
 }
 
 proof fn positions_are_complete<E: Key, S: Score>(
@@ -224,9 +235,10 @@ proof fn positions_are_complete<E: Key, S: Score>(
   postings: [Posting<S>],
   moves: [Move],
   at: Moment,
+  measure: fn(S) -> Int,
 ) {
-  require are_positions_of(positions, postings, moves, careers, at)
+  require are_positions_of(positions, postings, moves, careers, at, measure)
   require have_posted(careers, before, postings, at), have_only_moved(careers, before, moves, at)
 
-  claim are_positions(positions, careers, before, at)
+  claim are_positions(positions, careers, before, at, measure)
 }

@@ -5,32 +5,49 @@ import ../comeback { Comeback }
 import ../ledger { Id }
 import ../score { Score }
 
-// The first figure of an entrant's score.
-pub spec fn points_at<E, S: Score>(career: Career<E, S>, at: Moment) -> Int? {
+// An entrant's points are the measure of their whole score.
+pub spec fn points_at<E, S: Score>(
+  career: Career<E, S>,
+  at: Moment,
+  measure: fn(S) -> Int,
+) -> Int? {
   opaque
 
-  score = try career.score_at(at)
-  score.figures().get(0) else 0
+  measure(try career.score_at(at))
 }
 
 // The points of the first of the entrants who are on top.
-pub spec fn leading_points_at<E, S: Score>(careers: [Career<E, S>], at: Moment) -> Int? {
+pub spec fn leading_points_at<E, S: Score>(
+  careers: [Career<E, S>],
+  at: Moment,
+  measure: fn(S) -> Int,
+) -> Int? {
   opaque
 
-  points_at(careers[try careers.find_where(career => career.leads_at(at))], at)
+  points_at(careers[try careers.find_where(career => career.leads_at(at))], at, measure)
 }
 
 // How far an entrant is from the leader. It's none if they lead, or haven't started.
-pub spec fn deficit_at<E, S: Score>(careers: [Career<E, S>], id: Int, at: Moment) -> Int? {
+pub spec fn deficit_at<E, S: Score>(
+  careers: [Career<E, S>],
+  id: Int,
+  at: Moment,
+  measure: fn(S) -> Int,
+) -> Int? {
   if not 0 <= id < careers.size or careers[id].leads_at(at) { return none }
-  (own, leading) = (try points_at(careers[id], at), try leading_points_at(careers, at))
+  (own, leading) =
+    (try points_at(careers[id], at, measure), try leading_points_at(careers, at, measure))
   max(leading - own, own - leading)
 }
 
 // The entrant really had that deficit, and next led when the comeback says.
-pub spec fn is_comeback<E, S: Score>(comeback: Comeback<Id>, careers: [Career<E, S>]) -> Bool {
+pub spec fn is_comeback<E, S: Score>(
+  comeback: Comeback<Id>,
+  careers: [Career<E, S>],
+  measure: fn(S) -> Int,
+) -> Bool {
   comeback.entrant < careers.size
-    and deficit_at(careers, comeback.entrant, comeback.trailed_at) == comeback.deficit
+    and deficit_at(careers, comeback.entrant, comeback.trailed_at, measure) == comeback.deficit
     and comeback.trailed_at < comeback.led_at
     and careers[comeback.entrant].leads_at(comeback.led_at)
     and every at: Moment {
@@ -42,8 +59,9 @@ pub spec fn is_comeback<E, S: Score>(comeback: Comeback<Id>, careers: [Career<E,
 pub spec fn names_largest_comeback<E: Key, S: Score>(
   largest: Comeback<E>?,
   careers: [Career<E, S>],
+  measure: fn(S) -> Int,
 ) -> Bool {
-  found = largest else return is_largest_comeback(none, careers)
+  found = largest else return is_largest_comeback(none, careers, measure)
   any id, career in careers {
     career.entrant == found.entrant
       and is_largest_comeback(
@@ -54,6 +72,7 @@ pub spec fn names_largest_comeback<E: Key, S: Score>(
           led_at: found.led_at,
         },
         careers,
+        measure,
       )
   }
 }
@@ -62,10 +81,13 @@ pub spec fn names_largest_comeback<E: Key, S: Score>(
 pub spec fn is_largest_comeback<E, S: Score>(
   largest: Comeback<Id>?,
   careers: [Career<E, S>],
+  measure: fn(S) -> Int,
 ) -> Bool {
-  (if largest is some(found) { is_comeback(found, careers) } else { true })
+  (if largest is some(found) { is_comeback(found, careers, measure) } else { true })
     and every other: Comeback<Id> {
-      if is_comeback(other, careers) { largest is some(found) and is_no_worse(found, other) }
+      if is_comeback(other, careers, measure) {
+        largest is some(found) and is_no_worse(found, other)
+      }
     }
 }
 
