@@ -1,10 +1,7 @@
 # Notes
 
 ## Open questions
-- **What's a deficit if the comparator doesn't rank by the first figure?** We still use the distance
-  in that figure. So in a table by goals, someone who's 49 points ahead can "come back from 49", and
-  renaming tied leaders can change the deficit. The alternative is for the caller to pass the
-  measure.
+None.
 
 ## What must always hold
 1. The standings at any moment are what I'd get by ranking all the changes up to then afresh.
@@ -12,10 +9,12 @@
 3. Tied leaders share the spell, and each gets all of its time.
 4. An entrant's spells never overlap.
 5. A moment is recorded only if somebody's place changed then, and every such moment is recorded.
-6. The comeback is from a deficit that really stood, by someone who led later, and none was larger.
+6. The comeback is from a deficit that really stood in my measure, by someone who led later, and
+   none was larger.
 7. A score is made from exact sums, or the changes are refused.
 8. Asking about one moment or rank doesn't take a pass over the whole contest.
 9. A sound comparator never causes a panic. Comparing two scores that beat each other always does.
+10. A measure never changes a rank, a spell or a lead change.
 
 ## Other rules
 - An entrant takes part from their first change, and has no rank and no deficit until then.
@@ -32,9 +31,8 @@
 - A spell lasts as long as the entrant's rank does, whoever joins or leaves a tie with them.
 - The final standings hold after the end, but earn no more time. A rank that's reached at the very
   end makes a spell of no length, and counts as a best rank.
-- A deficit is the distance from the leader's first figure to the entrant's. If tied leaders differ
-  in that figure, it's measured from the first of them. One who trailed only on a tiebreak and then
-  led has come back from a deficit of 0.
+- If tied leaders differ in the measure, a deficit is from the first of them. One who trailed with
+  the same measure, as on a tiebreak, and then led has come back from a deficit of 0.
 - Of equal comebacks, the first to be completed is reported, then the first entrant's, and with the
   earliest moment at which the deficit stood.
 - Two simultaneous sets are different if their figures are, whatever the score's own `==` says.

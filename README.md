@@ -70,10 +70,6 @@ that a sort couldn't use can still give meaningless ranks, with no warning.
 Int and Duration are ready to use. Any other score lists its whole numbers, which the package adds
 up exactly. Every score of a type has to list as many, and at least one, or `History.of` may panic.
 
-Deficits are measured in the first figure, which is microseconds for a Duration, and cents below.
-Make it the one that your comparator looks at first. Otherwise the ranks are right but the comeback
-isn't, since a lead in that figure counts as a deficit too.
-
 ```stet
 import contests/standings { Score }
 
@@ -86,6 +82,45 @@ Usd is Score {
 ```
 
 demo/main.stet is a football league that ranks by points and then goal difference.
+
+## Measuring a comeback
+A deficit is the distance between the leader's measure and the entrant's, whichever is higher. The
+measure is a score's first figure unless you give another, so it's microseconds for a Duration, and
+cents for the Usd above. Give one whenever your comparator doesn't rank by the first figure, since
+nothing checks that the two agree. Without one, Ann would come back from 49 here, which was her lead
+in points.
+
+```stet
+import contests/standings { Change, History, Score }
+
+data Record { points: Int, goals: Int }
+
+Record is Score {
+  fn figures(self) -> List<Int> { [@points, @goals] }
+  fn from_figures(figures: [Int]) -> Record? { Record { points: figures[0], goals: figures[1] } }
+}
+
+fn day(number: Int) -> Moment { Moment.epoch() + 24h * number }
+
+fn by_goals(a: Record, b: Record) -> Bool { (a.goals, a.points) > (b.goals, b.points) }
+
+fn main() {
+  changes: List<Change<Text, Record>> = [
+    Change { at: day(1), entrant: "Ann", effect: :set(Record { points: 50, goals: 1 }) },
+    Change { at: day(1), entrant: "Bo", effect: :set(Record { points: 1, goals: 3 }) },
+    Change { at: day(2), entrant: "Ann", effect: :add(Record { points: 0, goals: 3 }) },
+  ]
+
+  history = History.of(changes, by_goals, places: 3, measure: record => record.goals)
+  if history.largest_comeback is some(comeback) {
+    Console.print("{comeback.entrant} came back from {comeback.deficit} goals behind")  // Ann, 2
+  }
+}
+```
+
+A measure can be any Int that's worked out from a score, such as the share of games won in
+thousandths. It's taken of an entrant's whole score at a moment, and never of a single change. It
+only affects `largest_comeback`, and the comparator still decides who leads, and so who came back.
 
 ## Cost
 A million changes among 100,000 entrants take about two seconds for the top ten. Memory grows with
@@ -123,7 +158,7 @@ For any comparator that orders scores as a sort's has to:
   their time on top counts all of that time, up to the end.
 - The comeback is from a deficit that really stood, by someone who led later, and none was larger.
   There's no comeback only if nobody came back. A deficit here is just the distance from the leader
-  in the first figure, and nothing checks that your comparator ranks by that.
+  in your measure, or else in the first figure, and nothing checks that your comparator agrees.
 
 Every loop ends, and no index or sum can fail, apart from the counter below. `History.of` panics
 only if the comparator isn't an ordering, a score's figures are missing, or it reaches 2^48 tied
@@ -131,11 +166,13 @@ entrants or 2^63 entries to its queue. `stet add` still reports that counter as 
 calls of `panic`. Those are for the misuses above, and for lookups by id that are proved not to
 fail.
 
-The proofs stop at your own code. They take it that your comparator, `figures` and `from_figures`
-return, have no effects, and give the same answer each time. A score is whatever your `from_figures`
-makes of the sums, so nothing checks that it undoes `figures`. Running out of memory isn't covered.
+The proofs stop at your own code. They take it that your comparator, measure, `figures` and
+`from_figures` return, have no effects, and give the same answer each time. A score is whatever your
+`from_figures` makes of the sums, so nothing checks that it undoes `figures`. Running out of memory
+isn't covered.
 
 ## What's only tested
+- That a measure is never taken of a single change.
 - That Durations are turned into figures and back correctly, and the wording of a refusal.
 - That a score which can't be worked out is reported ahead of a change that's too late.
 - That spells which start together are listed by entrant in `spells_at_rank`.
@@ -143,8 +180,9 @@ makes of the sums, so nothing checks that it undoes `figures`. Running out of me
   checked at run time, and so is that the scores which are added together have all their figures.
 - Speed. test/large.stet runs a million changes at a time, and test/questions.stet checks that short
   answers come quickly. Memory was only measured by hand.
-- That another program can add the package. test/install.sh runs the first example here in one.
+- That another program can add the package. test/install.sh runs both programs here in one.
 
 The tests also compare every answer and refusal with a plain model that shares no code with the
 package or its claims. They use four comparators on random contests, with Int scores and with named
-entrants and a tiebreak, and one on a full set of very small contests.
+entrants and a tiebreak, with five measures and with none. They use one comparator on a full set of
+very small contests.

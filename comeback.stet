@@ -13,10 +13,10 @@ import ./spec/comebacks {
 }
 
 // The entrant was `deficit` from the leader at `trailed_at`, and was next on top at `led_at`. The
-// deficit is in the score's first figure, and is a u64 because two Ints can be that far apart.
+// deficit is in the contest's measure, and is a u64 because two Ints can be that far apart.
 pub data Comeback<E> { entrant: E, deficit: u64, trailed_at: Moment, led_at: Moment }
 
-// Where an entrant stands once a moment's changes have been applied.
+// Where an entrant stands after a moment's changes. Their points are the measure of their score.
 pub data Position { id: Id, points: Int, is_leading: Bool }
 
 type Deficit { size: u64, at: Moment }

@@ -171,6 +171,5 @@ fn position<E, S: Score>(
 
   career = by_id(careers, id)
   score = career.score_at(at) else panic("an entrant who scored or moved has a score")
-  points = score.figures().first() else misuse.figures_are_missing<S>()
-  Position { id, points, is_leading: career.rank_at(at) == 1 }
+  Position { id, points: measure(score), is_leading: career.rank_at(at) == 1 }
 }

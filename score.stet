@@ -6,7 +6,7 @@ import ./misuse
 // them up itself, exactly, so no type of score can make the order of additions matter.
 pub trait Score: Copy + Owned + Equal {
   // The score's numbers. There has to be at least one, and as many for each score of the type.
-  // Deficits are measured in the first, so make that the one that the comparator looks at first.
+  // Deficits are measured in the first, unless the caller gives a measure.
   figures(self) -> List<Int>
 
   // The score that has these figures, or none if the type can't hold them.

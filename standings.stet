@@ -27,8 +27,8 @@ import ./spec/history {
 import ./spec/ranking { is_ordering }
 import ./spell_index { SpellIndex, Tenure }
 
-// Int and Duration are Scores. For your own type, give `figures(self) -> List<Int>`, with the one
-// that deficits are measured in first, and `from_figures(figures: [Int]) -> Self?` to undo it.
+// Int and Duration are Scores. For your own type, give `figures(self) -> List<Int>`, and
+// `from_figures(figures: [Int]) -> Self?` to undo it.
 pub trait Score = scores.Score
 
 pub type Change<E, S> = ledger.Change<E, S>
@@ -85,6 +85,10 @@ pub type History<E: Key + Ordered + Copy + Owned, S: Score> {
 // comparator does, and two scores tie if neither beats the other. It's a panic if a score beats
 // itself, or if two that are compared beat each other. Ranks from 1 to `places` are followed,
 // however many entrants share them. The contest ends at `ends`, or else at its last change.
+//
+// A deficit is the distance between the `measure` of the leader's whole score and of the entrant's.
+// Give one whenever the comparator doesn't rank by the first figure. It only affects the largest
+// comeback, and nothing checks that it agrees with the comparator.
 pub fn History.of(
   changes: [Change<E, S>],
   is_ahead: fn(S, S) -> Bool,

@@ -1,5 +1,5 @@
 #!/bin/sh
-# Adds the package to a new program as a user would, and runs the README's first example there. Some
+# Adds the package to a new program as a user would, and runs the README's programs there. Some
 # mistakes, such as an import from the project's root, only show from outside.
 set -eu
 
@@ -11,14 +11,21 @@ cd "$program"
 stet new . tool empty > /dev/null
 stet add "$package" contests/standings
 rm -f src/*.tests
-awk '/^```$/ && inside { exit } inside { print } /^```stet$/ { inside = 1 }' "$package/README.md" \
-  > src/main.stet
 
-stet run src/main.stet > printed
+# Runs the README's nth block of Stet.
+run_example() {
+  awk -v n="$1" '/^```$/ { inside = 0 } inside { print } /^```stet$/ { inside = (++seen == n) }' \
+    "$package/README.md" > src/main.stet
+  stet run src/main.stet
+}
+
+run_example 1 > printed
+run_example 3 >> printed
 diff - printed <<'END'
 1. Ann 10
 2. Bo 4
 Ann led longest
 Bo went ahead for good at 1970-01-07T00:00:00.000Z
 Bo came back from 10 behind
+Ann came back from 2 goals behind
 END
