@@ -159,6 +159,7 @@ For any comparator that orders scores as a sort's has to:
 - The comeback is from a deficit that really stood, by someone who led later, and none was larger.
   There's no comeback only if nobody came back. A deficit here is just the distance from the leader
   in your measure, or else in the first figure, and nothing checks that your comparator agrees.
+- A measure never changes a rank, a spell, a place change or a lead change.
 
 Every loop ends, and no index or sum can fail, apart from the counter below. `History.of` panics
 only if the comparator isn't an ordering, a score's figures are missing, or it reaches 2^48 tied

@@ -9,9 +9,14 @@ import ./ledger { effects_at, problem, score_after }
 import ./misuse
 import ./queue
 import ./spec/comebacks { names_largest_comeback }
-import ./spec/history { are_careers_of, are_fresh, are_standings, scores_at }
+import ./spec/history {
+  are_careers_of, are_fresh, are_lead_changes, are_place_changes, are_standings, is_lead_change,
+  scores_at,
+}
 import ./spec/ranking { count_ahead, is_ordering }
-import ./standings { Career, Change, Effect, History, Rank, Refused, Score, Standing, first_figure }
+import ./standings {
+  Career, Change, Effect, History, LeadChange, Rank, Refused, Score, Standing, first_figure,
+}
 
 // The standings at any moment equal a fresh ranking of all the changes up to then.
 pub fn standings_are_a_fresh_ranking<E: Key + Ordered + Copy + Owned, S: Score>(
@@ -172,6 +177,43 @@ pub fn the_usual_measure_is_the_first_figure<E: Key + Ordered + Copy + Owned, S:
   }
 
   History.of(changes, is_ahead, places, ends)
+}
+
+// A measure never changes a rank, a spell or a lead change.
+pub fn a_measure_only_affects_the_comeback<E: Key + Ordered + Copy + Owned, S: Score>(
+  changes: [Change<E, S>],
+  is_ahead: fn(S, S) -> Bool,
+  places: Rank,
+  ends: Moment?,
+  measure: fn(S) -> Int,
+  other_measure: fn(S) -> Int,
+) -> (History<E, S>, History<E, S>) fails Refused<E> {
+  claim if succeeds and is_ordering(is_ahead) {
+    have_same_ranks(result.0.careers, result.1.careers)
+      and (every id, career in result.0.careers { career.spells == result.1.careers[id].spells })
+      and result.0.place_changes == result.1.place_changes
+      and identical(result.0.lead_changes, result.1.lead_changes)
+  }
+
+  one = History.of(changes, is_ahead, places, ends, measure)
+  other = History.of(changes, is_ahead, places, ends, other_measure)
+  proof if is_ordering(is_ahead) {
+    changes_decide_ranks(one.careers, other.careers, changes, is_ahead, places)
+    ranks_decide_place_changes(one.place_changes, other.place_changes, one.careers, other.careers)
+    ranks_decide_lead_changes(one.lead_changes, other.lead_changes, one.careers, other.careers)
+    prove every id, career in one.careers { career.spells == other.careers[id].spells } by {
+      career.ranks_decide_spells(other.careers[id])
+    }
+  }
+
+  (one, other)
+}
+
+// They're the same entrants, with the same rank at every moment.
+spec fn have_same_ranks<E: Key, S: Score>(a: [Career<E, S>], b: [Career<E, S>]) -> Bool {
+  a.size == b.size and every id, career in a {
+    career.entrant == b[id].entrant and every at: Moment { career.rank_at(at) == b[id].rank_at(at) }
+  }
 }
 
 pub type Answer<E: Key + Ordered + Copy + Owned, S: Score> =

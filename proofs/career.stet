@@ -1,4 +1,5 @@
-// Why the lengths of an entrant's spells add up to all the time that they held a rank, and no more.
+// Why the lengths of an entrant's spells add up to all the time that they held a rank, and no more,
+// and why their ranks decide their spells.
 
 part of career
 
@@ -34,5 +35,45 @@ proof fn count_in_spells(spells: [Spell], rank: Int, end: Int) {
     prove range_list(since, until).count(time => is_in_spells(spells, rank, time))
       == micros_at_rank(last, rank)
     prove range_list(until, end).count(time => is_in_spells(spells, rank, time)) == 0
+  }
+}
+
+// Each spell lasts as long as its rank does, so there's only one way to divide a career into them.
+internal proof fn Career.ranks_decide_spells(self, other: Career<E, S>) {
+  require @end() == other.end(), every at: Moment { @rank_at(at) == other.rank_at(at) }
+
+  claim @spells == other.spells
+
+  prove every spell in @spells { other.spells.has(spell) } by { @spell_carries_over(other, spell) }
+  prove every spell in other.spells { @spells.has(spell) } by {
+    other.spell_carries_over(self, spell)
+  }
+
+  same_members_sorted(@spells, other.spells, (a, b) => a.since < b.since)
+}
+
+proof fn Career.spell_carries_over(self, other: Career<E, S>, spell: Spell) {
+  require @ends == other.ends, every at: Moment { @rank_at(at) == other.rank_at(at) }
+  require @spells.has(spell)
+
+  claim other.spells.has(spell)
+
+  @spell_is_whole(spell)
+  prove other.rank_at(spell.since) == spell.rank
+  if other.spells.first_where(each => each.covers(spell.since)) is some(found) {
+    other.spell_is_whole(found)
+    prove found.since == spell.since
+    prove found.is_final == spell.is_final
+    prove found.until == spell.until
+  }
+}
+
+proof fn Career.spell_is_whole(self, spell: Spell) {
+  require @spells.has(spell)
+
+  claim @rank_before(spell.since) != spell.rank
+  claim spell.is_final or @rank_at(spell.until) != spell.rank
+  claim every at: Moment {
+    if spell.covers(at) { @rank_at(at) == spell.rank }
   }
 }

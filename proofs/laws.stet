@@ -81,3 +81,97 @@ proof fn own_changes_split<E: Key>(changes: [Change<E, Int>], entrant: E, time: 
   claim own.sum(change => points(change.effect))
     == earlier.sum(change => points(change.effect)) + effects.sum(effect => points(effect))
 }
+
+proof fn changes_decide_ranks<E: Key + Ordered + Copy + Owned, S: Score>(
+  a: [Career<E, S>],
+  b: [Career<E, S>],
+  changes: [Change<E, S>],
+  is_ahead: fn(S, S) -> Bool,
+  places: Rank,
+) {
+  require a.strictly_sorted((x, y) => x.entrant < y.entrant), are_careers_of(a, changes)
+  require b.strictly_sorted((x, y) => x.entrant < y.entrant), are_careers_of(b, changes)
+  require are_fresh(a, is_ahead, places), are_fresh(b, is_ahead, places)
+
+  claim have_same_ranks(a, b)
+
+  same_members_sorted(
+    a.map(career => career.entrant),
+    b.map(career => career.entrant),
+    (x, y) => x < y,
+  )
+  prove a.size == b.size and every id, career in a { career.entrant == b[id].entrant }
+  prove every at: Moment { identical(scores_at(a, at), scores_at(b, at)) }
+}
+
+proof fn ranks_decide_place_changes<E: Key, S: Score>(
+  of_a: [Moment],
+  of_b: [Moment],
+  a: [Career<E, S>],
+  b: [Career<E, S>],
+) {
+  require have_same_ranks(a, b), are_place_changes(of_a, a), are_place_changes(of_b, b)
+
+  claim of_a == of_b
+
+  same_members_sorted(of_a, of_b, (x, y) => x < y)
+}
+
+proof fn ranks_decide_lead_changes<E: Key + Ordered + Copy + Owned, S: Score>(
+  of_a: [LeadChange<E>],
+  of_b: [LeadChange<E>],
+  a: [Career<E, S>],
+  b: [Career<E, S>],
+) {
+  require have_same_ranks(a, b), are_lead_changes(of_a, a), are_lead_changes(of_b, b)
+
+  claim identical(of_a, of_b)
+
+  lead_changes_carry_over(of_a, of_b, a, b)
+  lead_changes_carry_over(of_b, of_a, b, a)
+  same_members_sorted(of_a, of_b, (x, y) => x.at < y.at)
+}
+
+proof fn lead_changes_carry_over<E: Key + Ordered + Copy + Owned, S: Score>(
+  of_a: [LeadChange<E>],
+  of_b: [LeadChange<E>],
+  a: [Career<E, S>],
+  b: [Career<E, S>],
+) {
+  require have_same_ranks(a, b), are_lead_changes(of_a, a), are_lead_changes(of_b, b)
+
+  claim every change in of_a {
+    any other in of_b { identical(change, other) }
+  } by {
+    prove any career in a { career.leads_at(change.at) != career.leads_before(change.at) }
+    prove any other in of_b { other.at == change.at }
+    if of_b.first_where(other => other.at == change.at) is some(other) {
+      ranks_decide_a_lead_change(change, other, a, b)
+    }
+  }
+}
+
+proof fn ranks_decide_a_lead_change<E: Key + Ordered + Copy + Owned, S: Score>(
+  of_a: LeadChange<E>,
+  of_b: LeadChange<E>,
+  a: [Career<E, S>],
+  b: [Career<E, S>],
+) {
+  require have_same_ranks(a, b), is_lead_change(of_a, a), is_lead_change(of_b, b)
+  require of_a.at == of_b.at
+
+  claim identical(of_a, of_b)
+
+  prove every id, career in a {
+    career.leads_at(of_a.at) == b[id].leads_at(of_a.at)
+      and career.leads_before(of_a.at) == b[id].leads_before(of_a.at)
+  }
+
+  prove every entrant in of_a.gained { of_b.gained.has(entrant) }
+  prove every entrant in of_b.gained { of_a.gained.has(entrant) }
+  prove every entrant in of_a.lost { of_b.lost.has(entrant) }
+  prove every entrant in of_b.lost { of_a.lost.has(entrant) }
+
+  same_members_sorted(of_a.gained, of_b.gained, (x, y) => x < y)
+  same_members_sorted(of_a.lost, of_b.lost, (x, y) => x < y)
+}
