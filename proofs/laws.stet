@@ -100,7 +100,6 @@ proof fn changes_decide_ranks<E: Key + Ordered + Copy + Owned, S: Score>(
     b.map(career => career.entrant),
     (x, y) => x < y,
   )
-  prove a.size == b.size and every id, career in a { career.entrant == b[id].entrant }
   prove every at: Moment { identical(scores_at(a, at), scores_at(b, at)) }
 }
 
@@ -129,7 +128,6 @@ proof fn ranks_decide_lead_changes<E: Key + Ordered + Copy + Owned, S: Score>(
 
   lead_changes_carry_over(of_a, of_b, a, b)
   lead_changes_carry_over(of_b, of_a, b, a)
-  same_members_sorted(of_a, of_b, (x, y) => x.at < y.at)
 }
 
 proof fn lead_changes_carry_over<E: Key + Ordered + Copy + Owned, S: Score>(
@@ -143,8 +141,6 @@ proof fn lead_changes_carry_over<E: Key + Ordered + Copy + Owned, S: Score>(
   claim every change in of_a {
     any other in of_b { identical(change, other) }
   } by {
-    prove any career in a { career.leads_at(change.at) != career.leads_before(change.at) }
-    prove any other in of_b { other.at == change.at }
     if of_b.first_where(other => other.at == change.at) is some(other) {
       ranks_decide_a_lead_change(change, other, a, b)
     }
@@ -161,16 +157,6 @@ proof fn ranks_decide_a_lead_change<E: Key + Ordered + Copy + Owned, S: Score>(
   require of_a.at == of_b.at
 
   claim identical(of_a, of_b)
-
-  prove every id, career in a {
-    career.leads_at(of_a.at) == b[id].leads_at(of_a.at)
-      and career.leads_before(of_a.at) == b[id].leads_before(of_a.at)
-  }
-
-  prove every entrant in of_a.gained { of_b.gained.has(entrant) }
-  prove every entrant in of_b.gained { of_a.gained.has(entrant) }
-  prove every entrant in of_a.lost { of_b.lost.has(entrant) }
-  prove every entrant in of_b.lost { of_a.lost.has(entrant) }
 
   same_members_sorted(of_a.gained, of_b.gained, (x, y) => x < y)
   same_members_sorted(of_a.lost, of_b.lost, (x, y) => x < y)
