@@ -97,7 +97,11 @@ data Record { points: Int, goals: Int }
 
 Record is Score {
   fn figures(self) -> List<Int> { [@points, @goals] }
-  fn from_figures(figures: [Int]) -> Record? { Record { points: figures[0], goals: figures[1] } }
+
+  fn from_figures(figures: [Int]) -> Record? {
+    [points, goals] = figures else return none
+    Record { points, goals }
+  }
 }
 
 fn day(number: Int) -> Moment { Moment.epoch() + 24h * number }
@@ -170,7 +174,8 @@ fail.
 The proofs stop at your own code. They take it that your comparator, measure, `figures` and
 `from_figures` return, have no effects, and give the same answer each time. A score is whatever your
 `from_figures` makes of the sums, so nothing checks that it undoes `figures`. Running out of memory
-isn't covered.
+isn't covered. `stet prove` in your own program goes through the package's claims with your code,
+and may fail on them if your comparator, measure or `from_figures` could panic, as by an overflow.
 
 ## What's only tested
 - That a measure is never taken of a single change.
