@@ -75,8 +75,12 @@ fn everyone_comes_back() {
   half = size / 2
   waiting = List.filled_by(half, i => gain(0, i + 1, 0))
   climb = List.filled_by(half, i => gain(i, 0, 1))
-  history = timed_history("a mass comeback", waiting + climb + [gain(half, 0, -size)], 1)
+  changes = waiting + climb + [gain(half, 0, -size)]
+  history = timed_history("a mass comeback", changes, 1)
   check(history.largest_comeback?.deficit == u64(half), "the deficit of the mass comeback")
+
+  in_tens = History.of(changes, (a, b) => a > b, places: 1, measure: score => score / 10)
+  check(in_tens.largest_comeback?.deficit == u64(half / 10), "that deficit in tens")
 }
 
 fn main() {
