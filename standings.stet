@@ -18,6 +18,7 @@ import ./ledger { Ledger, by_id, is_first_problem, problem }
 import ./misuse
 import ./rank_index { RankIndex }
 import ./ranks
+import ./rounds
 import ./score as scores
 import ./spec/comebacks { names_largest_comeback }
 import ./spec/history {
@@ -61,6 +62,9 @@ pub type History<E: Key + Ordered + Copy + Owned, S: Score> {
   // first to be completed. It's none if nobody led after having been behind.
   pub readonly largest_comeback: Comeback<E>? = none,
 
+  // The moments at which rounds closed, in order. There are none unless rounds were asked for.
+  pub readonly closes: List<Moment> = [],
+
   index: SpellIndex = SpellIndex.of([]),
   by_rank: RankIndex = RankIndex.of([]),
 
@@ -89,12 +93,17 @@ pub type History<E: Key + Ordered + Copy + Owned, S: Score> {
 // A deficit is the distance between the `measure` of the leader's whole score and of the entrant's.
 // Give one whenever the comparator doesn't rank by the first figure. It only affects the largest
 // comeback, and nothing checks that it agrees with the comparator.
+//
+// `closes` divides the contest into rounds, and can be in any order. Without `ends`, the contest
+// then ends at the close that its last change belongs to, if there is one. Closes after the end are
+// ignored, and if a change comes after all that are left, the end closes one more round.
 pub fn History.of(
   changes: [Change<E, S>],
   is_ahead: fn(S, S) -> Bool,
   places: Rank,
   ends: Moment? = none,
   measure: fn(S) -> Int = first_figure,
+  closes: [Moment]? = none,
 ) -> History<E, S> fails Refused<E> {
   // Each entrant has a career, which at every moment has the score that their changes make.
   claim if succeeds { are_careers_of(result.careers, changes) }
@@ -122,7 +131,8 @@ pub fn History.of(
     is_first_problem(refused, changes) or is_last_and_late(refused, changes, ends)
   }
 
-  History.replay(ledger.settle(changes), is_ahead, places, ends, measure)
+  calendar = closes.map(rounds.calendar_of)
+  History.replay(ledger.settle(changes), is_ahead, places, ends, measure, calendar)
 }
 
 // The measure of deficits, unless the caller gives another.
@@ -132,13 +142,14 @@ pub fn first_figure<S: Score>(score: S) -> Int {
   score.figures().first() else misuse.figures_are_missing<S>()
 }
 
-// This never sees the list of changes, so their order can't affect it.
+// This never sees the caller's lists of changes and closes, so their order can't affect it.
 fn History.replay(
   settled: Ledger<E, S>,
   is_ahead: fn(S, S) -> Bool,
   places: Rank,
   ends: Moment?,
   measure: fn(S) -> Int,
+  calendar: List<Moment>?,
 ) -> History<E, S> fails Refused<E> {
   claim if succeeds and settled.postings.last() is some(last) {
     follow(result.careers, settled.entrants, settled.postings, ends else last.at)
@@ -158,12 +169,17 @@ fn History.replay(
       and refused.reason == :after_end
   }
 
-  last = settled.postings.last() else return History {}
-  end = ends else last.at
+  last = settled.postings.last() else {
+    end = ends else return History {}
+    return History { closes: rounds.closes_that_count(calendar, none, end) }
+  }
+
+  end = ends else rounds.close_of(calendar else [], last.at) else last.at
   if last.at > end {
     fail Refused { at: last.at, entrant: by_id(settled.entrants, last.id), reason: :after_end }
   }
 
+  closes = rounds.closes_that_count(calendar, last.at, end)
   (record, largest) = contest.play(settled, is_ahead, places, end, measure)
   largest_comeback = largest.map(found => Comeback<E> {
     entrant: by_id(settled.entrants, found.entrant),
@@ -176,7 +192,16 @@ fn History.replay(
   index = index_spells(all)
   by_rank = RankIndex.of(index.tenures)
   leads = SpellIndex.of(by_rank.find(1, index.tenures))
-  History { careers: all, place_changes, lead_changes, largest_comeback, index, by_rank, leads }
+  History {
+    careers: all,
+    place_changes,
+    lead_changes,
+    largest_comeback,
+    closes,
+    index,
+    by_rank,
+    leads,
+  }
 }
 
 fn index_spells<E, S>(all: [Career<E, S>]) -> SpellIndex {
@@ -313,4 +338,11 @@ pub fn History.winner(self) -> Winner<E>? {
   [entrant] = leaders else return none
   prove leads_alone(entrant, last.at, @careers)
   Winner { entrant, ahead_since: last.at }
+}
+
+// The round that a moment belongs to, as a change would, counting from 1. It's none after the last
+// close.
+pub fn History.round_of(self, at: Moment) -> Int? {
+  earlier = rounds.closed_before(@closes, at)
+  if earlier < @closes.size { earlier + 1 } else { none }
 }

@@ -1,0 +1,24 @@
+// Which rounds a contest has, and which of them a moment belongs to. A calendar is the closes that
+// the caller gave, in order and without repeats, and is none if they didn't ask for rounds.
+
+pub fn calendar_of(given: [Moment]) -> List<Moment> {
+  var calendar = given.sorted()
+  calendar.dedup()
+  calendar
+}
+
+// How many rounds had closed before a moment.
+pub fn closed_before(closes: [Moment], at: Moment) -> Size {
+  closes.partition_point(close => close < at)
+}
+
+// The close that a moment belongs to, which is the first at or after it.
+pub fn close_of(closes: [Moment], at: Moment) -> Moment? { closes.get(closed_before(closes, at)) }
+
+// The closes up to the end, and the end itself if a change comes after all of those.
+pub fn closes_that_count(calendar: [Moment]?, last_change: Moment?, end: Moment) -> List<Moment> {
+  given = calendar else return []
+  var closes = given.filter(close => close <= end)
+  if last_change is some(at) and close_of(closes, at) is none { closes.push(end) }
+  closes
+}
