@@ -91,8 +91,7 @@ internal fn Career.record_rank<E, S: Copy>(edit self, at: Moment, rank: Rank?) {
   }
 }
 
-// The score after all the changes up to and including that moment, or none if there hadn't been
-// any.
+// The score after all the changes that count by that moment, or none if there aren't any.
 pub fn Career.score_at<E, S: Copy>(self, at: Moment) -> S? {
   claim (result is none) == @scores.all(dated => dated.at > at)
   claim every i, dated in @scores {

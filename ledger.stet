@@ -4,6 +4,7 @@
 part spec/ledger, proofs/ledger
 
 import ./proofs/runs { runs_of_sorted }
+import ./rounds { close_of }
 import ./score { Score, order_of_rows_is_ignored, total, total_of, total_of_ints }
 
 pub data Change<E, S> { at: Moment, entrant: E, effect: Effect<S> }
@@ -74,6 +75,20 @@ pub fn settle<E: Key + Ordered + Copy + Owned, S: Score>(changes: [Change<E, S>]
   }
 
   Ledger { entrants, postings }
+}
+
+// Dates each posting at the close that it belongs to, and keeps an entrant's last one in each
+// round. So nothing that comes later sees a score between closes, or a round that had no changes.
+pub fn Ledger.defer_to<E: Ordered, S: Copy + Owned>(edit self, closes: [Moment]) {
+  var dated = @postings.map(posting => {
+    (close_of(closes, posting.at) else panic("every change belongs to a close"), posting)
+  })
+
+  dated.sort_by(((close, posting)) => (close, posting.id, posting.at))
+  @postings = dated.chunks_by(((close, posting)) => (close, posting.id)).map(run => {
+    (close, last) = run[run.size - 1]
+    Posting { ..last, at: close }
+  })
 }
 
 fn entrants_of<E: Key + Ordered + Copy + Owned, S>(changes: [Change<E, S>]) -> List<E> {

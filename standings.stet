@@ -94,9 +94,10 @@ pub type History<E: Key + Ordered + Copy + Owned, S: Score> {
 // Give one whenever the comparator doesn't rank by the first figure. It only affects the largest
 // comeback, and nothing checks that it agrees with the comparator.
 //
-// `closes` divides the contest into rounds, and can be in any order. Without `ends`, the contest
-// then ends at the close that its last change belongs to, if there is one. Closes after the end are
-// ignored, and if a change comes after all that are left, the end closes one more round.
+// `closes` divides the contest into rounds, and can be in any order. A change is still applied at
+// its own moment, but only counts from the first close at or after that. Without `ends`, the
+// contest ends at the close that its last change belongs to, if there is one. Closes after the end
+// are ignored, and if a change comes after all that are left, the end closes one more round.
 pub fn History.of(
   changes: [Change<E, S>],
   is_ahead: fn(S, S) -> Bool,
@@ -144,7 +145,7 @@ pub fn first_figure<S: Score>(score: S) -> Int {
 
 // This never sees the caller's lists of changes and closes, so their order can't affect it.
 fn History.replay(
-  settled: Ledger<E, S>,
+  take settled: Ledger<E, S>,
   is_ahead: fn(S, S) -> Bool,
   places: Rank,
   ends: Moment?,
@@ -180,9 +181,12 @@ fn History.replay(
   }
 
   closes = rounds.closes_that_count(calendar, last.at, end)
-  (record, largest) = contest.play(settled, is_ahead, places, end, measure)
+  var counted = settled
+  if calendar is not none { counted.defer_to(closes) }
+
+  (record, largest) = contest.play(counted, is_ahead, places, end, measure)
   largest_comeback = largest.map(found => Comeback<E> {
-    entrant: by_id(settled.entrants, found.entrant),
+    entrant: by_id(counted.entrants, found.entrant),
     deficit: found.deficit,
     trailed_at: found.trailed_at,
     led_at: found.led_at,
@@ -233,7 +237,8 @@ pub fn History.career_of(self, entrant: E) -> read Career<E, S>? {
   if career.entrant == entrant { career } else { none }
 }
 
-// The top places, best first, after all the changes up to and including that moment.
+// The top places, best first, after all the changes up to and including that moment. With rounds,
+// this and every other question about a moment is answered as of the last close at or before it.
 pub fn History.standings_at(self, at: Moment) -> List<Standing<E, S>> {
   // There's a row for everyone who has a rank, with that rank and their score, and no other.
   claim are_standings(result, @careers, at)

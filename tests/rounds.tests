@@ -1,6 +1,6 @@
 // Contests by rounds, whose answers were worked out by hand.
 
-import standings { Change, History }
+import standings { Change, Comeback, History, Refused, Winner }
 
 import ./model { day }
 
@@ -8,10 +8,18 @@ fn add(on: Int, entrant: Str, points: Int) -> Change<Text, Int> {
   Change { at: day(on), entrant, effect: :add(points) }
 }
 
+fn set(on: Int, entrant: Str, points: Int) -> Change<Text, Int> {
+  Change { at: day(on), entrant, effect: :set(points) }
+}
+
 fn days(numbers: [Int]) -> List<Moment> { numbers.map(day) }
 
 fn by_rounds(changes: [Change<Text, Int>], closes: [Int], ends: Int? = none) -> History<Text, Int> {
   History.of(changes, (a, b) => a > b, places: 3, ends: ends.map(day), closes: days(closes))
+}
+
+fn table_on(history: History<Text, Int>, on: Int) -> Text {
+  history.standings_at(day(on)).map(row => "{row.entrant} {row.score}").join(", ")
 }
 
 fn early_and_late() -> List<Change<Text, Int>> {
@@ -45,4 +53,83 @@ test "a moment belongs to the first close at or after it" {
   history = by_rounds([add(20, "Bo", 10)], [7, 14, 21])
   expect [-99, 7, 8, 21, 22].map(on => history.round_of(day(on))) == [1, 1, 2, 3, none]
   expect history.round_of(day(7) + 1us) == 2
+}
+
+fn three_weeks() -> List<Change<Text, Int>> {
+  [
+    set(0, "Ann", 0),
+    set(0, "Bo", 0),
+    set(0, "Cy", 0),
+    add(2, "Ann", 5),
+    add(3, "Bo", 3),
+    add(8, "Cy", 9),
+    add(12, "Ann", 6),
+    add(20, "Bo", 10),
+  ]
+}
+
+test "changes count from their close, and a lead between closes counts for nothing" {
+  history = by_rounds(three_weeks(), [7, 14, 21])
+  expect table_on(history, 6) == "" and history.careers[0].score_at(day(6)) is none
+  expect table_on(history, 13) == "Ann 5, Bo 3, Cy 0"
+  expect history.lead_changes.map(change => change.at) == days([7, 21])
+  expect history.careers.map(career => career.best_rank()) == [1, 1, 2]
+  expect history.careers.map(career => career.time_on_top()) == [24h * 14, 0s, 0s]
+  expect history.winner() == Winner<Text> { entrant: "Bo", ahead_since: day(21) }
+  expect history.largest_comeback
+    == Comeback<Text> { entrant: "Bo", deficit: 8, trailed_at: day(14), led_at: day(21) }
+}
+
+test "without rounds, changes count at once and there are no closes" {
+  history = History.of(three_weeks(), (a, b) => a > b, places: 3)
+  expect history.careers.map(career => career.best_rank()) == [1, 1, 1]
+  expect history.winner() == Winner<Text> { entrant: "Bo", ahead_since: day(20) }
+  expect history.closes.is_empty() and history.round_of(day(8)) is none
+}
+
+test "a set replaces what was added earlier in its round, and doesn't conflict with another" {
+  anns = [add(1, "Ann", 5), set(2, "Ann", 2), add(3, "Ann", 1)]
+  history = by_rounds(anns + [set(1, "Bo", 9), set(7, "Bo", 4)], [7])
+  expect table_on(history, 7) == "Bo 4, Ann 3"
+  expect history.largest_comeback is none
+}
+
+test "time on top is still time, up to the end" {
+  calendar = [31, 1, 2, 2, 3, 4, 30]
+  history = by_rounds(early_and_late(), calendar, ends: 30)
+  expect history.longest_leaders() == ["Bo"] and history.careers[1].time_on_top() == 24h * 26
+  expect by_rounds(early_and_late(), calendar).longest_leaders() == ["Ann"]
+  expect by_rounds(overtaken_on_day_9(), [7, 10], ends: 12).careers[1].time_on_top() == 24h * 2
+}
+
+test "a change after all the closes counts from the end" {
+  changes = overtaken_on_day_9()
+  history = by_rounds(changes, [7])
+  expect history.winner() == Winner<Text> { entrant: "Bo", ahead_since: day(9) }
+  expect history.largest_comeback is none
+  expect table_on(by_rounds(changes, [7], ends: 12), 10) == "Ann 5"
+  expect by_rounds(changes, []).careers[0].best_rank() == 2
+}
+
+test "a refusal names the change's own moment, even if the round would have put it right" {
+  overflow = [set(1, "Ann", Int.max_value()), add(2, "Ann", 1), set(3, "Ann", 0)]
+  expect by_rounds(overflow, [7]) fails Refused {
+    at: day(2),
+    entrant: "Ann",
+    reason: :out_of_range,
+  }
+
+  conflict = [set(3, "Ann", 1), set(3, "Ann", 2), set(4, "Ann", 0)]
+  expect by_rounds(conflict, [7]) fails Refused {
+    at: day(3),
+    entrant: "Ann",
+    reason: :conflicting_sets,
+  }
+
+  late = [add(6, "Ann", 1)]
+  expect by_rounds(late, [7], ends: 5) fails Refused {
+    at: day(6),
+    entrant: "Ann",
+    reason: :after_end,
+  }
 }
