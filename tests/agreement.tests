@@ -6,13 +6,21 @@ import standings { Change, History, Reason, Score }
 import ./model { Measure, Model, Rule, day }
 
 fn history_of<E: Key + Ordered + Copy + Owned, S: Score>(model: Model<E, S>) -> History<E, S> {
-  Model { changes, rule, places, ends, .. } = model
-  measure =
-    model.measure else return History.of(changes, (a, b) => rule.is_ahead(a, b), places, ends)
-  History.of(changes, (a, b) => rule.is_ahead(a, b), places, ends, score => measure.of(score))
+  Model { changes, rule, places, ends, calendar, .. } = model
+  measure = model.measure
+    else return History.of(changes, (a, b) => rule.is_ahead(a, b), places, ends, closes: calendar)
+
+  History.of(
+    changes,
+    (a, b) => rule.is_ahead(a, b),
+    places,
+    ends,
+    score => measure.of(score),
+    calendar,
+  )
 }
 
-// The moment of each change, the instant before it, and one that's long after the end.
+// The moment of each change and close, the instant before it, and one that's long after the end.
 fn probes<E: Key + Ordered + Copy + Owned, S: Score>(model: Model<E, S>) -> List<Moment> {
   model.moments() + model.moments().map(at => at - 1us) + [day(100_000)]
 }
@@ -46,6 +54,14 @@ fn expect_leads_agree<E: Key + Ordered + Copy + Owned, S: Score>(
   for at in probes(model) { expect history.leaders_at(at) == model.leaders(at) }
 }
 
+fn expect_rounds_agree<E: Key + Ordered + Copy + Owned, S: Score>(
+  history: History<E, S>,
+  model: Model<E, S>,
+) {
+  expect history.closes == model.closes()
+  for at in probes(model) { expect history.round_of(at) == model.round_of(at) }
+}
+
 fn expect_agreement<E: Key + Ordered + Copy + Owned, S: Score>(model: Model<E, S>) {
   history = history_of(model) catch refused {
     expect model.refusal() == refused
@@ -55,6 +71,7 @@ fn expect_agreement<E: Key + Ordered + Copy + Owned, S: Score>(model: Model<E, S
   expect model.refusal() is none
   expect_careers_agree(history, model)
   expect_leads_agree(history, model)
+  expect_rounds_agree(history, model)
   expect history.place_changes == model.place_changes()
   for at in probes(model) { expect history.standings_at(at) == model.standings(at) }
   for rank in 1..=model.places + 1 {
@@ -211,8 +228,10 @@ fn expect_order_is_ignored<E: Key + Ordered + Copy + Owned, S: Score>(
   var model = listed
   before = history_of(model)
   rng.shuffle(edit model.changes)
+  if edit model.calendar is some(closes) { rng.shuffle(edit closes) }
   after = history_of(model)
 
+  expect after.closes == before.closes
   expect after.lead_changes == before.lead_changes
   expect after.largest_comeback == before.largest_comeback
   expect after.place_changes == before.place_changes
@@ -226,4 +245,63 @@ test "the order of the changes makes no difference" (seed: u64) {
   expect_order_is_ignored(contest, edit rng)
   league = random_league(edit rng)
   expect_order_is_ignored(league, edit rng)
+}
+
+// The closes are in any order and may repeat. They can come before the first change or after the
+// end.
+fn by_rounds<E: Key + Ordered + Copy + Owned, S: Score>(
+  take model: Model<E, S>,
+  edit rng: random.Rng,
+) -> Model<E, S> {
+  days = 3 + rng.below(16)
+  calendar = List.filled_by(rng.below(10), _ => day(rng.below(days) - 1))
+  measure: Measure? = if rng.below(2) == 0 {
+    none
+  } else {
+    Measure.all[rng.below(Measure.all.size)]
+  }
+
+  Model { ..model, measure, calendar }
+}
+
+test "a random contest by rounds agrees with the model" (seed: u64) {
+  set_time_limit(120s)
+  var rng = random.new(seed)
+  contest = random_contest(edit rng)
+  expect_agreement(by_rounds(contest, edit rng))
+  league = random_league(edit rng)
+  expect_agreement(by_rounds(league, edit rng))
+}
+
+fn expect_same_outcome<E: Key + Ordered + Copy + Owned, S: Score>(
+  plain: Model<E, S>,
+  edit rng: random.Rng,
+) {
+  model = by_rounds(plain, edit rng)
+  without = history_of(plain) catch refused {
+    _ = history_of(model) catch again {
+      expect again == refused
+      return
+    }
+
+    panic("rounds let refused changes through")
+  }
+
+  expect history_of(model).standings_at(day(100_000)) == without.standings_at(day(100_000))
+}
+
+test "rounds never change the final standings, or a refusal" (seed: u64) {
+  var rng = random.new(seed)
+  contest = risky_contest(edit rng)
+  expect_same_outcome(contest, edit rng)
+  expect_agreement(by_rounds(contest, edit rng))
+  league = risky_league(edit rng)
+  expect_same_outcome(league, edit rng)
+}
+
+test "the order of the closes makes no difference" (seed: u64) {
+  var rng = random.new(seed)
+  contest = random_contest(edit rng)
+  model = by_rounds(contest, edit rng)
+  expect_order_is_ignored(model, edit rng)
 }

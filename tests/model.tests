@@ -39,15 +39,44 @@ pub data Model<E: Key + Ordered + Copy + Owned, S: Score> {
   places: Int,
   ends: Moment?,
   measure: Measure? = none,
+  calendar: List<Moment>? = none,
 }
 
 pub fn Model.entrants(self) -> List<E> { Set.of(@changes.map(c => c.entrant)).keys().sorted() }
-pub fn Model.moments(self) -> List<Moment> { Set.of(@changes.map(c => c.at)).keys().sorted() }
 
-fn Model.end(self) -> Moment { @ends else @moments().last() else day(0) }
+// Every moment that the caller named, whether or not anything happened then.
+pub fn Model.moments(self) -> List<Moment> {
+  var all = Set.of(@changes.map(c => c.at))
+  if @calendar is some(closes) { all.extend(closes + [@end()]) }
+  all.keys().sorted()
+}
+
+fn Model.end(self) -> Moment {
+  if @ends is some(end) { return end }
+  last = @changes.map(c => c.at).max() else return day(0)
+  (@calendar else []).filter(close => close >= last).min() else last
+}
+
+pub fn Model.closes(self) -> List<Moment> {
+  calendar = @calendar else return []
+  if @changes.is_empty() and @ends is none { return [] }
+
+  end = @end()
+  left = Set.of(calendar).keys().sorted().filter(close => close <= end)
+  if @changes.any(change => left.all(close => change.at > close)) { left + [end] } else { left }
+}
+
+pub fn Model.round_of(self, at: Moment) -> Int? {
+  (try @closes().find_where(close => close >= at)) + 1
+}
+
+pub fn Model.score(self, entrant: E, at: Moment) -> S? {
+  if @calendar is none { return @running_score(entrant, at) }
+  @running_score(entrant, try @closes().filter(close => close <= at).max())
+}
 
 // The latest set, plus everything that was added at its moment or since.
-pub fn Model.score(self, entrant: E, at: Moment) -> S? {
+fn Model.running_score(self, entrant: E, at: Moment) -> S? {
   own = @changes.filter(change => change.entrant == entrant and change.at <= at)
   if own.is_empty() { return none }
 
@@ -82,7 +111,10 @@ pub fn Model.refusal(self) -> Refused<E>? {
         return Refused { at, entrant, reason: :conflicting_sets }
       }
 
-      if @score(entrant, at) is none { return Refused { at, entrant, reason: :out_of_range } }
+      if @running_score(entrant, at) is none {
+        return Refused { at, entrant, reason: :out_of_range }
+      }
+
       if at > @end() { last = Refused { at, entrant, reason: :after_end } }
     }
   }
@@ -134,7 +166,7 @@ pub fn Model.best_rank(self, entrant: E) -> Int? {
   @moments().filter_map(at => @rank(entrant, at)).min()
 }
 
-// Counts a day at a time, since the tests' changes come on whole days.
+// Counts a day at a time, since the tests' changes and closes come on whole days.
 pub fn Model.time_on_top(self, entrant: E) -> Duration {
   var time = 0s, at = day(0)
   while at < @end() {
@@ -170,7 +202,7 @@ pub fn Model.longest_leaders(self) -> List<E> {
 
 pub fn Model.winner(self) -> Winner<E>? {
   for since in @moments() {
-    entrant = @leaders(since)[0]
+    entrant = @leaders(since).first() else continue
     if @moments().all(at => at < since or @leaders(at) == [entrant]) {
       return Winner { entrant, ahead_since: since }
     }
@@ -187,7 +219,7 @@ fn Model.measured(self, score: S) -> i128 {
 pub fn Model.largest_comeback(self) -> Comeback<E>? {
   var all = List<Comeback<E>>()
   for trailed_at in @moments() {
-    leader = @standings(trailed_at)[0]
+    leader = @standings(trailed_at).first() else continue
     for entrant in @entrants() {
       score = @score(entrant, trailed_at) else continue
       if @rank(entrant, trailed_at) == 1 { continue }
