@@ -18,6 +18,7 @@ import ./ledger { Ledger, by_id, is_first_problem, problem }
 import ./misuse
 import ./rank_index { RankIndex }
 import ./ranks
+import ./round_counts
 import ./rounds
 import ./score as scores
 import ./spec/comebacks { names_largest_comeback }
@@ -350,4 +351,26 @@ pub fn History.winner(self) -> Winner<E>? {
 pub fn History.round_of(self, at: Moment) -> Int? {
   earlier = rounds.closed_before(@closes, at)
   if earlier < @closes.size { earlier + 1 } else { none }
+}
+
+// How many rounds an entrant finished at a rank in the top places, alone or tied.
+pub fn History.rounds_at_rank(self, entrant: E, rank: Rank) -> Int {
+  career = @career_of(entrant) else return 0
+  round_counts.rounds_at_rank(career, rank, @closes)
+}
+
+pub fn History.rounds_on_top(self, entrant: E) -> Int { @rounds_at_rank(entrant, 1) }
+
+// Who finished the most rounds on top. There are several if they tie on that.
+pub fn History.most_rounds_on_top(self) -> List<E> {
+  counts = @careers.map(career => round_counts.rounds_at_rank(career, 1, @closes))
+  most = counts.max() else return []
+  if most == 0 { return [] }
+
+  var leaders = List<E>()
+  for id, career in @careers {
+    if counts[id] == most { leaders.push(career.entrant) }
+  }
+
+  leaders
 }

@@ -233,3 +233,12 @@ pub fn Model.largest_comeback(self) -> Comeback<E>? {
 
   all.min_by(found => (~found.deficit, found.led_at, found.entrant, found.trailed_at))
 }
+
+pub fn Model.rounds_at_rank(self, entrant: E, rank: Int) -> Int {
+  @closes().count(close => @rank(entrant, close) == rank)
+}
+
+pub fn Model.most_rounds_on_top(self) -> List<E> {
+  led = @entrants().filter(entrant => @rounds_at_rank(entrant, 1) > 0)
+  led.filter(entrant => led.all(other => @rounds_at_rank(other, 1) <= @rounds_at_rank(entrant, 1)))
+}

@@ -133,3 +133,41 @@ test "a refusal names the change's own moment, even if the round would have put 
     reason: :after_end,
   }
 }
+
+fn rounds_on_top(history: History<Text, Int>) -> List<Int> {
+  history.careers.map(career => history.rounds_on_top(career.entrant))
+}
+
+test "the last round counts, though it earns no time" {
+  history = by_rounds(three_weeks(), [7, 14, 21])
+  expect rounds_on_top(history) == [2, 1, 0]
+  expect history.rounds_on_top("Nobody") == 0
+}
+
+test "nobody has the most rounds on top if there are no rounds, or nobody led" {
+  history = History.of(three_weeks(), (a, b) => a > b, places: 3)
+  expect rounds_on_top(history) == [0, 0, 0] and history.most_rounds_on_top().is_empty()
+  expect by_rounds([], [7], ends: 7).most_rounds_on_top().is_empty()
+}
+
+test "the most rounds on top needn't go with the most time" {
+  calendar = [31, 1, 2, 2, 3, 4, 30]
+  history = by_rounds(early_and_late(), calendar, ends: 30)
+  expect rounds_on_top(history) == [3, 2] and history.most_rounds_on_top() == ["Ann"]
+  expect by_rounds(early_and_late(), calendar).most_rounds_on_top() == ["Ann"]
+}
+
+// Nobody has started in round 1. They're level in rounds 2 and 3, Ann leads in 4, and then Bo does.
+fn daily(ends: Int) -> History<Text, Int> {
+  changes = [add(2, "Ann", 3), add(2, "Bo", 3), add(4, "Ann", 1), add(5, "Bo", 2)]
+  by_rounds(changes, [1, 2, 3, 4, 5, 6, 7], ends)
+}
+
+test "tied entrants each get the whole round" {
+  expect daily(ends: 5).most_rounds_on_top() == ["Ann", "Bo"]
+  expect rounds_on_top(daily(ends: 5)) == [3, 3]
+
+  history = daily(ends: 6)
+  expect history.most_rounds_on_top() == ["Bo"]
+  expect history.rounds_on_top("Bo") == 4 and history.rounds_at_rank("Bo", 2) == 1
+}
