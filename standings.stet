@@ -42,6 +42,7 @@ pub type Career<E, S> = careers.Career<E, S>
 pub type Spell = careers.Spell
 pub type LeadChange<E> = chronicle.LeadChange<E>
 pub type Comeback<E> = comeback.Comeback<E>
+pub type Run<E> = round_counts.Run<E>
 
 pub data Standing<E, S> { rank: Rank, entrant: E, score: S }
 
@@ -373,4 +374,10 @@ pub fn History.most_rounds_on_top(self) -> List<E> {
   }
 
   leaders
+}
+
+// The longest run of consecutive rounds on top, alone or tied. Equal runs are all listed, by first
+// round and then entrant.
+pub fn History.longest_runs(self) -> List<Run<E>> {
+  round_counts.longest_runs(@spells_at_rank(1), @closes)
 }

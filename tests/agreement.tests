@@ -61,6 +61,7 @@ fn expect_rounds_agree<E: Key + Ordered + Copy + Owned, S: Score>(
   expect history.closes == model.closes()
   for at in probes(model) { expect history.round_of(at) == model.round_of(at) }
   expect history.most_rounds_on_top() == model.most_rounds_on_top()
+  expect history.longest_runs() == model.longest_runs()
   for entrant in model.entrants() {
     expect history.rounds_on_top(entrant) == model.rounds_at_rank(entrant, 1)
     for rank in 1..=model.places + 1 {

@@ -1,7 +1,7 @@
 // A slow, plain version of the package, which ranks all the changes afresh for every question. It
 // uses the package's types, and none of its code.
 
-import standings { Change, Comeback, LeadChange, Refused, Score, Spell, Standing, Winner }
+import standings { Change, Comeback, LeadChange, Refused, Run, Score, Spell, Standing, Winner }
 
 pub fn day(number: Int) -> Moment { Moment.epoch() + 24h * number }
 
@@ -241,4 +241,21 @@ pub fn Model.rounds_at_rank(self, entrant: E, rank: Int) -> Int {
 pub fn Model.most_rounds_on_top(self) -> List<E> {
   led = @entrants().filter(entrant => @rounds_at_rank(entrant, 1) > 0)
   led.filter(entrant => led.all(other => @rounds_at_rank(other, 1) <= @rounds_at_rank(entrant, 1)))
+}
+
+// Tries every entrant, from every round to every later one.
+pub fn Model.longest_runs(self) -> List<Run<E>> {
+  leaders = @closes().map(close => @leaders(close))
+  var all = List<Run<E>>()
+  for first_round in 1..=leaders.size {
+    for entrant in @entrants() {
+      for last_round in first_round..=leaders.size {
+        if not leaders[last_round - 1].has(entrant) { break }
+        all.push(Run { entrant, first_round, last_round })
+      }
+    }
+  }
+
+  longest = all.map(run => run.last_round - run.first_round).max()
+  all.filter(run => run.last_round - run.first_round == longest)
 }

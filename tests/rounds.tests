@@ -1,6 +1,6 @@
 // Contests by rounds, whose answers were worked out by hand.
 
-import standings { Change, Comeback, History, Refused, Winner }
+import standings { Change, Comeback, History, Refused, Run, Winner }
 
 import ./model { day }
 
@@ -170,4 +170,22 @@ test "tied entrants each get the whole round" {
   history = daily(ends: 6)
   expect history.most_rounds_on_top() == ["Bo"]
   expect history.rounds_on_top("Bo") == 4 and history.rounds_at_rank("Bo", 2) == 1
+}
+
+test "a run carries on through a tie, and all the longest are listed" {
+  anns = Run<Text> { entrant: "Ann", first_round: 2, last_round: 4 }
+  bos = Run<Text> { entrant: "Bo", first_round: 5, last_round: 7 }
+  expect daily(ends: 6).longest_runs() == [anns]
+  expect daily(ends: 7).longest_runs() == [anns, bos]
+}
+
+test "a run isn't broken by a lead that was lost between closes" {
+  changes = [add(1, "Ann", 5), add(8, "Bo", 6), add(9, "Ann", 2)]
+  expect by_rounds(changes, [7, 14]).longest_runs()
+    == [Run<Text> { entrant: "Ann", first_round: 1, last_round: 2 }]
+}
+
+test "there's no longest run if there are no rounds, or nobody led" {
+  expect History.of(three_weeks(), (a, b) => a > b, places: 3).longest_runs().is_empty()
+  expect by_rounds([], [7], ends: 7).longest_runs().is_empty()
 }
