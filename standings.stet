@@ -27,6 +27,7 @@ import ./spec/history {
   is_ahead_for_good, is_end, is_last_and_late, is_late, leads_alone, lists_just,
 }
 import ./spec/ranking { is_ordering }
+import ./spec/closes { are_in_order, belongs_to }
 import ./spell_index { SpellIndex, Tenure }
 
 // Int and Duration are Scores. For your own type, give `figures(self) -> List<Int>`, and
@@ -80,6 +81,8 @@ pub type History<E: Key + Ordered + Copy + Owned, S: Score> {
 
   // A lead change is recorded if somebody gained or lost the lead, and says just who did.
   claim are_lead_changes(@lead_changes, @careers)
+
+  claim are_in_order(@closes)
 
   claim is_index_of(@index.tenures, @careers)
   claim @by_rank.is_for(@index.tenures)
@@ -350,6 +353,11 @@ pub fn History.winner(self) -> Winner<E>? {
 // The round that a moment belongs to, as a change would, counting from 1. It's none after the last
 // close.
 pub fn History.round_of(self, at: Moment) -> Int? {
+  claim match result {
+    some(round) => 1 <= round <= @closes.size and belongs_to(at, @closes[round - 1], @closes)
+    none => every close in @closes { close < at }
+  }
+
   earlier = rounds.closed_before(@closes, at)
   if earlier < @closes.size { earlier + 1 } else { none }
 }
