@@ -22,3 +22,14 @@ pub spec fn are_closes_that_count(
     closes.has(at) == ((calendar.has(at) and at <= end) or (needs_one_more and at == end))
   }
 }
+
+// The last close at or before a moment, in microseconds. If there's none, it's before every Moment.
+pub spec fn last_close_by(at: Moment, closes: [Moment]) -> Int {
+  claim Int.min_value() <= result <= at.micros()
+  claim every close in closes { close > at or close.micros() <= result }
+  claim result == Int.min_value() or any close in closes { close.micros() == result }
+
+  close = closes.last() else return Int.min_value()
+  others = last_close_by(at, closes[..closes.size - 1])
+  if close <= at { max(close.micros(), others) } else { others }
+}
