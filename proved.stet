@@ -8,63 +8,68 @@ import sorted
 import ./ledger { effects_at, problem, score_after }
 import ./misuse
 import ./queue
+import ./spec/closes { are_closes_of, are_same_calendar, as_of, is_calendar_of }
 import ./spec/comebacks { names_largest_comeback }
 import ./spec/history {
   are_careers_of, are_fresh, are_lead_changes, are_place_changes, are_standings, is_lead_change,
-  scores_at,
+  last_change, scores_at,
 }
 import ./spec/ranking { count_ahead, is_ordering }
 import ./standings {
   Career, Change, Effect, History, LeadChange, Rank, Refused, Score, Standing, first_figure,
 }
 
-// The standings at any moment equal a fresh ranking of all the changes up to then.
+// The standings at any moment equal a fresh ranking of all the changes up to then, or with rounds,
+// up to the last close by then. This returns the closes too.
 pub fn standings_are_a_fresh_ranking<E: Key + Ordered + Copy + Owned, S: Score>(
   changes: [Change<E, S>],
   is_ahead: fn(S, S) -> Bool,
   places: Rank,
   ends: Moment?,
   measure: fn(S) -> Int,
+  closes: [Moment]?,
   at: Moment,
-) -> List<Standing<E, S>> fails Refused<E> {
+) -> (List<Standing<E, S>>, List<Moment>) fails Refused<E> {
+  claim if succeeds { are_closes_of(result.1, last_change(changes), ends, closes) }
   claim if succeeds {
-    result.strictly_sorted((a, b) => (a.rank, a.entrant) < (b.rank, b.entrant))
+    result.0.strictly_sorted((a, b) => (a.rank, a.entrant) < (b.rank, b.entrant))
   }
 
   // Each row has its entrant's score, and a rank in the top places that counts who's ahead of it.
   claim if succeeds and is_ordering(is_ahead) {
-    every row in result {
-      identical(some(row.score), score_after(changes, row.entrant, at.micros()))
-        and row.rank == entrants_ahead(changes, at, row.score, is_ahead) + 1
+    spec time = as_of(at, result.1)
+    every row in result.0 {
+      identical(some(row.score), score_after(changes, row.entrant, time))
+        and row.rank == entrants_ahead(changes, time, row.score, is_ahead) + 1
         and row.rank <= places
     }
   }
 
   // Everyone who's in the top places has a row.
   claim if succeeds and is_ordering(is_ahead) {
+    spec time = as_of(at, result.1)
     every change in changes {
-      if score_after(changes, change.entrant, at.micros()) is some(score) {
-        entrants_ahead(changes, at, score, is_ahead) >= places
-          or any row in result { row.entrant == change.entrant }
+      if score_after(changes, change.entrant, time) is some(score) {
+        entrants_ahead(changes, time, score, is_ahead) >= places
+          or any row in result.0 { row.entrant == change.entrant }
       }
     }
   }
 
-  history = History.of(changes, is_ahead, places, ends, measure)
-  proof careers_count_entrants(history.careers, changes, at, is_ahead)
-  history.standings_at(at)
+  history = History.of(changes, is_ahead, places, ends, measure, closes)
+  proof careers_count_entrants(history.careers, changes, history.closes, at, is_ahead)
+  (history.standings_at(at), history.closes)
 }
 
-// How many different entrants have a score that beats this one, after the changes up to a moment.
+// How many different entrants have a score that beats this one, after the changes up to a time.
 spec fn entrants_ahead<E: Key + Ordered + Copy + Owned, S: Score>(
   changes: [Change<E, S>],
-  at: Moment,
+  time: Int,
   score: S,
   is_ahead: fn(S, S) -> Bool,
 ) -> Int {
   distinct_entrants(changes).count(
-    entrant => score_after(changes, entrant, at.micros()) is some(theirs)
-      and is_ahead(theirs, score)
+    entrant => score_after(changes, entrant, time) is some(theirs) and is_ahead(theirs, score)
   )
 }
 
@@ -88,18 +93,19 @@ pub fn tied_leaders_share_the_spell<E: Key + Ordered + Copy + Owned, S: Score>(
   places: Rank,
   ends: Moment?,
   measure: fn(S) -> Int,
+  closes: [Moment]?,
   at: Moment,
 ) -> History<E, S> fails Refused<E> {
   claim if succeeds and is_ordering(is_ahead) {
     every career in result.careers {
       career.spells.any(spell => spell.rank == 1 and spell.covers(at))
-        == is_unbeaten(career.entrant, changes, at, is_ahead)
+        == is_unbeaten(career.entrant, changes, as_of(at, result.closes), is_ahead)
     }
   }
 
-  history = History.of(changes, is_ahead, places, ends, measure)
+  history = History.of(changes, is_ahead, places, ends, measure, closes)
   proof if is_ordering(is_ahead) {
-    leaders_are_the_unbeaten(history.careers, changes, at, is_ahead, places)
+    leaders_are_the_unbeaten(history.careers, changes, history.closes, at, is_ahead, places)
   }
 
   history
@@ -108,44 +114,39 @@ pub fn tied_leaders_share_the_spell<E: Key + Ordered + Copy + Owned, S: Score>(
 spec fn is_unbeaten<E: Key, S: Score>(
   entrant: E,
   changes: [Change<E, S>],
-  at: Moment,
+  time: Int,
   is_ahead: fn(S, S) -> Bool,
 ) -> Bool {
-  score_after(changes, entrant, at.micros()) is some(own) and every change in changes {
-    if score_after(changes, change.entrant, at.micros()) is some(theirs) {
-      not is_ahead(theirs, own)
-    }
+  score_after(changes, entrant, time) is some(own) and every change in changes {
+    if score_after(changes, change.entrant, time) is some(theirs) { not is_ahead(theirs, own) }
   }
 }
 
 // No points are lost or made up. If all the changes are additions of Ints, an entrant has a score
-// from their first one on, and it's the plain sum of those so far.
+// once their first one counts, and it's the plain sum of those that do.
 pub fn points_add_up<E: Key + Ordered + Copy + Owned>(
   changes: [Change<E, Int>],
   is_ahead: fn(Int, Int) -> Bool,
   places: Rank,
   ends: Moment?,
   measure: fn(Int) -> Int,
+  closes: [Moment]?,
   at: Moment,
 ) -> History<E, Int> fails Refused<E> {
   proved require every change in changes { change.effect is :add(_) }
 
   claim if succeeds {
     every career in result.careers {
-      is_plain_sum(career.score_at(at), changes, career.entrant, at.micros())
+      is_plain_sum(career.score_at(at), changes, career.entrant, as_of(at, result.closes))
     }
   }
 
-  history = History.of(changes, is_ahead, places, ends, measure)
+  history = History.of(changes, is_ahead, places, ends, measure, closes)
+  spec time = as_of(at, history.closes)
   prove every career in history.careers {
-    is_plain_sum(
-      score_after(changes, career.entrant, at.micros()),
-      changes,
-      career.entrant,
-      at.micros(),
-    )
+    is_plain_sum(score_after(changes, career.entrant, time), changes, career.entrant, time)
   } by {
-    additions_make_a_sum(changes, career.entrant, at.micros())
+    additions_make_a_sum(changes, career.entrant, time)
   }
 
   history
@@ -171,12 +172,13 @@ pub fn the_usual_measure_is_the_first_figure<E: Key + Ordered + Copy + Owned, S:
   is_ahead: fn(S, S) -> Bool,
   places: Rank,
   ends: Moment?,
+  closes: [Moment]?,
 ) -> History<E, S> fails Refused<E> {
   claim if succeeds and is_ordering(is_ahead) {
     names_largest_comeback(result.largest_comeback, result.careers, first_figure)
   }
 
-  History.of(changes, is_ahead, places, ends)
+  History.of(changes, is_ahead, places, ends, closes: closes)
 }
 
 // A measure never changes a rank, a spell or a lead change.
@@ -187,6 +189,7 @@ pub fn a_measure_only_affects_the_comeback<E: Key + Ordered + Copy + Owned, S: S
   ends: Moment?,
   measure: fn(S) -> Int,
   other_measure: fn(S) -> Int,
+  closes: [Moment]?,
 ) -> (History<E, S>, History<E, S>) fails Refused<E> {
   claim if succeeds and is_ordering(is_ahead) {
     have_same_ranks(result.0.careers, result.1.careers)
@@ -195,10 +198,11 @@ pub fn a_measure_only_affects_the_comeback<E: Key + Ordered + Copy + Owned, S: S
       and identical(result.0.lead_changes, result.1.lead_changes)
   }
 
-  one = History.of(changes, is_ahead, places, ends, measure)
-  other = History.of(changes, is_ahead, places, ends, other_measure)
+  one = History.of(changes, is_ahead, places, ends, measure, closes)
+  other = History.of(changes, is_ahead, places, ends, other_measure, closes)
   proof if is_ordering(is_ahead) {
-    changes_decide_ranks(one.careers, other.careers, changes, is_ahead, places)
+    closes_are_unique(one.closes, other.closes, last_change(changes), ends, closes)
+    changes_decide_ranks(one.careers, other.careers, changes, one.closes, is_ahead, places)
     ranks_decide_place_changes(one.place_changes, other.place_changes, one.careers, other.careers)
     ranks_decide_lead_changes(one.lead_changes, other.lead_changes, one.careers, other.careers)
     prove every id, career in one.careers { career.spells == other.careers[id].spells } by {
@@ -226,13 +230,15 @@ fn answer<E: Key + Ordered + Copy + Owned, S: Score>(
   places: Rank,
   ends: Moment?,
   measure: fn(S) -> Int,
+  closes: [Moment]?,
 ) -> Answer<E, S> {
-  :accepted(History.of(changes, is_ahead, places, ends, measure) catch refused {
+  :accepted(History.of(changes, is_ahead, places, ends, measure, closes) catch refused {
     return :refused(refused)
   })
 }
 
-// Listing the changes in another order gives the very same history, or the very same refusal.
+// Listing the changes or the closes in another order gives the very same history, or the very same
+// refusal.
 pub fn order_of_changes_is_ignored<E: Key + Ordered + Copy + Owned, S: Score>(
   changes: [Change<E, S>],
   reordered: [Change<E, S>],
@@ -240,15 +246,18 @@ pub fn order_of_changes_is_ignored<E: Key + Ordered + Copy + Owned, S: Score>(
   places: Rank,
   ends: Moment?,
   measure: fn(S) -> Int,
+  closes: [Moment]?,
+  reordered_closes: [Moment]?,
 ) -> (Answer<E, S>, Answer<E, S>) {
-  proved require is_permutation(changes, reordered)
+  proved require is_permutation(changes, reordered) and are_same_calendar(closes, reordered_closes)
 
   claim identical(result.0, result.1)
 
   proof ledger.only_one_settlement(changes, reordered)
+  proof only_one_calendar(closes else [], reordered_closes else [])
   (
-    answer(changes, is_ahead, places, ends, measure),
-    answer(reordered, is_ahead, places, ends, measure),
+    answer(changes, is_ahead, places, ends, measure, closes),
+    answer(reordered, is_ahead, places, ends, measure, reordered_closes),
   )
 }
 
@@ -259,6 +268,7 @@ pub fn only_misuse_panics<E: Key + Ordered + Copy + Owned, S: Score>(
   places: Rank,
   ends: Moment?,
   measure: fn(S) -> Int,
+  closes: [Moment]?,
 ) -> History<E, S> fails Refused<E> {
   claim terminates
   claim never panics except [
@@ -270,5 +280,5 @@ pub fn only_misuse_panics<E: Key + Ordered + Copy + Owned, S: Score>(
     sorted.SortedMap.count_one_more,
   ]
 
-  History.of(changes, is_ahead, places, ends, measure)
+  History.of(changes, is_ahead, places, ends, measure, closes)
 }

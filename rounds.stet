@@ -1,10 +1,10 @@
 // Which rounds a contest has, and which of them a moment belongs to. A calendar is the closes that
 // the caller gave, in order and without repeats, and is none if they didn't ask for rounds.
 
-import ./spec/closes { are_closes_that_count, are_in_order, belongs_to }
+import ./spec/closes { are_closes_that_count, are_in_order, belongs_to, is_calendar_of }
 
 pub fn calendar_of(given: [Moment]) -> List<Moment> {
-  claim are_in_order(result) and every at: Moment { result.has(at) == given.has(at) }
+  claim is_calendar_of(result, given)
 
   var calendar = given.sorted()
   calendar.dedup()

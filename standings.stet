@@ -13,8 +13,8 @@ part proofs/standings
 import ./career as careers
 import ./chronicle
 import ./comeback
-import ./contest { follow }
-import ./ledger { Ledger, by_id, is_first_problem, problem }
+import ./contest
+import ./ledger { Ledger, Posting, by_id, is_first_problem, latest_score, problem }
 import ./misuse
 import ./rank_index { RankIndex }
 import ./ranks
@@ -24,10 +24,10 @@ import ./score as scores
 import ./spec/comebacks { names_largest_comeback }
 import ./spec/history {
   are_careers_of, are_fresh, are_lead_changes, are_place_changes, are_standings, has_led_longest,
-  is_ahead_for_good, is_end, is_last_and_late, is_late, leads_alone, lists_just,
+  is_ahead_for_good, is_end, is_last_and_late, is_late, last_change, leads_alone, lists_just,
 }
 import ./spec/ranking { is_ordering }
-import ./spec/closes { are_in_order, belongs_to }
+import ./spec/closes { are_closes_of, are_in_order, are_same_calendar, as_of, belongs_to, end_of }
 import ./spell_index { SpellIndex, Tenure }
 
 // Int and Duration are Scores. For your own type, give `figures(self) -> List<Int>`, and
@@ -111,8 +111,14 @@ pub fn History.of(
   measure: fn(S) -> Int = first_figure,
   closes: [Moment]? = none,
 ) -> History<E, S> fails Refused<E> {
-  // Each entrant has a career, which at every moment has the score that their changes make.
-  claim if succeeds { are_careers_of(result.careers, changes) }
+  // The closes that count are those up to the end, and the end too if a change comes after them.
+  claim if succeeds {
+    are_closes_of(result.closes, last_change(changes), ends, closes)
+  }
+
+  // Each entrant has a career, which at every moment has the score that their changes make. With
+  // rounds, those are the changes up to the last close.
+  claim if succeeds { are_careers_of(result.careers, changes, result.closes) }
 
   // At every moment, each entrant's rank is what a fresh ranking of those scores would give.
   claim if succeeds and is_ordering(is_ahead) { are_fresh(result.careers, is_ahead, places) }
@@ -123,9 +129,9 @@ pub fn History.of(
     names_largest_comeback(result.largest_comeback, result.careers, measure)
   }
 
-  // The final spells run to the end that's given, or else to the last change.
+  // The final spells run to the end that's given, or else to the last change or its close.
   claim if succeeds {
-    every career in result.careers { is_end(career.end(), changes, ends) }
+    every career in result.careers { is_end(career.end(), changes, ends, closes) }
   }
 
   // The changes are accepted unless one has a problem or comes too late.
@@ -138,7 +144,10 @@ pub fn History.of(
   }
 
   calendar = closes.map(rounds.calendar_of)
-  History.replay(ledger.settle(changes), is_ahead, places, ends, measure, calendar)
+  settled = ledger.settle(changes)
+  prove settled.postings.last()?.at == last_change(changes)
+  proof same_calendar_makes_same_rounds(calendar, closes, last_change(changes), ends)
+  History.replay(settled, is_ahead, places, ends, measure, calendar)
 }
 
 // The measure of deficits, unless the caller gives another.
@@ -157,21 +166,33 @@ fn History.replay(
   measure: fn(S) -> Int,
   calendar: List<Moment>?,
 ) -> History<E, S> fails Refused<E> {
-  claim if succeeds and settled.postings.last() is some(last) {
-    follow(result.careers, settled.entrants, settled.postings, ends else last.at)
+  spec entrants = (old settled).entrants
+  spec postings = (old settled).postings
+
+  proved require are_in_order(calendar else [])
+
+  claim if succeeds {
+    are_closes_of(result.closes, postings.last()?.at, ends, calendar)
   }
 
-  claim if succeeds and settled.postings.size == 0 { result.careers.size == 0 }
+  claim if succeeds and postings.last() is some(last) {
+    follow_by_rounds(result.careers, entrants, postings, result.closes)
+      and every career in result.careers {
+        last.at <= career.end() and career.end() == end_of(last.at, ends, calendar)
+      }
+  }
+
+  claim if succeeds and postings.size == 0 { result.careers.size == 0 }
   claim if succeeds and is_ordering(is_ahead) { are_fresh(result.careers, is_ahead, places) }
   claim if succeeds and is_ordering(is_ahead) {
     names_largest_comeback(result.largest_comeback, result.careers, measure)
   }
 
-  claim fails == (settled.postings.last() is some(last) and is_late(last.at, ends))
+  claim fails == (postings.last() is some(last) and is_late(last.at, ends))
   claim if fails refused {
-    settled.postings.last() is some(last)
+    postings.last() is some(last)
       and refused.at == last.at
-      and refused.entrant == settled.entrants[last.id]
+      and refused.entrant == entrants[last.id]
       and refused.reason == :after_end
   }
 
@@ -185,7 +206,12 @@ fn History.replay(
     fail Refused { at: last.at, entrant: by_id(settled.entrants, last.id), reason: :after_end }
   }
 
+  prove end == end_of(last.at, ends, calendar)
   closes = rounds.closes_that_count(calendar, last.at, end)
+  prove if calendar is not none {
+    any close in closes { last.at <= close }
+  }
+
   var counted = settled
   if calendar is not none { counted.defer_to(closes) }
 

@@ -5,21 +5,23 @@ part of proved
 proof fn careers_count_entrants<E: Key + Ordered + Copy + Owned, S: Score>(
   careers: [Career<E, S>],
   changes: [Change<E, S>],
+  closes: [Moment],
   at: Moment,
   is_ahead: fn(S, S) -> Bool,
 ) {
-  require careers.strictly_sorted((a, b) => a.entrant < b.entrant), are_careers_of(careers, changes)
+  require careers.strictly_sorted((a, b) => a.entrant < b.entrant),
+    are_careers_of(careers, changes, closes)
 
   claim every score: S {
     count_ahead(scores_at(careers, at), score, is_ahead)
-      == entrants_ahead(changes, at, score, is_ahead)
+      == entrants_ahead(changes, as_of(at, closes), score, is_ahead)
   }
 
   entrants = careers.map(career => career.entrant)
   same_members_are_a_permutation(entrants, distinct_entrants(changes))
   prove identical(
     scores_at(careers, at),
-    entrants.map(entrant => score_after(changes, entrant, at.micros())),
+    entrants.map(entrant => score_after(changes, entrant, as_of(at, closes))),
   )
 }
 
@@ -33,14 +35,15 @@ proof fn same_members_are_a_permutation<E: Key>(a: [E], b: [E]) {
 proof fn leaders_are_the_unbeaten<E: Key, S: Score>(
   careers: [Career<E, S>],
   changes: [Change<E, S>],
+  closes: [Moment],
   at: Moment,
   is_ahead: fn(S, S) -> Bool,
   places: Rank,
 ) {
-  require are_careers_of(careers, changes), are_fresh(careers, is_ahead, places)
+  require are_careers_of(careers, changes, closes), are_fresh(careers, is_ahead, places)
 
   claim every career in careers {
-    (career.rank_at(at) == 1) == is_unbeaten(career.entrant, changes, at, is_ahead)
+    (career.rank_at(at) == 1) == is_unbeaten(career.entrant, changes, as_of(at, closes), is_ahead)
   } by {
     if career.score_at(at) is some(own) {
       prove (count_ahead(scores_at(careers, at), own, is_ahead) == 0) == every other in careers {
@@ -86,11 +89,12 @@ proof fn changes_decide_ranks<E: Key + Ordered + Copy + Owned, S: Score>(
   a: [Career<E, S>],
   b: [Career<E, S>],
   changes: [Change<E, S>],
+  closes: [Moment],
   is_ahead: fn(S, S) -> Bool,
   places: Rank,
 ) {
-  require a.strictly_sorted((x, y) => x.entrant < y.entrant), are_careers_of(a, changes)
-  require b.strictly_sorted((x, y) => x.entrant < y.entrant), are_careers_of(b, changes)
+  require a.strictly_sorted((x, y) => x.entrant < y.entrant), are_careers_of(a, changes, closes)
+  require b.strictly_sorted((x, y) => x.entrant < y.entrant), are_careers_of(b, changes, closes)
   require are_fresh(a, is_ahead, places), are_fresh(b, is_ahead, places)
 
   claim have_same_ranks(a, b)
@@ -160,4 +164,32 @@ proof fn ranks_decide_a_lead_change<E: Key + Ordered + Copy + Owned, S: Score>(
 
   same_members_sorted(of_a.gained, of_b.gained, (x, y) => x < y)
   same_members_sorted(of_a.lost, of_b.lost, (x, y) => x < y)
+}
+
+proof fn closes_are_unique(
+  a: [Moment],
+  b: [Moment],
+  last: Moment?,
+  ends: Moment?,
+  given: [Moment]?,
+) {
+  require are_closes_of(a, last, ends, given), are_closes_of(b, last, ends, given)
+
+  claim a == b
+
+  same_members_sorted(a, b, (x, y) => x < y)
+}
+
+// What `calendar_of` claims leaves it only one answer, which is the same for any order of the
+// closes.
+proof fn only_one_calendar(closes: [Moment], reordered: [Moment]) {
+  require every at: Moment { closes.has(at) == reordered.has(at) }
+
+  claim every a: List<Moment> {
+    every b: List<Moment> {
+      if is_calendar_of(a, closes) and is_calendar_of(b, reordered) { identical(a, b) }
+    }
+  } by {
+    same_members_sorted(a, b, (x, y) => x < y)
+  }
 }

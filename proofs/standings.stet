@@ -102,3 +102,26 @@ proof fn sole_leader<E: Key + Ordered, S>(leaders: [E], all: [Career<E, S>], at:
     if leads_alone(career.entrant, at, all) { leaders.size == 1 and leaders[0] == career.entrant }
   }
 }
+
+// There's a career for each entrant, which has the scores that were posted, as far as those count.
+spec fn follow_by_rounds<E: Key, S: Copy + Owned>(
+  all: [Career<E, S>],
+  entrants: [E],
+  postings: [Posting<S>],
+  closes: [Moment],
+) -> Bool {
+  all.size == entrants.size and every id, career in all {
+    career.entrant == entrants[id] and every at: Moment {
+      identical(career.score_at(at), latest_score(postings, id, as_of(at, closes)))
+    }
+  }
+}
+
+proof fn same_calendar_makes_same_rounds(a: [Moment]?, b: [Moment]?, last: Moment?, ends: Moment?) {
+  require are_same_calendar(a, b)
+
+  claim end_of(last, ends, a) == end_of(last, ends, b)
+  claim every closes: List<Moment> {
+    are_closes_of(closes, last, ends, a) == are_closes_of(closes, last, ends, b)
+  }
+}

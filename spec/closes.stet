@@ -2,6 +2,10 @@
 
 pub spec fn are_in_order(closes: [Moment]) -> Bool { closes.strictly_sorted((a, b) => a < b) }
 
+pub spec fn is_calendar_of(calendar: [Moment], given: [Moment]) -> Bool {
+  are_in_order(calendar) and every at: Moment { calendar.has(at) == given.has(at) }
+}
+
 // Of all the closes, this is the first that's at or after the moment.
 pub spec fn belongs_to(at: Moment, close: Moment, closes: [Moment]) -> Bool {
   closes.has(close) and at <= close and every other in closes { other < at or close <= other }
@@ -32,4 +36,34 @@ pub spec fn last_close_by(at: Moment, closes: [Moment]) -> Int {
   close = closes.last() else return Int.min_value()
   others = last_close_by(at, closes[..closes.size - 1])
   if close <= at { max(close.micros(), others) } else { others }
+}
+
+// The time, in microseconds, up to which changes count at a moment. Without rounds, they count at
+// once.
+pub spec fn as_of(at: Moment, closes: [Moment]) -> Int {
+  if closes.size == 0 { at.micros() } else { last_close_by(at, closes) }
+}
+
+// The end that was given, or else the close that the last change belongs to, or else that change.
+pub spec fn end_of(last_change: Moment?, ends: Moment?, given: [Moment]?) -> Moment? {
+  if ends is not none { return ends }
+  last = try last_change
+  calendar = given else []
+  calendar.first_where(close => belongs_to(last, close, calendar)) else last
+}
+
+// With neither changes nor an end, there are no rounds.
+pub spec fn are_closes_of(
+  closes: [Moment],
+  last_change: Moment?,
+  ends: Moment?,
+  given: [Moment]?,
+) -> Bool {
+  end = end_of(last_change, ends, given) else return closes.size == 0
+  are_closes_that_count(closes, given, last_change, end)
+}
+
+// Neither asks for rounds, or both do with the same closes, in any order and with any repeats.
+pub spec fn are_same_calendar(a: [Moment]?, b: [Moment]?) -> Bool {
+  (a is none) == (b is none) and every at: Moment { (a else []).has(at) == (b else []).has(at) }
 }

@@ -6,20 +6,22 @@ import ../ledger { Change, Refused, score_after }
 import ../score { Score }
 import ../standings { Standing }
 
+import ./closes { as_of, end_of }
 import ./ranking { is_fresh_rank }
 
 // There's a career for each entrant who has a change, which at every moment has the score that
-// their changes make.
+// their changes make, as far as those count by then.
 pub spec fn are_careers_of<E: Key, S: Score>(
   careers: [Career<E, S>],
   changes: [Change<E, S>],
+  closes: [Moment],
 ) -> Bool {
   (every change in changes {
     any career in careers { career.entrant == change.entrant }
   })
     and every career in careers {
       changes.any(change => change.entrant == career.entrant) and every at: Moment {
-        identical(career.score_at(at), score_after(changes, career.entrant, at.micros()))
+        identical(career.score_at(at), score_after(changes, career.entrant, as_of(at, closes)))
       }
     }
 }
@@ -142,10 +144,24 @@ pub spec fn lists_just<E: Key + Ordered, S>(
     }
 }
 
-// The end that was given, or else the last change.
-pub spec fn is_end<E, S>(end: Moment, changes: [Change<E, S>], ends: Moment?) -> Bool {
-  changes.all(change => change.at <= end)
-    and if ends is some(given) { end == given } else { changes.any(change => change.at == end) }
+pub spec fn last_change<E, S>(changes: [Change<E, S>]) -> Moment? {
+  claim match result {
+    some(last) =>
+      changes.all(change => change.at <= last) and changes.any(change => change.at == last)
+    none => changes.size == 0
+  }
+
+  changes.max_by(change => change.at)?.at
+}
+
+// It's the contest's end, and no change comes after it.
+pub spec fn is_end<E, S>(
+  end: Moment,
+  changes: [Change<E, S>],
+  ends: Moment?,
+  closes: [Moment]?,
+) -> Bool {
+  changes.all(change => change.at <= end) and end == end_of(last_change(changes), ends, closes)
 }
 
 pub spec fn is_late(at: Moment, ends: Moment?) -> Bool { ends is some(end) and at > end }
