@@ -8,11 +8,11 @@ import sorted
 import ./ledger { effects_at, problem, score_after }
 import ./misuse
 import ./queue
-import ./spec/closes { are_closes_of, are_same_calendar, as_of, is_calendar_of }
+import ./spec/closes { are_closes_of, are_same_calendar, as_of, end_of, is_calendar_of }
 import ./spec/comebacks { names_largest_comeback }
 import ./spec/history {
-  are_careers_of, are_fresh, are_lead_changes, are_place_changes, are_standings, is_lead_change,
-  last_change, scores_at,
+  are_careers_of, are_fresh, are_lead_changes, are_place_changes, are_standings, is_late,
+  is_lead_change, last_change, scores_at,
 }
 import ./spec/ranking { count_ahead, is_ordering }
 import ./standings {
@@ -259,6 +259,63 @@ pub fn order_of_changes_is_ignored<E: Key + Ordered + Copy + Owned, S: Score>(
     answer(changes, is_ahead, places, ends, measure, closes),
     answer(reordered, is_ahead, places, ends, measure, reordered_closes),
   )
+}
+
+// Rounds never change a refusal, or whether there is one.
+pub fn rounds_keep_refusals<E: Key + Ordered + Copy + Owned, S: Score>(
+  changes: [Change<E, S>],
+  is_ahead: fn(S, S) -> Bool,
+  places: Rank,
+  ends: Moment?,
+  measure: fn(S) -> Int,
+  closes: [Moment],
+) -> (Answer<E, S>, Answer<E, S>) {
+  claim if result.0 is :refused(_) or result.1 is :refused(_) { identical(result.0, result.1) }
+
+  (
+    answer(changes, is_ahead, places, ends, measure, closes),
+    answer(changes, is_ahead, places, ends, measure, none),
+  )
+}
+
+// Rounds never change the final standings, which are those at the end or at any later moment.
+pub fn rounds_keep_the_final_standings<E: Key + Ordered + Copy + Owned, S: Score>(
+  changes: [Change<E, S>],
+  is_ahead: fn(S, S) -> Bool,
+  places: Rank,
+  ends: Moment?,
+  measure: fn(S) -> Int,
+  closes: [Moment],
+  at: Moment,
+) -> (List<Standing<E, S>>, List<Standing<E, S>>) fails Refused<E> {
+  proved require (end_of(last_change(changes), ends, closes) else at) <= at
+
+  claim if succeeds and is_ordering(is_ahead) { identical(result.0, result.1) }
+
+  one = History.of(changes, is_ahead, places, ends, measure, closes)
+  other = History.of(changes, is_ahead, places, ends, measure)
+  (by_rounds, without) = (one.standings_at(at), other.standings_at(at))
+  proof if is_ordering(is_ahead) {
+    every_change_counts_by_the_end(changes, ends, closes, one.closes, at)
+    prove every career in one.careers {
+      identical(
+        score_after(changes, career.entrant, as_of(at, one.closes)),
+        score_after(changes, career.entrant, at.micros()),
+      )
+    } by {
+      final_score_stands(changes, career.entrant, as_of(at, one.closes), at.micros())
+    }
+
+    same_members_sorted(
+      one.careers.map(career => career.entrant),
+      other.careers.map(career => career.entrant),
+      (x, y) => x < y,
+    )
+    prove identical(scores_at(one.careers, at), scores_at(other.careers, at))
+    careers_decide_standings(by_rounds, without, one.careers, other.careers, at)
+  }
+
+  (by_rounds, without)
 }
 
 // Working out a history ends, and it doesn't panic unless the package is misused.

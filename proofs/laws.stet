@@ -193,3 +193,68 @@ proof fn only_one_calendar(closes: [Moment], reordered: [Moment]) {
     same_members_sorted(a, b, (x, y) => x < y)
   }
 }
+
+proof fn every_change_counts_by_the_end<E: Key, S: Score>(
+  changes: [Change<E, S>],
+  ends: Moment?,
+  given: [Moment],
+  closes: [Moment],
+  at: Moment,
+) {
+  require are_closes_of(closes, last_change(changes), ends, given)
+  require every change in changes { not is_late(change.at, ends) }
+  require (end_of(last_change(changes), ends, given) else at) <= at
+
+  claim every change in changes { change.at.micros() <= as_of(at, closes) }
+
+  if last_change(changes) is some(last) {
+    prove any close in closes { last <= close <= at }
+  }
+}
+
+// A score stays as it is once all the changes are in.
+proof fn final_score_stands<E: Key, S: Score>(
+  changes: [Change<E, S>],
+  entrant: E,
+  since: Int,
+  time: Int,
+) {
+  require Int.min_value() <= since <= time, every change in changes { change.at.micros() <= since }
+  decreases time - since
+
+  claim identical(score_after(changes, entrant, time), score_after(changes, entrant, since))
+
+  if since < time {
+    unfold score_after(changes, entrant, time)
+    final_score_stands(changes, entrant, since, time - 1)
+  }
+}
+
+proof fn careers_decide_standings<E: Key + Ordered + Copy + Owned, S: Score>(
+  of_a: [Standing<E, S>],
+  of_b: [Standing<E, S>],
+  a: [Career<E, S>],
+  b: [Career<E, S>],
+  at: Moment,
+) {
+  require are_standings(of_a, a, at), are_standings(of_b, b, at)
+  require a.strictly_sorted((x, y) => x.entrant < y.entrant)
+  require a.size == b.size,
+    every id, career in a {
+      career.entrant == b[id].entrant
+        and career.rank_at(at) == b[id].rank_at(at)
+        and identical(career.score_at(at), b[id].score_at(at))
+    }
+
+  claim identical(of_a, of_b)
+
+  prove every row in of_a {
+    any other in of_b { identical(row, other) }
+  }
+
+  prove every row in of_b {
+    any other in of_a { identical(row, other) }
+  }
+
+  same_members_sorted(of_a, of_b, (x, y) => (x.rank, x.entrant) < (y.rank, y.entrant))
+}
