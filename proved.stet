@@ -11,7 +11,7 @@ import ./queue
 import ./spec/closes { are_closes_of, are_same_calendar, as_of, end_of, is_calendar_of }
 import ./spec/comebacks { names_largest_comeback }
 import ./spec/history {
-  are_careers_of, are_fresh, are_lead_changes, are_place_changes, are_standings, is_late,
+  are_careers_of, are_fresh, are_lead_changes, are_place_changes, are_standings, has_rank, is_late,
   is_lead_change, last_change, scores_at,
 }
 import ./spec/ranking { count_ahead, is_ordering }
@@ -316,6 +316,27 @@ pub fn rounds_keep_the_final_standings<E: Key + Ordered + Copy + Owned, S: Score
   }
 
   (by_rounds, without)
+}
+
+// An entrant's count of rounds at a rank is the number of closes at which the standings show them
+// there.
+pub fn rounds_are_counted_as_the_standings_show<E: Key + Ordered + Copy + Owned, S: Score>(
+  history: History<E, S>,
+  entrant: E,
+  rank: Rank,
+) -> Bool {
+  claim result
+
+  var shown = 0
+  for done, close in history.closes {
+    invariant shown
+      == history.closes[..done].count(at => has_rank(entrant, rank, at, history.careers))
+
+    rows = history.standings_at(close)
+    if rows.any(row => row.entrant == entrant and row.rank == rank) { shown += 1 }
+  }
+
+  history.rounds_at_rank(entrant, rank) == shown
 }
 
 // Working out a history ends, and it doesn't panic unless the package is misused.

@@ -21,13 +21,14 @@ import ./ranks
 import ./round_counts
 import ./rounds
 import ./score as scores
+import ./spec/closes { are_closes_of, are_in_order, are_same_calendar, as_of, belongs_to, end_of }
 import ./spec/comebacks { names_largest_comeback }
 import ./spec/history {
   are_careers_of, are_fresh, are_lead_changes, are_place_changes, are_standings, has_led_longest,
-  is_ahead_for_good, is_end, is_last_and_late, is_late, last_change, leads_alone, lists_just,
+  has_led_most_rounds, has_rank, is_ahead_for_good, is_end, is_last_and_late, is_late, last_change,
+  leads_alone, lists_just, rounds_led,
 }
 import ./spec/ranking { is_ordering }
-import ./spec/closes { are_closes_of, are_in_order, are_same_calendar, as_of, belongs_to, end_of }
 import ./spell_index { SpellIndex, Tenure }
 
 // Int and Duration are Scores. For your own type, give `figures(self) -> List<Int>`, and
@@ -390,20 +391,42 @@ pub fn History.round_of(self, at: Moment) -> Int? {
 
 // How many rounds an entrant finished at a rank in the top places, alone or tied.
 pub fn History.rounds_at_rank(self, entrant: E, rank: Rank) -> Int {
+  claim result == @closes.count(close => has_rank(entrant, rank, close, @careers))
+
   career = @career_of(entrant) else return 0
+  prove every close in @closes {
+    has_rank(entrant, rank, close, @careers) == (career.rank_at(close) == rank)
+  }
+
   round_counts.rounds_at_rank(career, rank, @closes)
 }
 
-pub fn History.rounds_on_top(self, entrant: E) -> Int { @rounds_at_rank(entrant, 1) }
+pub fn History.rounds_on_top(self, entrant: E) -> Int {
+  claim result == @closes.count(close => has_rank(entrant, 1, close, @careers))
+
+  @rounds_at_rank(entrant, 1)
+}
 
 // Who finished the most rounds on top. There are several if they tie on that.
 pub fn History.most_rounds_on_top(self) -> List<E> {
+  claim lists_just(result, @careers, career => has_led_most_rounds(career, @careers, @closes))
+
   counts = @careers.map(career => round_counts.rounds_at_rank(career, 1, @closes))
   most = counts.max() else return []
+  prove every id, career in @careers { counts[id] == rounds_led(career, @closes) }
+  prove every career in @careers { rounds_led(career, @closes) <= most }
+  prove any career in @careers { rounds_led(career, @closes) == most }
   if most == 0 { return [] }
 
   var leaders = List<E>()
   for id, career in @careers {
+    invariant lists_just(
+      leaders,
+      @careers[..id],
+      each => has_led_most_rounds(each, @careers, @closes),
+    )
+
+    prove has_led_most_rounds(career, @careers, @closes) == (counts[id] == most)
     if counts[id] == most { leaders.push(career.entrant) }
   }
 

@@ -113,6 +113,28 @@ pub spec fn has_led_longest<E, S>(career: Career<E, S>, careers: [Career<E, S>])
     and every other in careers { other.micros_at_rank(1) <= career.micros_at_rank(1) }
 }
 
+pub spec fn has_rank<E: Key, S>(
+  entrant: E,
+  rank: Int,
+  at: Moment,
+  careers: [Career<E, S>],
+) -> Bool {
+  any career in careers { career.entrant == entrant and career.rank_at(at) == rank }
+}
+
+pub spec fn rounds_led<E, S>(career: Career<E, S>, closes: [Moment]) -> Int {
+  closes.count(close => career.rank_at(close) == 1)
+}
+
+pub spec fn has_led_most_rounds<E, S>(
+  career: Career<E, S>,
+  careers: [Career<E, S>],
+  closes: [Moment],
+) -> Bool {
+  rounds_led(career, closes) > 0
+    and every other in careers { rounds_led(other, closes) <= rounds_led(career, closes) }
+}
+
 // From this moment on, the entrant leads and nobody else does.
 pub spec fn is_ahead_for_good<E: Key, S>(
   entrant: E,
