@@ -43,6 +43,7 @@ pub fn play<E: Key + Ordered + Copy + Owned, S: Score>(
   claim follow(result.0.careers, ledger.entrants, ledger.postings, end)
   claim if is_ordering(is_ahead) { are_fresh(result.0.careers, is_ahead, places) }
   claim if is_ordering(is_ahead) { is_largest_comeback(result.1, result.0.careers, measure) }
+  claim only_move_when_posted(result.0.careers, ledger.postings)
   claim if result.1 is some(comeback) { comeback.entrant < ledger.entrants.size }
 
   var contest = Contest<E, S> {
@@ -64,6 +65,7 @@ pub fn play<E: Key + Ordered + Copy + Owned, S: Score>(
       end,
     )
     invariant every i in done..runs.size { contest.chronicle.latest < runs[i][0].at.micros() }
+    invariant only_move_when_posted(contest.chronicle.careers, ledger.postings)
     invariant contest.top.places == places
     invariant if is_ordering(is_ahead) { contest.is_right(is_ahead, measure) }
 
@@ -74,6 +76,7 @@ pub fn play<E: Key + Ordered + Copy + Owned, S: Score>(
     proof careers_follow_on(
       contest.chronicle.careers, before, ledger.entrants, played, postings, at, end,
     )
+    proof nobody_moves_later(contest.chronicle.careers, before, ledger.postings, postings, at)
   }
 
   largest = contest.comebacks.largest

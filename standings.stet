@@ -83,7 +83,9 @@ pub type History<E: Key + Ordered + Copy + Owned, S: Score> {
   // A lead change is recorded if somebody gained or lost the lead, and says just who did.
   claim are_lead_changes(@lead_changes, @careers)
 
+  // With rounds, places only change at closes.
   claim are_in_order(@closes)
+  claim @closes.size == 0 or every at in @place_changes { @closes.has(at) }
 
   claim is_index_of(@index.tenures, @careers)
   claim @by_rank.is_for(@index.tenures)

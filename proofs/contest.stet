@@ -22,6 +22,15 @@ pub spec fn follow<E: Key, S: Copy + Owned>(
   }
 }
 
+// Nobody's rank changes at a moment that has no posting.
+spec fn only_move_when_posted<E, S>(careers: [Career<E, S>], postings: [Posting<S>]) -> Bool {
+  every career in careers {
+    every at: Moment {
+      career.rank_at(at) == career.rank_before(at) or any posting in postings { posting.at == at }
+    }
+  }
+}
+
 spec fn are_at_one_moment<S: Copy + Owned>(postings: [Posting<S>], at: Moment) -> Bool {
   postings.size > 0 and is_in_order(postings) and every posting in postings { posting.at == at }
 }
@@ -117,6 +126,19 @@ proof fn careers_follow_on<E: Key, S: Copy + Owned>(
   } by {
     latest_score_of_both(played, run, id, at, moment)
   }
+}
+
+proof fn nobody_moves_later<E: Key, S: Copy + Owned>(
+  careers: [Career<E, S>],
+  before: [Career<E, S>],
+  postings: [Posting<S>],
+  run: [Posting<S>],
+  at: Moment,
+) {
+  require only_move_when_posted(before, postings), have_posted(careers, before, run, at)
+  require any posting in postings { posting.at == at }
+
+  claim only_move_when_posted(careers, postings)
 }
 
 proof fn latest_score_of_both<S: Copy + Owned>(
