@@ -6,6 +6,7 @@ import ./career { Career, Spell }
 import ./ranks { Rank }
 import ./rounds { closed_before }
 import ./spec/closes { are_in_order }
+import ./spec/history { length }
 
 // Consecutive rounds that an entrant finished on top, alone or tied, including the first and last.
 pub data Run<E> { entrant: E, first_round: Int, last_round: Int }
@@ -46,22 +47,32 @@ pub fn rounds_at_rank<E, S>(career: Career<E, S>, rank: Rank, closes: [Moment]) 
   count
 }
 
-// The longest of the runs that these spells at the top make, by first round and then entrant.
-// Spells are dated at closes and last as long as their rank does, so no run is split between two.
-pub fn longest_runs<E: Key + Ordered + Copy + Owned>(
-  leads: [(E, Spell)],
-  closes: [Moment],
-) -> List<Run<E>> {
-  longest = leads.map(((_, spell)) => rounds_in(spell, closes)).max() else return []
-  if longest == 0 { return [] }
+// The rounds that closed during a spell. If none did, the last round comes before the first.
+pub fn run_of<E: Key + Copy + Owned>(entrant: E, spell: Spell, closes: [Moment]) -> Run<E> {
+  proved require are_in_order(closes)
 
-  runs = leads
-    .filter(((_, spell)) => rounds_in(spell, closes) == longest)
-    .map(((entrant, spell)) => Run<E> {
-      entrant,
-      first_round: closed_before(closes, spell.since) + 1,
-      last_round: last_round(spell, closes),
-    })
+  claim is_run_of(result, entrant, spell, closes)
 
-  runs.sorted_by(run => (run.first_round, run.entrant))
+  Run {
+    entrant,
+    first_round: closed_before(closes, spell.since) + 1,
+    last_round: last_round(spell, closes),
+  }
+}
+
+// The longest of the runs that have any rounds, by first round and then entrant.
+pub fn longest<E: Key + Ordered + Copy + Owned>(runs: [Run<E>]) -> List<Run<E>> {
+  proved require every run in runs { run.first_round >= 1 and run.last_round >= 0 }
+  proved require start_apart(runs)
+
+  claim are_longest_of(result, runs)
+
+  most = runs.map(run => run.last_round - run.first_round).max() else return []
+  if most < 0 { return [] }
+
+  prove every run in runs { length(run) <= most + 1 }
+  prove any run in runs { length(run) == most + 1 }
+  found = runs.filter(run => run.last_round - run.first_round == most)
+  prove found.all_distinct(run => (run.first_round, run.entrant))
+  found.sorted_by(run => (run.first_round, run.entrant))
 }

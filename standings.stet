@@ -18,15 +18,15 @@ import ./ledger { Ledger, Posting, by_id, is_first_problem, latest_score, proble
 import ./misuse
 import ./rank_index { RankIndex }
 import ./ranks
-import ./round_counts
+import ./round_counts { is_run_of, start_apart }
 import ./rounds
 import ./score as scores
 import ./spec/closes { are_closes_of, are_in_order, are_same_calendar, as_of, belongs_to, end_of }
 import ./spec/comebacks { names_largest_comeback }
 import ./spec/history {
   are_careers_of, are_fresh, are_lead_changes, are_place_changes, are_standings, has_led_longest,
-  has_led_most_rounds, has_rank, is_ahead_for_good, is_end, is_last_and_late, is_late, last_change,
-  leads_alone, lists_just, rounds_led,
+  has_led_most_rounds, has_rank, is_ahead_for_good, is_end, is_last_and_late, is_late, is_run,
+  length, last_change, leads_alone, lists_just, rounds_led,
 }
 import ./spec/ranking { is_ordering }
 import ./spell_index { SpellIndex, Tenure }
@@ -438,5 +438,20 @@ pub fn History.most_rounds_on_top(self) -> List<E> {
 // The longest run of consecutive rounds on top, alone or tied. Equal runs are all listed, by first
 // round and then entrant.
 pub fn History.longest_runs(self) -> List<Run<E>> {
-  round_counts.longest_runs(@spells_at_rank(1), @closes)
+  claim result.strictly_sorted((a, b) => (a.first_round, a.entrant) < (b.first_round, b.entrant))
+  claim every run in result { is_run(run, @careers, @closes) }
+
+  // No run is longer than one that's listed, and any that's left out is shorter.
+  claim every other: Run<E> {
+    if is_run(other, @careers, @closes) {
+      (every run in result { length(other) <= length(run) })
+        and (result.has(other) or any run in result { length(run) > length(other) })
+    }
+  }
+
+  // A spell is dated at closes and lasts as long as its rank does, so no run is split between two.
+  leads = @spells_at_rank(1)
+  runs = leads.map(((entrant, spell)) => round_counts.run_of(entrant, spell, @closes))
+  proof leads_make_the_runs(runs, leads, @careers, @place_changes, @closes)
+  round_counts.longest(runs)
 }

@@ -65,7 +65,7 @@ proof fn Career.spell_carries_over(self, other: Career<E, S>, spell: Spell) {
   }
 }
 
-proof fn Career.spell_is_whole(self, spell: Spell) {
+internal proof fn Career.spell_is_whole(self, spell: Spell) {
   require @spells.has(spell)
 
   claim @rank_before(spell.since) != spell.rank

@@ -125,3 +125,57 @@ proof fn same_calendar_makes_same_rounds(a: [Moment]?, b: [Moment]?, last: Momen
     are_closes_of(closes, last, ends, a) == are_closes_of(closes, last, ends, b)
   }
 }
+
+// Each spell at the top makes a run, and every run lies within one of those.
+proof fn leads_make_the_runs<E: Key + Ordered + Copy + Owned, S>(
+  runs: [Run<E>],
+  leads: [(E, Spell)],
+  all: [Career<E, S>],
+  place_changes: [Moment],
+  closes: [Moment],
+) {
+  require all.strictly_sorted((a, b) => a.entrant < b.entrant),
+    are_place_changes(place_changes, all)
+  require are_in_order(closes), closes.size == 0 or every at in place_changes { closes.has(at) }
+  require leads.all_distinct(each => each),
+    every (entrant, spell) in leads {
+      spell.rank == 1
+        and any career in all { career.entrant == entrant and career.spells.has(spell) }
+    }
+
+  require every career in all {
+    every spell in career.spells {
+      if spell.rank == 1 { leads.has((career.entrant, spell)) }
+    }
+  }
+
+  require runs.size == leads.size,
+    every i, run in runs { is_run_of(run, leads[i].0, leads[i].1, closes) }
+
+  claim start_apart(runs)
+  claim every run in runs { length(run) < 1 or is_run(run, all, closes) }
+  claim every other: Run<E> {
+    if is_run(other, all, closes) {
+      any run in runs {
+        run.entrant == other.entrant
+          and run.first_round <= other.first_round
+          and other.last_round <= run.last_round
+      }
+    }
+  } by {
+    if all.first_where(career => career.entrant == other.entrant) is some(career) {
+      prove every i in other.first_round - 1..other.last_round { career.rank_at(closes[i]) == 1 }
+      if career.spells.first_where(spell => spell.covers(closes[other.first_round - 1]))
+          is some(spell) {
+        career.spell_is_whole(spell)
+        prove spell.is_final or closes.has(spell.until)
+        prove spell.covers(closes[other.last_round - 1])
+        prove leads.has((other.entrant, spell))
+      }
+    }
+  }
+
+  prove every i, run in runs {
+    length(run) < 1 or leads[i].1.covers(closes[run.first_round - 1])
+  }
+}

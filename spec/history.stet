@@ -3,6 +3,7 @@
 import ../career { Career }
 import ../chronicle { LeadChange }
 import ../ledger { Change, Refused, score_after }
+import ../round_counts { Run }
 import ../score { Score }
 import ../standings { Standing }
 
@@ -134,6 +135,16 @@ pub spec fn has_led_most_rounds<E, S>(
   rounds_led(career, closes) > 0
     and every other in careers { rounds_led(other, closes) <= rounds_led(career, closes) }
 }
+
+// The entrant was on top at the close of each of the run's rounds, and it has at least one.
+pub spec fn is_run<E: Key, S>(run: Run<E>, careers: [Career<E, S>], closes: [Moment]) -> Bool {
+  1 <= run.first_round <= run.last_round <= closes.size
+    and every i in run.first_round - 1..run.last_round {
+      has_rank(run.entrant, 1, closes[i], careers)
+    }
+}
+
+pub spec fn length<E>(run: Run<E>) -> Int { run.last_round - run.first_round + 1 }
 
 // From this moment on, the entrant leads and nobody else does.
 pub spec fn is_ahead_for_good<E: Key, S>(
