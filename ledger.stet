@@ -116,8 +116,10 @@ fn last_in_each_round<S: Copy + Owned>(
 
   claim are_deferred(result, postings, closes)
 
-  var pending =
-    postings.map(posting => Pending<S> { close: close_of(closes, posting.at) else never, posting })
+  var pending = postings.map(posting => Pending<S> {
+    close: close_of(closes, posting.at) else panic("every change belongs to a close"),
+    posting,
+  })
 
   pending.sort_by(each => (each.close, each.posting.id, each.posting.at))
   prove are_pending(pending, postings, closes)
