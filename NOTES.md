@@ -24,13 +24,12 @@ None.
     entrant's rounds doesn't take a pass over the closes.
 
 ## Other rules
-- An entrant takes part once their first change counts, and has no score, rank or deficit until then.
+- An entrant takes part once their first change counts, and has no score, rank or deficit until
+  then.
 - Among simultaneous changes a set comes first, wherever it's listed. Setting one entrant to two
   different scores at one moment is refused.
 - Drawing level is leading. So it's a lead change, earns time on top and completes a comeback. But
   it isn't going ahead for good.
-- Unless the caller gives an end, the contest ends at the close that its last change belongs to, or
-  at that change if there's no such close.
 - A tie at the start is a shared lead, like any other, even if everyone is at zero.
 - `from_figures` is trusted, so a type can cap or tidy its totals.
 - Following thousands of places may be as slow as README.md says.
@@ -48,17 +47,10 @@ None.
 - If there are several reasons to refuse the changes, the earliest score that can't be worked out is
   reported, then the first entrant's, and conflicting sets come before a score that doesn't fit.
   Changes after the end are only reported if there's no such score, and then the last is named.
-- A change belongs to the first close at or after it, and a repeated close counts once.
-- Changes are applied at their own moments, but only count from their close. So a set replaces what
-  was added earlier in its round, and two sets at different moments don't conflict.
-- Spells, place changes, lead changes, going ahead for good and comebacks are dated at closes. A lead
-  or a deficit that stood only between closes counts for nothing. Time on top is still time.
-- Closes after the end are ignored. If a change comes after all that are left, the end closes one
-  more round.
 - With no changes, the rounds are the closes up to the end, and there are none if there's no end.
-- Rounds are numbered from 1, including those in which nothing happened or nobody had started.
-- Tied entrants each get the whole round, and the last round counts even if it earns no time.
+- The last round counts even if it earns no time.
 - Someone who has no changes has finished 0 rounds at every rank. If nobody led, nobody has the most
-  rounds on top.
-- Equal longest runs are all listed, by first round and then entrant.
-- If rounds weren't asked for, there are none, so counts of them are 0 and other answers are empty.
+  rounds on top, and there's no longest run.
+- A tie at zero that still stands at a close is a shared lead, and a round on top for each of them.
+- With rounds, the comparator and the measure only see scores that stood at a close. So two that
+  beat each other only between closes don't cause a panic.

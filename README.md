@@ -42,7 +42,8 @@ any `:add`. Without `ends`, the contest ends at its last change.
 The comparator says whether the first score beats the second, so pass `(a, b) => a < b` if the
 lowest wins. Two scores tie if neither beats the other. Tied entrants share a rank, as in 1, 1, 3,
 and everyone who ties for the last place is kept. A tie at zero is like any other. So if you start
-everyone there, they all have a best rank of 1, and earn time on top until somebody scores.
+everyone there, they all have a best rank of 1, and earn time on top until somebody scores, unless
+you [judge by rounds](#judging-by-rounds).
 
 | On a History | What it gives |
 |-|-|
@@ -126,6 +127,69 @@ A measure can be any Int that's worked out from a score, such as the share of ga
 thousandths. It's taken of an entrant's whole score at a moment, and never of a single change. It
 only affects `largest_comeback`, and the comparator still decides who leads, and so who came back.
 
+## Judging by rounds
+A league's table counts after each round, and not as each result comes in. Pass `closes`, the
+moments at which rounds close, and a change only counts from the first close at or after it. So a
+start at zero doesn't make everyone a leader, as long as somebody has gone ahead by the first close.
+
+```stet
+import contests/standings { Change, History }
+
+fn day(number: Int) -> Moment { Moment.epoch() + 24h * number }
+
+fn main() {
+  changes: List<Change<Text, Int>> = [
+    Change { at: day(0), entrant: "Ann", effect: :set(0) },
+    Change { at: day(0), entrant: "Bo", effect: :set(0) },
+    Change { at: day(0), entrant: "Cy", effect: :set(0) },
+    Change { at: day(2), entrant: "Ann", effect: :add(5) },
+    Change { at: day(3), entrant: "Bo", effect: :add(3) },
+    Change { at: day(8), entrant: "Cy", effect: :add(9) },
+    Change { at: day(12), entrant: "Ann", effect: :add(6) },
+    Change { at: day(20), entrant: "Bo", effect: :add(10) },
+  ]
+
+  history = History.of(changes, (a, b) => a > b, places: 3, closes: [day(7), day(14), day(21)])
+
+  // Neither the tie at zero nor Cy's lead on day 8 lasted until a close, so Cy never led.
+  if history.career_of("Cy")?.best_rank() is some(rank) {
+    Console.print("Cy's best rank was {rank}")  // 2
+  }
+
+  for entrant in history.most_rounds_on_top() {
+    Console.print("{entrant} finished {history.rounds_on_top(entrant)} rounds on top")  // Ann, 2
+  }
+
+  for run in history.longest_runs() {
+    Console.print("{run.entrant} led from round {run.first_round} to {run.last_round}")  // 1 to 2
+  }
+}
+```
+
+Any question about a rank or a score is answered as of the last close at or before its moment.
+Spells, place changes, lead changes, going ahead for good and comebacks are all dated at closes, and
+a lead or a deficit that stood only between closes counts for nothing. Time on top is still time.
+
+Changes are still applied at their own moments. So a `:set` replaces what was added earlier in its
+round, two sets at different moments don't conflict, and the same changes are refused as without
+rounds.
+
+The closes can be in any order, and repeats count once. Without `ends`, the contest ends at the
+close that its last change belongs to, or at that change if there's no such close. Closes after the
+end are ignored, so you can pass the whole calendar in mid-season. If a change comes after all that
+are left, the end closes one more round, so `closes: []` makes the changes one round.
+
+| On a History | What it gives |
+|-|-|
+| `closes` | The closes that counted, in order |
+| `round_of(moment)` | The round that a change at that moment would belong to, or none after the last close |
+| `rounds_at_rank(entrant, rank)`, `rounds_on_top(entrant)` | How many rounds they finished there, alone or tied. Only ranks in the top places count |
+| `most_rounds_on_top()` | Who finished the most rounds on top, with all who tie |
+| `longest_runs()` | The longest run of consecutive rounds on top, alone or tied. Equal runs are all listed, by first round and then entrant |
+
+Rounds are numbered from 1, including those in which nothing happened or nobody had started. Without
+`closes` there are none, so the counts are 0 and the other answers are empty.
+
 ## Cost
 A million changes among 100,000 entrants take about two seconds for the top ten. Memory grows with
 the changes and the spells, and following more places costs more: the top thousand make ten million
@@ -139,12 +203,19 @@ Once you have a History, `standings_at`, `leaders_at`, `spells_at_rank` and `win
 and time for each row that they find. `longest_leaders` reads every spell, and a career's
 `best_rank` and times read all of its own.
 
+Rounds add a sort of the closes and one more of the changes, and a round without changes costs
+nothing else. `round_of` is a search of the closes, and `rounds_at_rank` reads the entrant's spells,
+with two searches for each at that rank. `most_rounds_on_top` does that for everyone, and
+`longest_runs` reads every spell at the top.
+
 ## What's proved
 These hold from the changes that you pass to the answers that you get, for any type of entrant and
 score. proved.stet and standings.stet have the claims, and spec/ defines the words that they use.
+They hold with and without rounds. With rounds, "up to then" means up to the last close by then.
 
 For any comparator:
-- Listing the changes in another order gives the very same history, or the very same refusal.
+- Listing the changes or the closes in another order gives the very same history, or the very same
+  refusal. So does repeating a close.
 - An entrant's score at any moment is what their changes up to then make of it, with exact sums. For
   Ints that are only added, that's the plain sum.
 - The changes are refused if a score doesn't fit, two sets conflict or a change comes after the end,
@@ -155,6 +226,12 @@ For any comparator:
   those when the leaders changed, with who gained and lost the lead.
 - `standings_at`, `leaders_at`, `spells_at_rank`, `longest_leaders`, `winner` and `career_of` agree
   with the entrants' careers.
+- The end and the closes that count are as described above, and `round_of` finds the first of those
+  at or after a moment. With rounds, places only change at closes.
+- Rounds never change a refusal, or whether there is one.
+- An entrant's count of rounds at a rank is the number of closes at which the standings show them
+  there, and `most_rounds_on_top` has just the leaders whose count on top nobody beats.
+- `longest_runs` has just the runs of rounds on top that no other is longer than, in order.
 
 For any comparator that orders scores as a sort's has to:
 - The standings at any moment equal a fresh ranking of all the changes up to then.
@@ -164,12 +241,13 @@ For any comparator that orders scores as a sort's has to:
   There's no comeback only if nobody came back. A deficit here is just the distance from the leader
   in your measure, or else in the first figure, and nothing checks that your comparator agrees.
 - A measure never changes a rank, a spell, a place change or a lead change.
+- Rounds never change the final standings.
 
 Every loop ends, and no index or sum can fail, apart from the counter below. `History.of` panics
 only if the comparator isn't an ordering, a score's figures are missing, or it reaches 2^48 tied
 entrants or 2^63 entries to its queue. `stet add` still reports that counter as a guard, and some
-calls of `panic`. Those are for the misuses above, and for lookups by id that are proved not to
-fail.
+calls of `panic`. Those are for the misuses above, and for lookups of an id or a close that are
+proved not to fail.
 
 The proofs stop at your own code. They take it that your comparator, measure, `figures` and
 `from_figures` return, have no effects, and give the same answer each time. A score is whatever your
@@ -184,11 +262,12 @@ and may fail on them if your comparator, measure or `from_figures` could panic, 
 - That spells which start together are listed by entrant in `spells_at_rank`.
 - That a `>=` comparator does panic, and so does comparing two scores that beat each other. Both are
   checked at run time, and so is that the scores which are added together have all their figures.
-- Speed. test/large.stet runs a million changes at a time, and test/questions.stet checks that short
-  answers come quickly. Memory was only measured by hand.
-- That another program can add the package. test/install.sh runs both programs here in one.
+- That the deficit of a comeback is dated at a close.
+- Speed. test/large.stet runs a million changes at a time, test/rounds.stet runs a million rounds,
+  and test/questions.stet checks that short answers come quickly. Memory was only measured by hand.
+- That another program can add the package. test/install.sh runs the three programs here in one.
 
 The tests also compare every answer and refusal with a plain model that shares no code with the
 package or its claims. They use four comparators on random contests, with Int scores and with named
-entrants and a tiebreak, with five measures and with none. They use one comparator on a full set of
-very small contests.
+entrants and a tiebreak, with five measures and with none, and with and without rounds. They use one
+comparator on a full set of very small contests.

@@ -21,6 +21,7 @@ run_example() {
 
 run_example 1 > printed
 run_example 3 >> printed
+run_example 4 >> printed
 diff - printed <<'END'
 1. Ann 10
 2. Bo 4
@@ -28,4 +29,7 @@ Ann led longest
 Bo went ahead for good at 1970-01-07T00:00:00.000Z
 Bo came back from 10 behind
 Ann came back from 2 goals behind
+Cy's best rank was 2
+Ann finished 2 rounds on top
+Ann led from round 1 to 2
 END
