@@ -328,10 +328,7 @@ pub fn rounds_are_counted_as_the_standings_show<E: Key + Ordered + Copy + Owned,
   claim result
 
   var shown = 0
-  for done, close in history.closes {
-    invariant shown
-      == history.closes[..done].count(at => has_rank(entrant, rank, at, history.careers))
-
+  for close in history.closes {
     rows = history.standings_at(close)
     if rows.any(row => row.entrant == entrant and row.rank == rank) { shown += 1 }
   }

@@ -26,9 +26,7 @@ fn rounds_in(spell: Spell, closes: [Moment]) -> Int {
 
   claim result == closes.count(close => spell.covers(close))
 
-  (before, last) = (closed_before(closes, spell.since), last_round(spell, closes))
-  proof count_between(closes, spell, before, last)
-  last - before
+  last_round(spell, closes) - closed_before(closes, spell.since)
 }
 
 pub fn rounds_at_rank<E, S>(career: Career<E, S>, rank: Rank, closes: [Moment]) -> Int {

@@ -77,10 +77,6 @@ proof fn deferred_score<S: Copy + Owned>(
   if deferred.first_where(kept => kept.id == id and is_latest(kept, deferred, at.micros()))
       is some(kept) {
     prove ends_its_round(kept, all, closes)
-    prove kept.at.micros() <= time
-    prove any last in all {
-      last.id == id and identical(last.score, kept.score) and is_latest(last, all, time)
-    }
   }
 }
 
@@ -117,15 +113,8 @@ proof fn run_ends_its_round<S: Copy + Owned>(
   spec last = run[run.size - 1].posting
   claim ends_its_round(Posting { ..last, at: close }, all, closes)
 
-  prove last.id == id and belongs_to(last.at, close, closes)
-  prove every each in run { each.posting.at <= last.at }
-  prove every each in pending {
-    if each.close == close and each.posting.id == id { each.posting.at <= last.at }
-  }
-
+  // The entrant's postings up to this close are in this run or an earlier round.
   prove every each in pending {
     if each.posting.at <= close and each.posting.id == id { each.posting.at <= last.at }
   }
-
-  prove is_latest(last, all, close.micros())
 }

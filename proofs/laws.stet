@@ -176,8 +176,6 @@ proof fn closes_are_unique(
   require are_closes_of(a, last, ends, given), are_closes_of(b, last, ends, given)
 
   claim a == b
-
-  same_members_sorted(a, b, (x, y) => x < y)
 }
 
 // What `calendar_of` claims leaves it only one answer, which is the same for any order of the
@@ -206,10 +204,6 @@ proof fn every_change_counts_by_the_end<E: Key, S: Score>(
   require (end_of(last_change(changes), ends, given) else at) <= at
 
   claim every change in changes { change.at.micros() <= as_of(at, closes) }
-
-  if last_change(changes) is some(last) {
-    prove any close in closes { last <= close <= at }
-  }
 }
 
 // A score stays as it is once all the changes are in.
@@ -224,10 +218,7 @@ proof fn final_score_stands<E: Key, S: Score>(
 
   claim identical(score_after(changes, entrant, time), score_after(changes, entrant, since))
 
-  if since < time {
-    unfold score_after(changes, entrant, time)
-    final_score_stands(changes, entrant, since, time - 1)
-  }
+  if since < time { final_score_stands(changes, entrant, since, time - 1) }
 }
 
 proof fn careers_decide_standings<E: Key + Ordered + Copy + Owned, S: Score>(

@@ -164,7 +164,6 @@ proof fn leads_make_the_runs<E: Key + Ordered + Copy + Owned, S>(
     }
   } by {
     if all.first_where(career => career.entrant == other.entrant) is some(career) {
-      prove every i in other.first_round - 1..other.last_round { career.rank_at(closes[i]) == 1 }
       if career.spells.first_where(spell => spell.covers(closes[other.first_round - 1]))
           is some(spell) {
         career.spell_is_whole(spell)
