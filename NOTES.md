@@ -30,7 +30,8 @@ None.
   different scores at one moment is refused.
 - Drawing level is leading. So it's a lead change, earns time on top and completes a comeback. But
   it isn't going ahead for good.
-- A tie at the start is a shared lead, like any other, even if everyone is at zero.
+- A tie at the start is a shared lead, like any other, even if everyone is at zero. With rounds,
+  that's only if it still stands at a close.
 - `from_figures` is trusted, so a type can cap or tidy its totals.
 - Following thousands of places may be as slow as README.md says.
 - Changes that have to be refused are refused before the comparator can cause a panic.
@@ -51,6 +52,5 @@ None.
 - The last round counts even if it earns no time.
 - Someone who has no changes has finished 0 rounds at every rank. If nobody led, nobody has the most
   rounds on top, and there's no longest run.
-- A tie at zero that still stands at a close is a shared lead, and a round on top for each of them.
 - With rounds, the comparator and the measure only see scores that stood at a close. So two that
   beat each other only between closes don't cause a panic.
