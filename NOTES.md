@@ -8,7 +8,8 @@ None.
    rounds, it's all the changes up to the last close by then.
 2. The order in which I list changes and closes makes no difference, so simultaneous changes never
    make up a lead change.
-3. Tied leaders share the spell, and each gets all of its time.
+3. Tied leaders share the spell, and each gets all of its time. If the earliest wins a tie, entrants
+   are only tied if they got their scores at the same moment.
 4. An entrant's spells never overlap.
 5. A moment is recorded only if somebody's place changed then, and every such moment is recorded.
 6. The comeback is from a deficit that really stood in my measure, by someone who led later, and
@@ -22,14 +23,25 @@ None.
     there.
 13. A round without changes doesn't cost a pass over the entrants or the places, and counting an
     entrant's rounds doesn't take a pass over the closes.
+14. Nobody ever ranks above an entrant whose score beats theirs.
+15. If the earliest wins a tie, drawing level with someone who got there first never takes or shares
+    their place.
+16. Ties are shared unless I ask otherwise, and how they're settled never changes a score or a
+    refusal.
 
 ## Other rules
 - An entrant takes part once their first change counts, and has no score, rank or deficit until
   then.
 - Among simultaneous changes a set comes first, wherever it's listed. Setting one entrant to two
   different scores at one moment is refused.
-- Drawing level is leading. So it's a lead change, earns time on top and completes a comeback. But
-  it isn't going ahead for good.
+- Where ties are shared, drawing level is leading. So it's a lead change, earns time on top and
+  completes a comeback. But it isn't going ahead for good. If the earliest wins, it's none of these.
+- An entrant has had their score since it last became different in any figure, or else since their
+  first change. That goes by the figures of the whole score once all of a moment's changes are
+  applied, whatever its own `==` says. So changes that cancel out at one moment cost nothing, and
+  nor does an addition that `from_figures` caps away.
+- With rounds, that time is still the change's own moment and not its close, and leaving a score
+  between closes starts it again. Otherwise rounds would change the final standings (rule 11).
 - A tie at the start is a shared lead, like any other, even if everyone is at zero. With rounds,
   that's only if it still stands at a close.
 - `from_figures` is trusted, so a type can cap or tidy its totals.
