@@ -7,7 +7,6 @@ part proofs/comeback
 import ./career { Career }
 import ./ledger { Id }
 import ./peaks { Peaks, Reading }
-import ./score { Score }
 import ./spec/comebacks {
   deficit_at, is_comeback, is_largest_comeback, is_no_worse, leading_points_at, points_at,
 }

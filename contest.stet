@@ -10,12 +10,11 @@ import ./ledger { Id, Ledger, Posting, by_id, is_in_order, latest_score }
 import ./misuse
 import ./proofs/runs { runs_of_sorted }
 import ./ranks { Move, Rank }
-import ./score { Score }
 import ./spec/comebacks { is_largest_comeback, leading_points_at, points_at }
 import ./spec/history { are_fresh, scores_at }
 import ./spec/ranking { is_fresh_rank, is_ordering }
 
-type Contest<E: Key + Ordered + Copy + Owned, S: Score> {
+type Contest<E: Key + Ordered + Copy + Owned, S: Copy + Owned> {
   top: Board<S>,
   chronicle: Chronicle<E, S>,
   comebacks: Comebacks,
@@ -31,7 +30,7 @@ type Contest<E: Key + Ordered + Copy + Owned, S: Score> {
     }
   }
 
-pub fn play<E: Key + Ordered + Copy + Owned, S: Score>(
+pub fn play<E: Key + Ordered + Copy + Owned, S: Copy + Owned>(
   ledger: Ledger<E, S>,
   is_ahead: fn(S, S) -> Bool,
   places: Rank,
@@ -146,7 +145,7 @@ fn Contest.advance(
 }
 
 // Where everyone who scored or moved now stands.
-fn positions_of<E, S: Score>(
+fn positions_of<E, S: Copy + Owned>(
   postings: [Posting<S>],
   moves: [Move],
   careers: [Career<E, S>],
@@ -162,7 +161,7 @@ fn positions_of<E, S: Score>(
   involved.map(id => position(careers, id, at, measure))
 }
 
-fn position<E, S: Score>(
+fn position<E, S: Copy + Owned>(
   careers: [Career<E, S>],
   id: Id,
   at: Moment,

@@ -52,7 +52,7 @@ pub data Winner<E> { entrant: E, ahead_since: Moment }
 
 // E identifies an entrant, as a Text or an Int does, and S is a Score. Wherever entrants tie,
 // they're listed in the order of E's `<`.
-pub type History<E: Key + Ordered + Copy + Owned, S: Score> {
+pub type History<E: Key + Ordered + Copy + Owned, S: Copy + Owned> {
   // One for each entrant who has a change, in order of entrant.
   pub readonly careers: List<Career<E, S>> = [],
 
@@ -106,7 +106,7 @@ pub type History<E: Key + Ordered + Copy + Owned, S: Score> {
 // its own moment, but only counts from the first close at or after that. Without `ends`, the
 // contest ends at the close that its last change belongs to, if there is one. Closes after the end
 // are ignored, and if a change comes after all that are left, the end closes one more round.
-pub fn History.of(
+pub fn History.of<E: Key + Ordered + Copy + Owned, S: Score>(
   changes: [Change<E, S>],
   is_ahead: fn(S, S) -> Bool,
   places: Rank,

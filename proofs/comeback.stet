@@ -93,7 +93,7 @@ spec fn is_as_large(largest: Comeback<Id>?, other: Comeback<Id>?) -> Bool {
 }
 
 // The entrant trailed at this moment, and hasn't led since.
-spec fn is_open<E, S: Score>(
+spec fn is_open<E, S: Copy + Owned>(
   careers: [Career<E, S>],
   id: Int,
   at: Moment,
@@ -107,7 +107,7 @@ spec fn is_open<E, S: Score>(
 }
 
 // It's the worst of the entrant's open deficits before a time, in microseconds.
-spec fn is_worst<E, S: Score>(
+spec fn is_worst<E, S: Copy + Owned>(
   worst: Deficit?,
   careers: [Career<E, S>],
   id: Int,
@@ -130,7 +130,7 @@ spec fn is_worst<E, S: Score>(
     }
 }
 
-spec fn is_chase_right<E, S: Score>(
+spec fn is_chase_right<E, S: Copy + Owned>(
   chase: Chase,
   readings: [Reading],
   careers: [Career<E, S>],
@@ -150,7 +150,7 @@ spec fn is_chase_right<E, S: Score>(
 }
 
 // Each reading has the leader's points, which stay the same until the next.
-spec fn are_readings_right<E, S: Score>(
+spec fn are_readings_right<E, S: Copy + Owned>(
   readings: [Reading],
   careers: [Career<E, S>],
   measure: fn(S) -> Int,
@@ -170,7 +170,7 @@ spec fn are_readings_right<E, S: Score>(
     }
 }
 
-spec fn is_always_led<E, S: Score>(careers: [Career<E, S>], measure: fn(S) -> Int) -> Bool {
+spec fn is_always_led<E, S: Copy + Owned>(careers: [Career<E, S>], measure: fn(S) -> Int) -> Bool {
   every at: Moment {
     every career in careers {
       points_at(career, at, measure) is none or leading_points_at(careers, at, measure) is not none
@@ -178,7 +178,7 @@ spec fn is_always_led<E, S: Score>(careers: [Career<E, S>], measure: fn(S) -> In
   }
 }
 
-pub spec fn Comebacks.is_right<E, S: Score>(
+pub spec fn Comebacks.is_right<E, S: Copy + Owned>(
   self,
   careers: [Career<E, S>],
   measure: fn(S) -> Int,
@@ -192,7 +192,7 @@ pub spec fn Comebacks.is_right<E, S: Score>(
 }
 
 // Two moments of two sets of careers have the same points and the same leaders.
-pub spec fn look_alike<E, S: Score>(
+pub spec fn look_alike<E, S: Copy + Owned>(
   a: [Career<E, S>],
   at_a: Moment,
   b: [Career<E, S>],
@@ -208,7 +208,7 @@ pub spec fn look_alike<E, S: Score>(
 }
 
 // The careers were last changed before this moment, and now have one more step, at it.
-pub spec fn is_one_step<E, S: Score>(
+pub spec fn is_one_step<E, S: Copy + Owned>(
   careers: [Career<E, S>],
   before: [Career<E, S>],
   at: Moment,
@@ -230,7 +230,7 @@ pub spec fn is_one_step<E, S: Score>(
 }
 
 // The positions are right, and include everyone whose points or lead changed.
-pub spec fn are_positions<E, S: Score>(
+pub spec fn are_positions<E, S: Copy + Owned>(
   positions: [Position],
   careers: [Career<E, S>],
   before: [Career<E, S>],
@@ -250,7 +250,7 @@ pub spec fn are_positions<E, S: Score>(
     }
 }
 
-pub proof fn Comebacks.new_is_right<E, S: Score>(
+pub proof fn Comebacks.new_is_right<E, S: Copy + Owned>(
   self,
   careers: [Career<E, S>],
   measure: fn(S) -> Int,
@@ -263,7 +263,7 @@ pub proof fn Comebacks.new_is_right<E, S: Score>(
   claim @is_right(careers, measure)
 }
 
-pub proof fn Comebacks.stays_right<E, S: Score>(
+pub proof fn Comebacks.stays_right<E, S: Copy + Owned>(
   self,
   was: Comebacks,
   careers: [Career<E, S>],
@@ -310,7 +310,7 @@ pub proof fn Comebacks.stays_right<E, S: Score>(
   largest_stays_right(@largest, was, careers, before, at, positions, measure)
 }
 
-proof fn readings_stay_right<E, S: Score>(
+proof fn readings_stay_right<E, S: Copy + Owned>(
   readings: [Reading],
   earlier: [Reading],
   careers: [Career<E, S>],
@@ -328,7 +328,7 @@ proof fn readings_stay_right<E, S: Score>(
   claim are_readings_right(readings, careers, measure)
 }
 
-proof fn Comebacks.worst_is_found<E, S: Score>(
+proof fn Comebacks.worst_is_found<E, S: Copy + Owned>(
   self,
   careers: [Career<E, S>],
   id: Int,
@@ -343,7 +343,7 @@ proof fn Comebacks.worst_is_found<E, S: Score>(
 }
 
 // A step leaves the earlier deficits as they were, and closes them only if the entrant now leads.
-proof fn open_deficits_after<E, S: Score>(
+proof fn open_deficits_after<E, S: Copy + Owned>(
   careers: [Career<E, S>],
   before: [Career<E, S>],
   id: Int,
@@ -373,7 +373,7 @@ proof fn open_deficits_after<E, S: Score>(
   }
 }
 
-proof fn new_chase_is_right<E, S: Score>(
+proof fn new_chase_is_right<E, S: Copy + Owned>(
   position: Position,
   worst: Deficit?,
   readings: [Reading],
@@ -394,7 +394,7 @@ proof fn new_chase_is_right<E, S: Score>(
   open_deficits_after(careers, before, position.id, at, measure)
 }
 
-proof fn idle_chase_is_right<E, S: Score>(
+proof fn idle_chase_is_right<E, S: Copy + Owned>(
   chase: Chase,
   readings: [Reading],
   earlier: [Reading],
@@ -417,7 +417,7 @@ proof fn idle_chase_is_right<E, S: Score>(
   open_deficits_after(careers, before, id, at, measure)
 }
 
-proof fn largest_stays_right<E, S: Score>(
+proof fn largest_stays_right<E, S: Copy + Owned>(
   largest: Comeback<Id>?,
   was: Comebacks,
   careers: [Career<E, S>],
@@ -449,7 +449,7 @@ proof fn largest_stays_right<E, S: Score>(
 }
 
 // A step's new comebacks are the open deficits of those who lead at it.
-proof fn comeback_after<E, S: Score>(
+proof fn comeback_after<E, S: Copy + Owned>(
   comeback: Comeback<Id>,
   careers: [Career<E, S>],
   before: [Career<E, S>],

@@ -57,7 +57,7 @@ spec fn has_score<E, S: Copy + Owned>(careers: [Career<E, S>], id: Id, at: Momen
   id < careers.size and careers[id].score_at(at) is not none
 }
 
-spec fn is_position<E, S: Score>(
+spec fn is_position<E, S: Copy + Owned>(
   found: Position,
   careers: [Career<E, S>],
   at: Moment,
@@ -68,7 +68,7 @@ spec fn is_position<E, S: Score>(
     and careers[found.id].leads_at(at) == found.is_leading
 }
 
-spec fn are_positions_of<E, S: Score>(
+spec fn are_positions_of<E, S: Copy + Owned>(
   positions: [Position],
   postings: [Posting<S>],
   moves: [Move],
@@ -186,7 +186,7 @@ proof fn careers_stay_fresh<E: Key, S: Copy + Owned>(
   }
 }
 
-proof fn careers_take_one_step<E: Key, S: Score>(
+proof fn careers_take_one_step<E: Key, S: Copy + Owned>(
   careers: [Career<E, S>],
   before: [Career<E, S>],
   postings: [Posting<S>],
@@ -217,7 +217,7 @@ proof fn careers_take_one_step<E: Key, S: Score>(
   }
 }
 
-proof fn same_standings_look_alike<E, S: Score>(
+proof fn same_standings_look_alike<E, S: Copy + Owned>(
   a: [Career<E, S>],
   at_a: Moment,
   b: [Career<E, S>],
@@ -237,7 +237,7 @@ proof fn same_standings_look_alike<E, S: Score>(
   }
 }
 
-proof fn first_leader_has_the_leading_points<E, S: Score>(
+proof fn first_leader_has_the_leading_points<E, S: Copy + Owned>(
   careers: [Career<E, S>],
   leader: Id,
   at: Moment,
@@ -250,7 +250,7 @@ proof fn first_leader_has_the_leading_points<E, S: Score>(
   claim leading_points_at(careers, at, measure) == points_at(careers[leader], at, measure)
 }
 
-proof fn positions_are_complete<E: Key, S: Score>(
+proof fn positions_are_complete<E: Key, S: Copy + Owned>(
   positions: [Position],
   careers: [Career<E, S>],
   before: [Career<E, S>],

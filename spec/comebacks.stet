@@ -3,10 +3,9 @@
 import ../career { Career }
 import ../comeback { Comeback }
 import ../ledger { Id }
-import ../score { Score }
 
 // An entrant's points are the measure of their whole score.
-pub spec fn points_at<E, S: Score>(
+pub spec fn points_at<E, S: Copy + Owned>(
   career: Career<E, S>,
   at: Moment,
   measure: fn(S) -> Int,
@@ -17,7 +16,7 @@ pub spec fn points_at<E, S: Score>(
 }
 
 // The points of the first of the entrants who are on top.
-pub spec fn leading_points_at<E, S: Score>(
+pub spec fn leading_points_at<E, S: Copy + Owned>(
   careers: [Career<E, S>],
   at: Moment,
   measure: fn(S) -> Int,
@@ -28,7 +27,7 @@ pub spec fn leading_points_at<E, S: Score>(
 }
 
 // How far an entrant is from the leader. It's none if they lead, or haven't started.
-pub spec fn deficit_at<E, S: Score>(
+pub spec fn deficit_at<E, S: Copy + Owned>(
   careers: [Career<E, S>],
   id: Int,
   at: Moment,
@@ -41,7 +40,7 @@ pub spec fn deficit_at<E, S: Score>(
 }
 
 // The entrant really had that deficit, and next led when the comeback says.
-pub spec fn is_comeback<E, S: Score>(
+pub spec fn is_comeback<E, S: Copy + Owned>(
   comeback: Comeback<Id>,
   careers: [Career<E, S>],
   measure: fn(S) -> Int,
@@ -56,7 +55,7 @@ pub spec fn is_comeback<E, S: Score>(
 }
 
 // The same as `is_largest_comeback`, for a comeback that has its entrant in place of their id.
-pub spec fn names_largest_comeback<E: Key, S: Score>(
+pub spec fn names_largest_comeback<E: Key, S: Copy + Owned>(
   largest: Comeback<E>?,
   careers: [Career<E, S>],
   measure: fn(S) -> Int,
@@ -78,7 +77,7 @@ pub spec fn names_largest_comeback<E: Key, S: Score>(
 }
 
 // It's a comeback, and none is larger. It's none only if there was no comeback at all.
-pub spec fn is_largest_comeback<E, S: Score>(
+pub spec fn is_largest_comeback<E, S: Copy + Owned>(
   largest: Comeback<Id>?,
   careers: [Career<E, S>],
   measure: fn(S) -> Int,
