@@ -6,6 +6,7 @@ part spec/ledger, proofs/ledger, proofs/deferral
 import ./proofs/runs { runs_of_sorted }
 import ./rounds { close_of }
 import ./score { Score, order_of_rows_is_ignored, total, total_of, total_of_ints }
+import ./seniority { Held, held_after }
 import ./spec/closes { are_in_order, belongs_to, last_close_by }
 
 pub data Change<E, S> { at: Moment, entrant: E, effect: Effect<S> }
@@ -76,6 +77,18 @@ pub fn settle<E: Key + Ordered + Copy + Owned, S: Score>(changes: [Change<E, S>]
   }
 
   Ledger { entrants, postings }
+}
+
+// Gives each posting's score the moment since which its entrant has had it.
+pub fn Ledger.with_seniority<E: Ordered, S: Score>(take self) -> Ledger<E, Held<S>> {
+  var latest = List<Held<S>?>.filled(@entrants.size, none), postings = List<Posting<Held<S>>>()
+  for posting in @postings {
+    held = held_after(by_id(latest, posting.id), posting)
+    by_id(edit latest, posting.id) = held
+    postings.push(Posting { at: posting.at, id: posting.id, score: held })
+  }
+
+  Ledger { entrants: take @entrants, postings }
 }
 
 // Dates each posting at the close that it belongs to, and keeps an entrant's last one in each

@@ -80,3 +80,55 @@ test "simultaneous sets conflict if their figures differ, whatever the score's =
   listed = if each(false, true) { changes } else { changes.reversed() }
   expect settle(listed) fails Refused { reason: :conflicting_sets, .. }
 }
+
+// For each posting, the day since which its entrant has had that score.
+fn days_since<S: Score>(changes: [Change<Text, S>]) -> List<Int> {
+  postings = settle(changes).with_seniority().postings
+  postings.map(posting => (posting.score.since - day(0)).seconds() / 86_400)
+}
+
+test "a score has been held since the entrant's first change, even if that adds 0" {
+  expect days_since([change(1, "ann", :add(0)), change(2, "bo", :add(0))]) == [1, 2]
+}
+
+test "changes that leave a score as it was don't start its time again" {
+  expect days_since([
+    change(1, "ann", :add(5)),
+    change(2, "ann", :add(0)),
+    change(3, "ann", :set(5)),
+    change(4, "ann", :set(3)),
+    change(4, "ann", :add(2)),
+  ]) == [1, 1, 1, 1]
+}
+
+test "a score that's left has only been held since the return" {
+  changes = [change(1, "ann", :add(5)), change(2, "ann", :add(2)), change(3, "ann", :add(-2))]
+  expect days_since(changes) == [1, 2, 3]
+}
+
+test "a score is new if any figure differs, whatever its == says" {
+  changes = [(1, 0), (2, 0), (3, 1)].map(((on, penalties)) => Change<Text, Lap> {
+    at: day(on),
+    entrant: "ann",
+    effect: :set(Lap { seconds: 60, penalties }),
+  })
+
+  expect days_since(changes) == [1, 1, 3]
+}
+
+data UpToTen { points: Int }
+
+UpToTen is Score {
+  fn figures(self) -> List<Int> { [@points] }
+  fn from_figures(figures: [Int]) -> UpToTen? { UpToTen { points: min(figures[0], 10) } }
+}
+
+test "an addition that the score's type caps away doesn't make it new" {
+  changes = [1, 2, 3].map(on => Change<Text, UpToTen> {
+    at: day(on),
+    entrant: "ann",
+    effect: :add(UpToTen { points: 6 }),
+  })
+
+  expect days_since(changes) == [1, 2, 2]
+}
