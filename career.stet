@@ -3,6 +3,7 @@
 part proofs/career
 
 import ./ranks { Rank }
+import ./seniority { Held }
 
 // An unbroken time at one rank, which includes `since` and not `until`. A spell that was still
 // going when the contest ended is final, and its `until` is that end.
@@ -89,6 +90,13 @@ internal fn Career.record_rank<E, S: Copy>(edit self, at: Moment, rank: Rank?) {
   if rank is some(held) {
     @spells.push(Spell { rank: held, since: at, until: @ends, is_final: true })
   }
+}
+
+// The same career, with just the scores and not how long they were held.
+internal fn without_seniority<E, S: Copy>(take career: Career<E, Held<S>>) -> Career<E, S> {
+  Career { entrant, spells, scores, ends } = take career
+  plain = scores.map(dated => Dated { at: dated.at, score: dated.score.score })
+  Career { entrant, spells, scores: plain, ends }
 }
 
 // The score after all the changes that count by that moment, or none if there aren't any.

@@ -21,6 +21,7 @@ import ./ranks
 import ./round_counts { is_run_of, start_apart }
 import ./rounds
 import ./score as scores
+import ./seniority { Held, outranks }
 import ./spec/closes { are_closes_of, are_in_order, are_same_calendar, as_of, belongs_to, end_of }
 import ./spec/comebacks { names_largest_comeback }
 import ./spec/history {
@@ -45,6 +46,7 @@ pub type Spell = careers.Spell
 pub type LeadChange<E> = chronicle.LeadChange<E>
 pub type Comeback<E> = comeback.Comeback<E>
 pub type Run<E> = round_counts.Run<E>
+pub type Ties = seniority.Ties
 
 pub data Standing<E, S> { rank: Rank, entrant: E, score: S }
 
@@ -106,6 +108,10 @@ pub type History<E: Key + Ordered + Copy + Owned, S: Copy + Owned> {
 // its own moment, but only counts from the first close at or after that. Without `ends`, the
 // contest ends at the close that its last change belongs to, if there is one. Closes after the end
 // are ignored, and if a change comes after all that are left, the end closes one more round.
+//
+// With `ties: :earliest_wins`, whoever has had their score for longer wins a tie. They've had it
+// since it last became different in any figure, or else since their first change, and that's the
+// change's own moment even with rounds. Those who got theirs at the same moment still share a rank.
 pub fn History.of<E: Key + Ordered + Copy + Owned, S: Score>(
   changes: [Change<E, S>],
   is_ahead: fn(S, S) -> Bool,
@@ -113,6 +119,7 @@ pub fn History.of<E: Key + Ordered + Copy + Owned, S: Score>(
   ends: Moment? = none,
   measure: fn(S) -> Int = first_figure,
   closes: [Moment]? = none,
+  ties: Ties = :shared,
 ) -> History<E, S> fails Refused<E> {
   // The closes that count are those up to the end, and the end too if a change comes after them.
   claim if succeeds {
@@ -150,7 +157,10 @@ pub fn History.of<E: Key + Ordered + Copy + Owned, S: Score>(
   settled = ledger.settle(changes)
   prove settled.postings.last()?.at == last_change(changes)
   proof same_calendar_makes_same_rounds(calendar, closes, last_change(changes), ends)
-  History.replay(settled, is_ahead, places, ends, measure, calendar)
+  match ties {
+    :shared => History.replay(settled, is_ahead, places, ends, measure, calendar)
+    :earliest_wins => replay_by_seniority(settled, is_ahead, places, ends, measure, calendar)
+  }
 }
 
 // The measure of deficits, unless the caller gives another.
@@ -239,6 +249,46 @@ fn History.replay(
     index,
     by_rank,
     leads,
+  }
+}
+
+// Plays the contest with scores that say how long they've been held, and then drops that from the
+// answers. So a contest whose ties are shared doesn't pay for it.
+fn replay_by_seniority<E: Key + Ordered + Copy + Owned, S: Score>(
+  take settled: Ledger<E, S>,
+  is_ahead: fn(S, S) -> Bool,
+  places: Rank,
+  ends: Moment?,
+  measure: fn(S) -> Int,
+  calendar: List<Moment>?,
+) -> History<E, S> fails Refused<E> {
+  without_seniority(
+    History<E, Held<S>>.replay(
+      settled.with_seniority(),
+      (a, b) => outranks(a, b, is_ahead),
+      places,
+      ends,
+      held => measure(held.score),
+      calendar,
+    )
+  )
+}
+
+fn without_seniority<E: Key + Ordered + Copy + Owned, S: Copy + Owned>(
+  take history: History<E, Held<S>>,
+) -> History<E, S> {
+  var all = List<Career<E, S>>()
+  for career in take history.careers { all.push(careers.without_seniority(career)) }
+
+  History {
+    careers: all,
+    place_changes: take history.place_changes,
+    lead_changes: take history.lead_changes,
+    largest_comeback: take history.largest_comeback,
+    closes: take history.closes,
+    index: take history.index,
+    by_rank: take history.by_rank,
+    leads: take history.leads,
   }
 }
 

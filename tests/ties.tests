@@ -1,0 +1,129 @@
+// Contests in which the earliest wins a tie, whose answers were worked out by hand.
+
+import standings { Change, Comeback, History, Run, Winner }
+
+import ./model { day }
+import ./records
+
+fn add(on: Int, entrant: Str, points: Int) -> Change<Text, Int> {
+  Change { at: day(on), entrant, effect: :add(points) }
+}
+
+fn set(on: Int, entrant: Str, points: Int) -> Change<Text, Int> {
+  Change { at: day(on), entrant, effect: :set(points) }
+}
+
+fn days(numbers: [Int]) -> List<Moment> { numbers.map(day) }
+
+fn earliest_wins(changes: [Change<Text, Int>], ends: Int? = none) -> History<Text, Int> {
+  History.of(changes, (a, b) => a > b, places: 3, ends: ends.map(day), ties: :earliest_wins)
+}
+
+fn by_rounds(changes: [Change<Text, Int>], closes: [Int]) -> History<Text, Int> {
+  History.of(changes, (a, b) => a > b, places: 3, closes: days(closes), ties: :earliest_wins)
+}
+
+fn table_on(history: History<Text, Int>, on: Int) -> Text {
+  history.standings_at(day(on)).map(row => "{row.rank} {row.entrant} {row.score}").join(", ")
+}
+
+fn comeback(entrant: Str, deficit: u64, trailed_on: Int, led_on: Int) -> Comeback<Text> {
+  Comeback { entrant, deficit, trailed_at: day(trailed_on), led_at: day(led_on) }
+}
+
+fn ann_draws_level() -> List<Change<Text, Int>> {
+  [add(1, "Bo", 5), add(2, "Ann", 2), add(4, "Ann", 3)]
+}
+
+test "drawing level isn't leading, and doesn't complete a comeback" {
+  history = earliest_wins(ann_draws_level(), ends: 10)
+  expect table_on(history, 4) == "1 Bo 5, 2 Ann 5"
+  expect history.lead_changes.map(change => change.at) == days([1])
+  expect history.place_changes == days([1, 2])
+  expect history.winner() == Winner<Text> { entrant: "Bo", ahead_since: day(1) }
+  expect history.career_of("Bo")?.time_on_top() == 24h * 9
+  expect history.career_of("Ann")?.best_rank() == 2
+  expect history.largest_comeback is none
+}
+
+test "without the option, the tie is shared" {
+  history = History.of(ann_draws_level(), (a, b) => a > b, places: 3, ends: day(10))
+  expect table_on(history, 3) == "1 Bo 5, 2 Ann 2"
+  expect table_on(history, each(4, 10)) == "1 Ann 5, 1 Bo 5"
+  expect history.winner() is none
+  expect history.largest_comeback == comeback("Ann", 3, trailed_on: 2, led_on: 4)
+}
+
+test "going past the leader completes the comeback" {
+  history = earliest_wins(ann_draws_level() + [add(6, "Ann", 1)], ends: 10)
+  expect history.winner() == Winner<Text> { entrant: "Ann", ahead_since: day(6) }
+  expect history.largest_comeback == comeback("Ann", 3, trailed_on: 2, led_on: 6)
+  expect history.career_of("Bo")?.time_on_top() == 24h * 5
+  expect history.career_of("Ann")?.time_on_top() == 24h * 4
+}
+
+test "an audit or adding 0 costs nothing, but leaving a score and returning to it does" {
+  bos = [add(1, "Bo", 5), set(3, "Bo", 5), add(4, "Bo", 0), add(5, "Bo", 2), add(6, "Bo", -2)]
+  history = earliest_wins(bos + [add(2, "Ann", 5)])
+  for on in 1..=5 { expect history.leaders_at(day(on)) == ["Bo"] }
+  expect table_on(history, 6) == "1 Ann 5, 2 Bo 5"
+  expect history.largest_comeback == comeback("Ann", 2, trailed_on: 5, led_on: 6)
+}
+
+test "someone who draws level with the last of the top places stays outside them" {
+  changes = [set(1, "Di", 70), set(2, "Cy", 68), set(3, "Bo", 70), set(4, "Ann", 70)]
+  history = History.of(changes, (a, b) => a < b, places: 3, ties: :earliest_wins)
+  expect table_on(history, 4) == "1 Cy 68, 2 Di 70, 3 Bo 70"
+  expect history.career_of("Ann") is some(ann) and ann.best_rank() is none
+  expect history.place_changes == days([1, 2, 3])
+}
+
+test "a figure that the comparator ignores still makes a score new" {
+  changes = [records.add(1, "Bo", 5, 0), records.add(2, "Ann", 5, 0), records.add(3, "Bo", 0, 1)]
+  history = History.of(changes, (a, b) => a.points > b.points, places: 3, ties: :earliest_wins)
+  expect history.leaders_at(day(2)) == ["Bo"] and history.leaders_at(day(3)) == ["Ann"]
+  expect history.largest_comeback == comeback("Ann", 0, trailed_on: 2, led_on: 3)
+}
+
+test "counts of rounds follow the broken tie" {
+  changes = [add(2, "Bo", 5), add(3, "Ann", 1), add(9, "Ann", 4), add(16, "Ann", 1)]
+  history = by_rounds(changes, [7, 14, 21])
+  expect table_on(history, 14) == "1 Bo 5, 2 Ann 5"
+  expect history.rounds_on_top("Bo") == 2 and history.rounds_on_top("Ann") == 1
+  expect history.longest_runs() == [Run<Text> { entrant: "Bo", first_round: 1, last_round: 2 }]
+  expect history.winner() == Winner<Text> { entrant: "Ann", ahead_since: day(21) }
+  expect history.largest_comeback == comeback("Ann", 4, trailed_on: 7, led_on: 21)
+}
+
+test "entrants who get there at the same moment still share a rank" {
+  history = earliest_wins([add(1, "Cy", 5), add(1, "Bo", 5), add(2, "Ann", 5)])
+  expect table_on(history, 2) == "1 Bo 5, 1 Cy 5, 3 Ann 5"
+  expect history.winner() is none
+}
+
+test "within a round, the earlier change wins" {
+  history = by_rounds([add(2, "Bo", 5), add(3, "Ann", 5)], [7])
+  expect table_on(history, 7) == "1 Bo 5, 2 Ann 5"
+}
+
+test "leaving a score between closes starts its time again" {
+  changes = [add(1, "Bo", 5), add(2, "Ann", 5), add(8, "Bo", 2), add(9, "Bo", -2)]
+  history = by_rounds(changes, [7, 14])
+  expect table_on(history, 13) == "1 Bo 5, 2 Ann 5"
+  expect table_on(history, 14) == "1 Ann 5, 2 Bo 5"
+}
+
+test "the earliest and the latest moments there are can settle a tie" {
+  (first, last) = (day(-9_000_000), day(9_000_000))
+  history = earliest_wins([
+    Change { at: last, entrant: "Ann", effect: :add(5) },
+    Change { at: first, entrant: "Bo", effect: :add(5) },
+  ])
+
+  expect history.winner() == Winner<Text> { entrant: "Bo", ahead_since: first }
+}
+
+test "with no changes, there's no tie to settle" {
+  history = earliest_wins([], ends: 3)
+  expect history.careers.is_empty() and history.winner() is none
+}
