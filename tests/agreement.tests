@@ -1,14 +1,20 @@
 // Compares every answer with the model's.
 
 import random
-import standings { Change, History, Reason, Score }
+import standings { Change, History, Reason, Score, Ties }
 
 import ./model { Measure, Model, Rule, day }
 
 fn history_of<E: Key + Ordered + Copy + Owned, S: Score>(model: Model<E, S>) -> History<E, S> {
-  Model { changes, rule, places, ends, calendar, .. } = model
-  measure = model.measure
-    else return History.of(changes, (a, b) => rule.is_ahead(a, b), places, ends, closes: calendar)
+  Model { changes, rule, places, ends, calendar, ties, .. } = model
+  measure = model.measure else return History.of(
+    changes,
+    (a, b) => rule.is_ahead(a, b),
+    places,
+    ends,
+    closes: calendar,
+    ties: ties,
+  )
 
   History.of(
     changes,
@@ -17,6 +23,7 @@ fn history_of<E: Key + Ordered + Copy + Owned, S: Score>(model: Model<E, S>) -> 
     ends,
     score => measure.of(score),
     calendar,
+    ties,
   )
 }
 
@@ -218,6 +225,7 @@ test "the risky contests are refused for every reason, and are often accepted" {
 test "every contest of three days and three entrants who score 0 or 1 agrees with the model" {
   set_time_limit(120s)
   places = each(1..=2)
+  ties = each(Ties.all)
   for outcomes in 0..1 << 9 {
     changes = List.filled_by(9, i => Change<Int, Int> {
       at: day(i / 3),
@@ -225,7 +233,7 @@ test "every contest of three days and three entrants who score 0 or 1 agrees wit
       effect: :add((outcomes >> i) & 1),
     })
 
-    expect_agreement(Model<Int, Int> { changes, rule: :highest, places, ends: day(3) })
+    expect_agreement(Model<Int, Int> { changes, rule: :highest, places, ends: day(3), ties })
   }
 }
 
@@ -312,4 +320,53 @@ test "the order of the closes makes no difference" (seed: u64) {
   contest = random_contest(edit rng)
   model = by_rounds(contest, edit rng)
   expect_order_is_ignored(model, edit rng)
+}
+
+fn earliest_wins<E: Key + Ordered + Copy + Owned, S: Score>(
+  take model: Model<E, S>,
+) -> Model<E, S> {
+  Model { ..model, ties: :earliest_wins }
+}
+
+test "if the earliest wins a tie, every answer agrees with the model" (seed: u64) {
+  set_time_limit(120s)
+  var rng = random.new(seed)
+  measure = Measure.all[rng.below(Measure.all.size)]
+  expect_agreement(earliest_wins(random_contest(edit rng)))
+  expect_agreement(earliest_wins(Model { ..random_league(edit rng), measure }))
+  expect_agreement(earliest_wins(risky_contest(edit rng)))
+}
+
+test "if the earliest wins a tie, a contest by rounds agrees with the model" (seed: u64) {
+  set_time_limit(120s)
+  var rng = random.new(seed)
+  contest = earliest_wins(random_contest(edit rng))
+  expect_agreement(by_rounds(contest, edit rng))
+  league = earliest_wins(random_league(edit rng))
+  expect_agreement(by_rounds(league, edit rng))
+}
+
+test "if the earliest wins a tie, rounds still keep the final standings and refusals" (seed: u64) {
+  var rng = random.new(seed)
+  contest = earliest_wins(random_contest(edit rng))
+  expect_same_outcome(contest, edit rng)
+  league = earliest_wins(risky_league(edit rng))
+  expect_same_outcome(league, edit rng)
+}
+
+test "if the earliest wins a tie, the order of the changes still makes no difference" (seed: u64) {
+  var rng = random.new(seed)
+  contest = earliest_wins(random_contest(edit rng))
+  expect_order_is_ignored(contest, edit rng)
+  model = by_rounds(contest, edit rng)
+  expect_order_is_ignored(model, edit rng)
+}
+
+test "letting the earliest win changes the standings of many of the random contests" {
+  var rng = random.new(1)
+  changed = List.filled_by(100, _ => random_contest(edit rng)).count(contest => {
+    contest.moments().any(at => earliest_wins(contest).standings(at) != contest.standings(at))
+  })
+
+  expect changed >= 30
 }

@@ -3,7 +3,7 @@
 import random
 import runtime
 import sim
-import standings { Change, Comeback, History, LeadChange, Refused, Winner }
+import standings { Change, Comeback, History, LeadChange, Refused, Ties, Winner }
 import tasks
 
 import ./model { day }
@@ -33,7 +33,8 @@ fn season() -> List<Change<Text, Record>> {
 
 test "a tiebreak by which two scores beat each other panics" {
   places = each(3, 1)
-  expect panic_of(() => History.of(season(), points_or_goals, places).careers.size)
+  ties = each(Ties.all)
+  expect panic_of(() => History.of(season(), points_or_goals, places, ties: ties).careers.size)
     == beat_each_other
 }
 
@@ -60,8 +61,10 @@ test "a faulty tiebreak doesn't panic if no two scores beat each other" {
 
 test "a >= has its own message, though tied scores beat each other by it" {
   changes = [set(1, "Ann", 3, 1), set(1, "Bo", 3, 1)]
-  expect panic_of(() => History.of(changes, (a, b) => a.points >= b.points, places: 3).careers.size)
-    == "the comparator has to be false for tied scores: use > and not >="
+  ties = each(Ties.all)
+  expect panic_of(() => {
+    History.of(changes, (a, b) => a.points >= b.points, places: 3, ties: ties).careers.size
+  }) == "the comparator has to be false for tied scores: use > and not >="
 }
 
 test "changes are still refused, even if two earlier scores beat each other" {
@@ -101,6 +104,7 @@ fn random_sets<S: Copy + Owned>(edit rng: random.Rng, scores: [S]) -> List<Chang
 fn beats_with_upsets(a: Int, b: Int, upsets: [(Int, Int)]) -> Bool { a > b or upsets.has((a, b)) }
 
 test "a history is never made once two scores that beat each other were compared" (seed: u64) {
+  ties = each(Ties.all)
   var rng = random.new(seed)
   for _ in 0..20 {
     scores = List.filled_by(2 + rng.below(10), i => i)
@@ -116,7 +120,7 @@ test "a history is never made once two scores that beat each other were compared
       history = History.of(changes, (a, b) => {
         if upsets.has((min(a, b), max(a, b))) { was_upset_compared = true }
         beats_with_upsets(a, b, upsets)
-      }, places)
+      }, places, ties: ties)
 
       if was_upset_compared { panic("History.of compared them and carried on") }
       history.careers.size

@@ -1,7 +1,9 @@
 // A slow, plain version of the package, which ranks all the changes afresh for every question. It
 // uses the package's types, and none of its code.
 
-import standings { Change, Comeback, LeadChange, Refused, Run, Score, Spell, Standing, Winner }
+import standings {
+  Change, Comeback, LeadChange, Refused, Run, Score, Spell, Standing, Ties, Winner,
+}
 
 pub fn day(number: Int) -> Moment { Moment.epoch() + 24h * number }
 
@@ -40,6 +42,7 @@ pub data Model<E: Key + Ordered + Copy + Owned, S: Score> {
   ends: Moment?,
   measure: Measure? = none,
   calendar: List<Moment>? = none,
+  ties: Ties = :shared,
 }
 
 pub fn Model.entrants(self) -> List<E> { Set.of(@changes.map(c => c.entrant)).keys().sorted() }
@@ -70,9 +73,22 @@ pub fn Model.round_of(self, at: Moment) -> Int? {
   (try @closes().find_where(close => close >= at)) + 1
 }
 
+// The changes up to this moment count. It's none before the first close.
+fn Model.counted_by(self, at: Moment) -> Moment? {
+  if @calendar is none { at } else { @closes().filter(close => close <= at).max() }
+}
+
 pub fn Model.score(self, entrant: E, at: Moment) -> S? {
-  if @calendar is none { return @running_score(entrant, at) }
-  @running_score(entrant, try @closes().filter(close => close <= at).max())
+  @running_score(entrant, try @counted_by(at))
+}
+
+// The last of the entrant's changes that count at which their figures became different.
+fn Model.has_had_score_since(self, entrant: E, at: Moment) -> Moment {
+  counted = @counted_by(at) else panic("nobody has a score yet")
+  own = @changes.filter(change => change.entrant == entrant and change.at <= counted)
+  own.map(change => change.at).sorted().last_where(moment => {
+    @running_score(entrant, moment)?.figures() != @running_score(entrant, moment - 1us)?.figures()
+  }) else panic("the entrant has no score yet")
 }
 
 // The latest set, plus everything that was added at its moment or since.
@@ -124,8 +140,13 @@ pub fn Model.refusal(self) -> Refused<E>? {
 
 pub fn Model.rank(self, entrant: E, at: Moment) -> Int? {
   own = try @score(entrant, at)
-  ahead =
-    @entrants().count(other => @score(other, at) is some(score) and @rule.is_ahead(score, own))
+  ahead = @entrants().count(other => {
+    theirs = @score(other, at) else return false
+    if @rule.is_ahead(theirs, own) { return true }
+    if @rule.is_ahead(own, theirs) or @ties == :shared { return false }
+    @has_had_score_since(other, at) < @has_had_score_since(entrant, at)
+  })
+
   if ahead < @places { ahead + 1 } else { none }
 }
 
