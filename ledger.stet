@@ -1,7 +1,7 @@
 // Turns the caller's changes into the score that each entrant had after each moment. Nothing that
 // comes later sees a single change, so it can't depend on the order in which they were listed.
 
-part spec/ledger, proofs/ledger, proofs/deferral
+part spec/ledger, proofs/ledger, proofs/deferral, proofs/seniority
 
 import ./proofs/runs { runs_of_sorted }
 import ./rounds { close_of }
@@ -81,8 +81,16 @@ pub fn settle<E: Key + Ordered + Copy + Owned, S: Score>(changes: [Change<E, S>]
 
 // Gives each posting's score the moment since which its entrant has had it.
 pub fn Ledger.with_seniority<E: Ordered, S: Score>(take self) -> Ledger<E, Held<S>> {
+  claim identical(result.entrants, old @entrants) and have_seniority(result.postings, old @postings)
+
   var latest = List<Held<S>?>.filled(@entrants.size, none), postings = List<Posting<Held<S>>>()
-  for posting in @postings {
+  for done, posting in @postings {
+    invariant have_seniority(postings, @postings[..done])
+    invariant latest.size == @entrants.size and every id in 0..latest.size {
+      identical(latest[id], latest_score(postings, id, Int.max_value()))
+    }
+
+    proof nothing_is_later(postings, posting.id, posting.at.micros() - 1)
     held = held_after(by_id(latest, posting.id), posting)
     by_id(edit latest, posting.id) = held
     postings.push(Posting { at: posting.at, id: posting.id, score: held })
