@@ -228,6 +228,12 @@ fn Board.next_tier(
   }
 
   var tier = Tier { score: best.score, rank, members: SortedMap.new() }
+  prove if (old self).is_merging(old unmerged, rank - 1, is_ahead) {
+    @is_gathering(old self, tier, is_ahead)
+  } by {
+    @new_tier_is_gathering(tier, unmerged, rank - 1, is_ahead)
+  }
+
   @promote(best.id, best.score, edit tier, is_ahead)
   tier
 }

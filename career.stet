@@ -93,7 +93,9 @@ internal fn Career.record_rank<E, S: Copy>(edit self, at: Moment, rank: Rank?) {
 }
 
 // The same career, with just the scores and not how long they were held.
-internal fn without_seniority<E, S: Copy>(take career: Career<E, Held<S>>) -> Career<E, S> {
+internal fn without_seniority<E: Key, S: Copy>(take career: Career<E, Held<S>>) -> Career<E, S> {
+  claim result.is_plain(old career)
+
   Career { entrant, spells, scores, ends } = take career
   plain = scores.map(dated => Dated { at: dated.at, score: dated.score.score })
   Career { entrant, spells, scores: plain, ends }
@@ -217,4 +219,13 @@ internal spec fn Career.continues<E: Key, S: Copy>(
     and every moment: Moment {
       @rank_at(moment) == if moment < at { before.rank_at(moment) } else { rank }
     }
+}
+
+// This is the other career, apart from how long its scores were held.
+internal spec fn Career.is_plain<E: Key, S: Copy>(self, held: Career<E, Held<S>>) -> Bool {
+  @entrant == held.entrant
+    and @ends == held.ends
+    and @spells == held.spells
+    and (every at: Moment { @rank_at(at) == held.rank_at(at) })
+    and every at: Moment { identical(@score_at(at), held.score_at(at)?.score) }
 }

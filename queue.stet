@@ -65,6 +65,12 @@ pub proof fn Queue.best_is_unbeaten(self, is_ahead: fn(S, S) -> Bool) {
       if other is some(score) { not is_ahead(score, best.score) }
     }
   }
+
+  if is_ordering(is_ahead) and @is_ordered(is_ahead) {
+    unfold @is_ordered(is_ahead)
+    prove is_strict_weak_order(@heap.items(), (a, b) => is_ahead(a.score, b.score))
+    heap_root_is_minimum(@heap.items(), (a, b) => is_ahead(a.score, b.score))
+  }
 }
 
 // Adds an entrant, or gives a new score to one who's already waiting.

@@ -8,13 +8,15 @@ pub module
 must only panic explicitly
 must terminate
 
-part proofs/standings
+part proofs/standings, proofs/ties
 
 import ./career as careers
 import ./chronicle
 import ./comeback
 import ./contest
-import ./ledger { Ledger, Posting, by_id, is_first_problem, latest_score, problem }
+import ./ledger {
+  Ledger, Posting, are_held, by_id, is_first_problem, is_held, is_ledger_of, latest_score, problem,
+}
 import ./misuse
 import ./rank_index { RankIndex }
 import ./ranks
@@ -23,13 +25,16 @@ import ./rounds
 import ./score as scores
 import ./seniority { Held, outranks }
 import ./spec/closes { are_closes_of, are_in_order, are_same_calendar, as_of, belongs_to, end_of }
-import ./spec/comebacks { names_largest_comeback }
-import ./spec/history {
-  are_careers_of, are_fresh, are_lead_changes, are_place_changes, are_standings, has_led_longest,
-  has_led_most_rounds, has_rank, is_ahead_for_good, is_end, is_last_and_late, is_late, is_run,
-  length, last_change, leads_alone, lists_just, rounds_led,
+import ./spec/comebacks {
+  deficit_at, is_comeback, leading_points_at, names_largest_comeback, points_at,
 }
-import ./spec/ranking { is_ordering }
+import ./spec/history {
+  are_careers_of, are_fresh, are_lead_changes, are_place_changes, are_ranked, are_standings,
+  count_above, has_led_longest, has_led_most_rounds, has_rank, is_ahead_for_good, is_end,
+  is_last_and_late, is_late, is_lead_change, is_run, length, last_change, leads_alone, lists_just,
+  rounds_led, scores_at,
+}
+import ./spec/ranking { count_ahead, is_ordering }
 import ./spell_index { SpellIndex, Tenure }
 
 // Int and Duration are Scores. For your own type, give `figures(self) -> List<Int>`, and
@@ -131,7 +136,14 @@ pub fn History.of<E: Key + Ordered + Copy + Owned, S: Score>(
   claim if succeeds { are_careers_of(result.careers, changes, result.closes) }
 
   // At every moment, each entrant's rank is what a fresh ranking of those scores would give.
-  claim if succeeds and is_ordering(is_ahead) { are_fresh(result.careers, is_ahead, places) }
+  claim if succeeds and is_ordering(is_ahead) {
+    are_ranked(result.careers, changes, result.closes, is_ahead, places, ties)
+  }
+
+  // Where ties are shared, the scores alone decide it.
+  claim if succeeds and is_ordering(is_ahead) and ties == :shared {
+    are_fresh(result.careers, is_ahead, places)
+  }
 
   // The comeback is from a deficit that really stood in that measure, by someone who led later, and
   // none was larger.
@@ -157,10 +169,42 @@ pub fn History.of<E: Key + Ordered + Copy + Owned, S: Score>(
   settled = ledger.settle(changes)
   prove settled.postings.last()?.at == last_change(changes)
   proof same_calendar_makes_same_rounds(calendar, closes, last_change(changes), ends)
-  match ties {
-    :shared => History.replay(settled, is_ahead, places, ends, measure, calendar)
-    :earliest_wins => replay_by_seniority(settled, is_ahead, places, ends, measure, calendar)
+  if ties == :shared {
+    history = History.replay(settled, is_ahead, places, ends, measure, calendar)
+    proof if is_ordering(is_ahead) {
+      shared_ties_are_ranked(history.careers, changes, history.closes, is_ahead, places)
+    }
+
+    return history
   }
+
+  // Here each score says how long it's been held, until the history is made. So a contest whose
+  // ties are shared doesn't pay for that.
+  spec plain = settled
+  held = settled.with_seniority()
+  spec held_postings = held.postings
+  proof ledger.seniority_is_right(held_postings, plain, changes)
+  proof if is_ordering(is_ahead) { seniority_keeps_an_ordering(is_ahead) }
+  played = History.replay(
+    held,
+    (a, b) => outranks(a, b, is_ahead),
+    places,
+    ends,
+    each => measure(each.score),
+    calendar,
+  )
+
+  spec held_careers = played.careers
+  history = without_seniority(played)
+  proof held_careers_are_right(
+    history.careers, held_careers, plain, held_postings, changes, history.closes,
+  )
+  proof if is_ordering(is_ahead) {
+    broken_ties_are_ranked(history.careers, held_careers, changes, history.closes, is_ahead, places)
+    comeback_carries_over(history.largest_comeback, history.careers, held_careers, measure)
+  }
+
+  history
 }
 
 // The measure of deficits, unless the caller gives another.
@@ -252,33 +296,21 @@ fn History.replay(
   }
 }
 
-// Plays the contest with scores that say how long they've been held, and then drops that from the
-// answers. So a contest whose ties are shared doesn't pay for it.
-fn replay_by_seniority<E: Key + Ordered + Copy + Owned, S: Score>(
-  take settled: Ledger<E, S>,
-  is_ahead: fn(S, S) -> Bool,
-  places: Rank,
-  ends: Moment?,
-  measure: fn(S) -> Int,
-  calendar: List<Moment>?,
-) -> History<E, S> fails Refused<E> {
-  without_seniority(
-    History<E, Held<S>>.replay(
-      settled.with_seniority(),
-      (a, b) => outranks(a, b, is_ahead),
-      places,
-      ends,
-      held => measure(held.score),
-      calendar,
-    )
-  )
-}
-
 fn without_seniority<E: Key + Ordered + Copy + Owned, S: Copy + Owned>(
   take history: History<E, Held<S>>,
 ) -> History<E, S> {
+  claim are_plain(result.careers, old history.careers) and result.closes == old history.closes
+  claim identical(result.largest_comeback, old history.largest_comeback)
+
+  spec held = history
   var all = List<Career<E, S>>()
-  for career in take history.careers { all.push(careers.without_seniority(career)) }
+  for done, career in take history.careers {
+    invariant are_plain(all, held.careers[..done])
+
+    all.push(careers.without_seniority(career))
+  }
+
+  proof records_carry_over(held.place_changes, held.lead_changes, all, held.careers)
 
   History {
     careers: all,

@@ -185,6 +185,28 @@ pub spec fn Board.is_new(self) -> Bool {
   @tiers.size == 0 and every score in @scores { score is none }
 }
 
+// A score from the queue that beats the unmerged tiers ties with nobody outside the queue.
+proof fn Board.new_tier_is_gathering(
+  self,
+  tier: Tier<S>,
+  unmerged: [Tier<S>],
+  placed: Int,
+  is_ahead: fn(S, S) -> Bool,
+) {
+  require @is_merging(unmerged, placed, is_ahead), @is_unbeaten_by_queue(tier, is_ahead)
+  require any own in @queue.waiting { identical(own, some(tier.score)) }
+  require every id: Id { not tier.members.has(id) }
+  require if unmerged.last() is some(last) { is_ahead(tier.score, last.score) }
+
+  claim @is_gathering(self, tier, is_ahead)
+
+  prove every above in @tiers { is_ahead(above.score, tier.score) }
+  prove every below in unmerged { is_ahead(tier.score, below.score) }
+  prove every id, score in @scores {
+    @queue.waiting[id] is not none or not ties(score, tier.score, is_ahead)
+  }
+}
+
 // A tier that has been gathered is the next in a fresh ranking.
 proof fn Board.gathered_tier_is_right(
   self,
@@ -272,6 +294,42 @@ proof fn Board.merged_is_fresh(self, placed: Int, is_ahead: fn(S, S) -> Bool) {
   require placed >= @places or every score in @queue.waiting { score is none }
 
   claim @is_fresh(is_ahead)
+
+  prove every id, score in @scores {
+    is_fresh_rank(@ranks.current[id], score, @scores, is_ahead, @places)
+  } by {
+    if score is some(own) {
+      if @queue.waiting[id] is not none {
+        prove @tiers.last() is some(last) and is_ahead(last.score, own)
+        placed_are_ahead(@scores, @tiers, own, is_ahead)
+      } else if @tiers.first_where(tier => ties(score, tier.score, is_ahead)) is some(tier) {
+        ties_have_the_same_ahead(@scores, own, tier.score, is_ahead)
+      }
+    }
+  }
+}
+
+proof fn placed_are_ahead<S: Copy + Owned>(
+  scores: [S?],
+  tiers: [Tier<S>],
+  own: S,
+  is_ahead: fn(S, S) -> Bool,
+) {
+  require is_ordering(is_ahead), tiers.last() is some(last) and is_ahead(last.score, own)
+
+  claim scores.count(score => is_placed(score, tiers, is_ahead))
+    <= count_ahead(scores, own, is_ahead)
+}
+
+proof fn ties_have_the_same_ahead<S: Copy + Owned>(
+  scores: [S?],
+  a: S,
+  b: S,
+  is_ahead: fn(S, S) -> Bool,
+) {
+  require is_ordering(is_ahead), ties(some(a), b, is_ahead)
+
+  claim count_ahead(scores, a, is_ahead) == count_ahead(scores, b, is_ahead)
 }
 
 proof fn Board.first_tier_leads(self, placed: Int, is_ahead: fn(S, S) -> Bool) {

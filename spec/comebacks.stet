@@ -10,8 +10,6 @@ pub spec fn points_at<E, S: Copy + Owned>(
   at: Moment,
   measure: fn(S) -> Int,
 ) -> Int? {
-  opaque
-
   measure(try career.score_at(at))
 }
 
@@ -21,9 +19,17 @@ pub spec fn leading_points_at<E, S: Copy + Owned>(
   at: Moment,
   measure: fn(S) -> Int,
 ) -> Int? {
+  points_at(careers[try first_leader(careers, at)], at, measure)
+}
+
+// It's this that is opaque, and not the functions that take a measure, because a proof has to look
+// inside those to tell that two closures measure alike.
+spec fn first_leader<E, S>(careers: [Career<E, S>], at: Moment) -> Int? {
   opaque
 
-  points_at(careers[try careers.find_where(career => career.leads_at(at))], at, measure)
+  claim if result is some(id) { 0 <= id < careers.size }
+
+  careers.find_where(career => career.leads_at(at))
 }
 
 // How far an entrant is from the leader. It's none if they lead, or haven't started.

@@ -2,9 +2,10 @@
 
 import ../career { Career }
 import ../chronicle { LeadChange }
-import ../ledger { Change, Refused, score_after }
+import ../ledger { Change, Refused, held_since, score_after }
 import ../round_counts { Run }
 import ../score { Score }
+import ../seniority { Ties }
 import ../standings { Standing }
 
 import ./closes { as_of, end_of }
@@ -44,6 +45,55 @@ pub spec fn are_fresh<E, S: Copy + Owned>(
       )
     }
   }
+}
+
+// The same, for either way of settling ties. It counts who's above each entrant by the changes.
+pub spec fn are_ranked<E: Key, S: Score>(
+  careers: [Career<E, S>],
+  changes: [Change<E, S>],
+  closes: [Moment],
+  is_ahead: fn(S, S) -> Bool,
+  places: Int,
+  ties: Ties,
+) -> Bool {
+  every at: Moment {
+    every career in careers {
+      spec above = count_above(careers, career.entrant, changes, as_of(at, closes), is_ahead, ties)
+      if career.score_at(at) is not none and above < places {
+        career.rank_at(at) == above + 1
+      } else {
+        career.rank_at(at) is none
+      }
+    }
+  }
+}
+
+pub spec fn count_above<E: Key, S: Score>(
+  careers: [Career<E, S>],
+  entrant: E,
+  changes: [Change<E, S>],
+  time: Int,
+  is_ahead: fn(S, S) -> Bool,
+  ties: Ties,
+) -> Int {
+  careers.count(other => is_above(other.entrant, entrant, changes, time, is_ahead, ties))
+}
+
+// After the changes up to a time, a's score beats b's. Or they tie, the earliest wins, and a has
+// had theirs for longer.
+pub spec fn is_above<E: Key, S: Score>(
+  a: E,
+  b: E,
+  changes: [Change<E, S>],
+  time: Int,
+  is_ahead: fn(S, S) -> Bool,
+  ties: Ties,
+) -> Bool {
+  of_a = score_after(changes, a, time) else return false
+  of_b = score_after(changes, b, time) else return false
+  if is_ahead(of_a, of_b) { return true }
+  if is_ahead(of_b, of_a) { return false }
+  ties == :earliest_wins and held_since(changes, a, time) < held_since(changes, b, time)
 }
 
 pub spec fn scores_at<E, S: Copy + Owned>(careers: [Career<E, S>], at: Moment) -> List<S?> {
