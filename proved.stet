@@ -5,18 +5,18 @@ part proofs/laws
 
 import sorted
 
-import ./ledger { effects_at, problem, score_after }
+import ./ledger { effects_at, have_same_figures, held_since, problem, score_after }
 import ./misuse
 import ./queue
 import ./spec/closes { are_closes_of, are_same_calendar, as_of, end_of, is_calendar_of }
 import ./spec/comebacks { names_largest_comeback }
 import ./spec/history {
-  are_careers_of, are_fresh, are_lead_changes, are_place_changes, are_standings, has_rank, is_late,
-  is_lead_change, last_change, scores_at,
+  are_careers_of, are_fresh, are_lead_changes, are_place_changes, are_ranked, are_standings,
+  count_above, has_rank, is_above, is_late, is_lead_change, last_change,
 }
-import ./spec/ranking { count_ahead, is_ordering }
+import ./spec/ranking { is_ordering }
 import ./standings {
-  Career, Change, Effect, History, LeadChange, Rank, Refused, Score, Standing, first_figure,
+  Career, Change, Effect, History, LeadChange, Rank, Refused, Score, Standing, Ties, first_figure,
 }
 
 // The standings at any moment equal a fresh ranking of all the changes up to then, or with rounds,
@@ -28,6 +28,7 @@ pub fn standings_are_a_fresh_ranking<E: Key + Ordered + Copy + Owned, S: Score>(
   ends: Moment?,
   measure: fn(S) -> Int,
   closes: [Moment]?,
+  ties: Ties,
   at: Moment,
 ) -> (List<Standing<E, S>>, List<Moment>) fails Refused<E> {
   claim if succeeds { are_closes_of(result.1, last_change(changes), ends, closes) }
@@ -35,12 +36,12 @@ pub fn standings_are_a_fresh_ranking<E: Key + Ordered + Copy + Owned, S: Score>(
     result.0.strictly_sorted((a, b) => (a.rank, a.entrant) < (b.rank, b.entrant))
   }
 
-  // Each row has its entrant's score, and a rank in the top places that counts who's ahead of it.
+  // Each row has its entrant's score, and a rank in the top places that counts who's above them.
   claim if succeeds and is_ordering(is_ahead) {
     spec time = as_of(at, result.1)
     every row in result.0 {
       identical(some(row.score), score_after(changes, row.entrant, time))
-        and row.rank == entrants_ahead(changes, time, row.score, is_ahead) + 1
+        and row.rank == entrants_above(row.entrant, changes, time, is_ahead, ties) + 1
         and row.rank <= places
     }
   }
@@ -49,28 +50,27 @@ pub fn standings_are_a_fresh_ranking<E: Key + Ordered + Copy + Owned, S: Score>(
   claim if succeeds and is_ordering(is_ahead) {
     spec time = as_of(at, result.1)
     every change in changes {
-      if score_after(changes, change.entrant, time) is some(score) {
-        entrants_ahead(changes, time, score, is_ahead) >= places
+      if score_after(changes, change.entrant, time) is not none {
+        entrants_above(change.entrant, changes, time, is_ahead, ties) >= places
           or any row in result.0 { row.entrant == change.entrant }
       }
     }
   }
 
-  history = History.of(changes, is_ahead, places, ends, measure, closes)
-  proof careers_count_entrants(history.careers, changes, history.closes, at, is_ahead)
+  history = History.of(changes, is_ahead, places, ends, measure, closes, ties)
+  proof careers_count_entrants(history.careers, changes, history.closes, at, is_ahead, ties)
   (history.standings_at(at), history.closes)
 }
 
-// How many different entrants have a score that beats this one, after the changes up to a time.
-spec fn entrants_ahead<E: Key + Ordered + Copy + Owned, S: Score>(
+// How many different entrants are above this one, after the changes up to a time.
+spec fn entrants_above<E: Key + Ordered + Copy + Owned, S: Score>(
+  entrant: E,
   changes: [Change<E, S>],
   time: Int,
-  score: S,
   is_ahead: fn(S, S) -> Bool,
+  ties: Ties,
 ) -> Int {
-  distinct_entrants(changes).count(
-    entrant => score_after(changes, entrant, time) is some(theirs) and is_ahead(theirs, score)
-  )
+  distinct_entrants(changes).count(other => is_above(other, entrant, changes, time, is_ahead, ties))
 }
 
 spec fn distinct_entrants<E: Key + Ordered + Copy + Owned, S: Score>(
@@ -85,7 +85,7 @@ spec fn distinct_entrants<E: Key + Ordered + Copy + Owned, S: Score>(
   if others.has(last.entrant) { others } else { others + [last.entrant] }
 }
 
-// Tied leaders share the spell. An entrant is in a spell at the top just when nobody beats them,
+// Tied leaders share the spell. An entrant is in a spell at the top just when nobody is above them,
 // however few places are followed, and `time_on_top` claims to count all of that time.
 pub fn tied_leaders_share_the_spell<E: Key + Ordered + Copy + Owned, S: Score>(
   changes: [Change<E, S>],
@@ -94,18 +94,19 @@ pub fn tied_leaders_share_the_spell<E: Key + Ordered + Copy + Owned, S: Score>(
   ends: Moment?,
   measure: fn(S) -> Int,
   closes: [Moment]?,
+  ties: Ties,
   at: Moment,
 ) -> History<E, S> fails Refused<E> {
   claim if succeeds and is_ordering(is_ahead) {
     every career in result.careers {
       career.spells.any(spell => spell.rank == 1 and spell.covers(at))
-        == is_unbeaten(career.entrant, changes, as_of(at, result.closes), is_ahead)
+        == is_unbeaten(career.entrant, changes, as_of(at, result.closes), is_ahead, ties)
     }
   }
 
-  history = History.of(changes, is_ahead, places, ends, measure, closes)
+  history = History.of(changes, is_ahead, places, ends, measure, closes, ties)
   proof if is_ordering(is_ahead) {
-    leaders_are_the_unbeaten(history.careers, changes, history.closes, at, is_ahead, places)
+    leaders_are_the_unbeaten(history.careers, changes, history.closes, at, is_ahead, places, ties)
   }
 
   history
@@ -116,9 +117,10 @@ spec fn is_unbeaten<E: Key, S: Score>(
   changes: [Change<E, S>],
   time: Int,
   is_ahead: fn(S, S) -> Bool,
+  ties: Ties,
 ) -> Bool {
-  score_after(changes, entrant, time) is some(own) and every change in changes {
-    if score_after(changes, change.entrant, time) is some(theirs) { not is_ahead(theirs, own) }
+  score_after(changes, entrant, time) is not none and every change in changes {
+    not is_above(change.entrant, entrant, changes, time, is_ahead, ties)
   }
 }
 
@@ -131,6 +133,7 @@ pub fn points_add_up<E: Key + Ordered + Copy + Owned>(
   ends: Moment?,
   measure: fn(Int) -> Int,
   closes: [Moment]?,
+  ties: Ties,
   at: Moment,
 ) -> History<E, Int> fails Refused<E> {
   proved require every change in changes { change.effect is :add(_) }
@@ -141,7 +144,7 @@ pub fn points_add_up<E: Key + Ordered + Copy + Owned>(
     }
   }
 
-  history = History.of(changes, is_ahead, places, ends, measure, closes)
+  history = History.of(changes, is_ahead, places, ends, measure, closes, ties)
   spec time = as_of(at, history.closes)
   prove every career in history.careers {
     is_plain_sum(score_after(changes, career.entrant, time), changes, career.entrant, time)
@@ -173,12 +176,13 @@ pub fn the_usual_measure_is_the_first_figure<E: Key + Ordered + Copy + Owned, S:
   places: Rank,
   ends: Moment?,
   closes: [Moment]?,
+  ties: Ties,
 ) -> History<E, S> fails Refused<E> {
   claim if succeeds and is_ordering(is_ahead) {
     names_largest_comeback(result.largest_comeback, result.careers, first_figure)
   }
 
-  History.of(changes, is_ahead, places, ends, closes: closes)
+  History.of(changes, is_ahead, places, ends, closes: closes, ties: ties)
 }
 
 // A measure never changes a rank, a spell or a lead change.
@@ -190,6 +194,7 @@ pub fn a_measure_only_affects_the_comeback<E: Key + Ordered + Copy + Owned, S: S
   measure: fn(S) -> Int,
   other_measure: fn(S) -> Int,
   closes: [Moment]?,
+  ties: Ties,
 ) -> (History<E, S>, History<E, S>) fails Refused<E> {
   claim if succeeds and is_ordering(is_ahead) {
     have_same_ranks(result.0.careers, result.1.careers)
@@ -198,11 +203,11 @@ pub fn a_measure_only_affects_the_comeback<E: Key + Ordered + Copy + Owned, S: S
       and identical(result.0.lead_changes, result.1.lead_changes)
   }
 
-  one = History.of(changes, is_ahead, places, ends, measure, closes)
-  other = History.of(changes, is_ahead, places, ends, other_measure, closes)
+  one = History.of(changes, is_ahead, places, ends, measure, closes, ties)
+  other = History.of(changes, is_ahead, places, ends, other_measure, closes, ties)
   proof if is_ordering(is_ahead) {
     closes_are_unique(one.closes, other.closes, last_change(changes), ends, closes)
-    changes_decide_ranks(one.careers, other.careers, changes, one.closes, is_ahead, places)
+    changes_decide_ranks(one.careers, other.careers, changes, one.closes, is_ahead, places, ties)
     ranks_decide_place_changes(one.place_changes, other.place_changes, one.careers, other.careers)
     ranks_decide_lead_changes(one.lead_changes, other.lead_changes, one.careers, other.careers)
     prove every id, career in one.careers { career.spells == other.careers[id].spells } by {
@@ -231,8 +236,9 @@ fn answer<E: Key + Ordered + Copy + Owned, S: Score>(
   ends: Moment?,
   measure: fn(S) -> Int,
   closes: [Moment]?,
+  ties: Ties,
 ) -> Answer<E, S> {
-  :accepted(History.of(changes, is_ahead, places, ends, measure, closes) catch refused {
+  :accepted(History.of(changes, is_ahead, places, ends, measure, closes, ties) catch refused {
     return :refused(refused)
   })
 }
@@ -248,6 +254,7 @@ pub fn order_of_changes_is_ignored<E: Key + Ordered + Copy + Owned, S: Score>(
   measure: fn(S) -> Int,
   closes: [Moment]?,
   reordered_closes: [Moment]?,
+  ties: Ties,
 ) -> (Answer<E, S>, Answer<E, S>) {
   proved require is_permutation(changes, reordered) and are_same_calendar(closes, reordered_closes)
 
@@ -256,8 +263,8 @@ pub fn order_of_changes_is_ignored<E: Key + Ordered + Copy + Owned, S: Score>(
   proof ledger.only_one_settlement(changes, reordered)
   proof only_one_calendar(closes else [], reordered_closes else [])
   (
-    answer(changes, is_ahead, places, ends, measure, closes),
-    answer(reordered, is_ahead, places, ends, measure, reordered_closes),
+    answer(changes, is_ahead, places, ends, measure, closes, ties),
+    answer(reordered, is_ahead, places, ends, measure, reordered_closes, ties),
   )
 }
 
@@ -269,12 +276,13 @@ pub fn rounds_keep_refusals<E: Key + Ordered + Copy + Owned, S: Score>(
   ends: Moment?,
   measure: fn(S) -> Int,
   closes: [Moment],
+  ties: Ties,
 ) -> (Answer<E, S>, Answer<E, S>) {
   claim if result.0 is :refused(_) or result.1 is :refused(_) { identical(result.0, result.1) }
 
   (
-    answer(changes, is_ahead, places, ends, measure, closes),
-    answer(changes, is_ahead, places, ends, measure, none),
+    answer(changes, is_ahead, places, ends, measure, closes, ties),
+    answer(changes, is_ahead, places, ends, measure, none, ties),
   )
 }
 
@@ -286,32 +294,19 @@ pub fn rounds_keep_the_final_standings<E: Key + Ordered + Copy + Owned, S: Score
   ends: Moment?,
   measure: fn(S) -> Int,
   closes: [Moment],
+  ties: Ties,
   at: Moment,
 ) -> (List<Standing<E, S>>, List<Standing<E, S>>) fails Refused<E> {
   proved require (end_of(last_change(changes), ends, closes) else at) <= at
 
   claim if succeeds and is_ordering(is_ahead) { identical(result.0, result.1) }
 
-  one = History.of(changes, is_ahead, places, ends, measure, closes)
-  other = History.of(changes, is_ahead, places, ends, measure)
+  one = History.of(changes, is_ahead, places, ends, measure, closes, ties)
+  other = History.of(changes, is_ahead, places, ends, measure, ties: ties)
   (by_rounds, without) = (one.standings_at(at), other.standings_at(at))
   proof if is_ordering(is_ahead) {
     every_change_counts_by_the_end(changes, ends, closes, one.closes, at)
-    prove every career in one.careers {
-      identical(
-        score_after(changes, career.entrant, as_of(at, one.closes)),
-        score_after(changes, career.entrant, at.micros()),
-      )
-    } by {
-      final_score_stands(changes, career.entrant, as_of(at, one.closes), at.micros())
-    }
-
-    same_members_sorted(
-      one.careers.map(career => career.entrant),
-      other.careers.map(career => career.entrant),
-      (x, y) => x < y,
-    )
-    prove identical(scores_at(one.careers, at), scores_at(other.careers, at))
+    final_ranks_stand(one.careers, other.careers, changes, one.closes, at, is_ahead, places, ties)
     careers_decide_standings(by_rounds, without, one.careers, other.careers, at)
   }
 
@@ -344,6 +339,7 @@ pub fn only_misuse_panics<E: Key + Ordered + Copy + Owned, S: Score>(
   ends: Moment?,
   measure: fn(S) -> Int,
   closes: [Moment]?,
+  ties: Ties,
 ) -> History<E, S> fails Refused<E> {
   claim terminates
   claim never panics except [
@@ -355,5 +351,5 @@ pub fn only_misuse_panics<E: Key + Ordered + Copy + Owned, S: Score>(
     sorted.SortedMap.count_one_more,
   ]
 
-  History.of(changes, is_ahead, places, ends, measure, closes)
+  History.of(changes, is_ahead, places, ends, measure, closes, ties)
 }

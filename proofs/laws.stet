@@ -8,21 +8,20 @@ proof fn careers_count_entrants<E: Key + Ordered + Copy + Owned, S: Score>(
   closes: [Moment],
   at: Moment,
   is_ahead: fn(S, S) -> Bool,
+  ties: Ties,
 ) {
   require careers.strictly_sorted((a, b) => a.entrant < b.entrant),
     are_careers_of(careers, changes, closes)
 
-  claim every score: S {
-    count_ahead(scores_at(careers, at), score, is_ahead)
-      == entrants_ahead(changes, as_of(at, closes), score, is_ahead)
+  claim every entrant: E {
+    count_above(careers, entrant, changes, as_of(at, closes), is_ahead, ties)
+      == entrants_above(entrant, changes, as_of(at, closes), is_ahead, ties)
+  } by {
+    (entrants, time) = (careers.map(career => career.entrant), as_of(at, closes))
+    same_members_are_a_permutation(entrants, distinct_entrants(changes))
+    prove count_above(careers, entrant, changes, time, is_ahead, ties)
+      == entrants.count(other => is_above(other, entrant, changes, time, is_ahead, ties))
   }
-
-  entrants = careers.map(career => career.entrant)
-  same_members_are_a_permutation(entrants, distinct_entrants(changes))
-  prove identical(
-    scores_at(careers, at),
-    entrants.map(entrant => score_after(changes, entrant, as_of(at, closes))),
-  )
 }
 
 proof fn same_members_are_a_permutation<E: Key>(a: [E], b: [E]) {
@@ -39,17 +38,19 @@ proof fn leaders_are_the_unbeaten<E: Key, S: Score>(
   at: Moment,
   is_ahead: fn(S, S) -> Bool,
   places: Rank,
+  ties: Ties,
 ) {
-  require are_careers_of(careers, changes, closes), are_fresh(careers, is_ahead, places)
+  require are_careers_of(careers, changes, closes),
+    are_ranked(careers, changes, closes, is_ahead, places, ties)
 
+  spec time = as_of(at, closes)
   claim every career in careers {
-    (career.rank_at(at) == 1) == is_unbeaten(career.entrant, changes, as_of(at, closes), is_ahead)
+    (career.rank_at(at) == 1) == is_unbeaten(career.entrant, changes, time, is_ahead, ties)
   } by {
-    if career.score_at(at) is some(own) {
-      prove (count_ahead(scores_at(careers, at), own, is_ahead) == 0) == every other in careers {
-        if other.score_at(at) is some(theirs) { not is_ahead(theirs, own) }
+    prove (count_above(careers, career.entrant, changes, time, is_ahead, ties) == 0)
+      == every other in careers {
+        not is_above(other.entrant, career.entrant, changes, time, is_ahead, ties)
       }
-    }
   }
 }
 
@@ -92,10 +93,12 @@ proof fn changes_decide_ranks<E: Key + Ordered + Copy + Owned, S: Score>(
   closes: [Moment],
   is_ahead: fn(S, S) -> Bool,
   places: Rank,
+  ties: Ties,
 ) {
   require a.strictly_sorted((x, y) => x.entrant < y.entrant), are_careers_of(a, changes, closes)
   require b.strictly_sorted((x, y) => x.entrant < y.entrant), are_careers_of(b, changes, closes)
-  require are_fresh(a, is_ahead, places), are_fresh(b, is_ahead, places)
+  require are_ranked(a, changes, closes, is_ahead, places, ties)
+  require are_ranked(b, changes, closes, is_ahead, places, ties)
 
   claim have_same_ranks(a, b)
 
@@ -104,7 +107,12 @@ proof fn changes_decide_ranks<E: Key + Ordered + Copy + Owned, S: Score>(
     b.map(career => career.entrant),
     (x, y) => x < y,
   )
-  prove every at: Moment { identical(scores_at(a, at), scores_at(b, at)) }
+  prove every time: Int {
+    every career in a {
+      count_above(a, career.entrant, changes, time, is_ahead, ties)
+        == count_above(b, career.entrant, changes, time, is_ahead, ties)
+    }
+  }
 }
 
 proof fn ranks_decide_place_changes<E: Key, S: Score>(
@@ -206,7 +214,7 @@ proof fn every_change_counts_by_the_end<E: Key, S: Score>(
   claim every change in changes { change.at.micros() <= as_of(at, closes) }
 }
 
-// A score stays as it is once all the changes are in.
+// A score, and since when it's been held, stay as they are once all the changes are in.
 proof fn final_score_stands<E: Key, S: Score>(
   changes: [Change<E, S>],
   entrant: E,
@@ -217,8 +225,56 @@ proof fn final_score_stands<E: Key, S: Score>(
   decreases time - since
 
   claim identical(score_after(changes, entrant, time), score_after(changes, entrant, since))
+  claim score_after(changes, entrant, time) is none
+    or held_since(changes, entrant, time) == held_since(changes, entrant, since)
 
   if since < time { final_score_stands(changes, entrant, since, time - 1) }
+}
+
+// Once every change counts, the careers by rounds have the ranks and scores of those without.
+proof fn final_ranks_stand<E: Key + Ordered + Copy + Owned, S: Score>(
+  a: [Career<E, S>],
+  b: [Career<E, S>],
+  changes: [Change<E, S>],
+  closes: [Moment],
+  at: Moment,
+  is_ahead: fn(S, S) -> Bool,
+  places: Rank,
+  ties: Ties,
+) {
+  require a.strictly_sorted((x, y) => x.entrant < y.entrant), are_careers_of(a, changes, closes)
+  require b.strictly_sorted((x, y) => x.entrant < y.entrant), are_careers_of(b, changes, [])
+  require are_ranked(a, changes, closes, is_ahead, places, ties)
+  require are_ranked(b, changes, [], is_ahead, places, ties)
+  require every change in changes { change.at.micros() <= as_of(at, closes) }
+
+  claim a.size == b.size and every id, career in a {
+    career.entrant == b[id].entrant
+      and career.rank_at(at) == b[id].rank_at(at)
+      and identical(career.score_at(at), b[id].score_at(at))
+  }
+
+  (counted, now) = (as_of(at, closes), at.micros())
+  same_members_sorted(
+    a.map(career => career.entrant),
+    b.map(career => career.entrant),
+    (x, y) => x < y,
+  )
+  prove every career in a {
+    identical(
+      score_after(changes, career.entrant, now),
+      score_after(changes, career.entrant, counted),
+    )
+      and (score_after(changes, career.entrant, now) is none
+        or held_since(changes, career.entrant, now) == held_since(changes, career.entrant, counted))
+  } by {
+    final_score_stands(changes, career.entrant, counted, now)
+  }
+
+  prove every career in a {
+    count_above(a, career.entrant, changes, counted, is_ahead, ties)
+      == count_above(b, career.entrant, changes, now, is_ahead, ties)
+  }
 }
 
 proof fn careers_decide_standings<E: Key + Ordered + Copy + Owned, S: Score>(
