@@ -124,6 +124,125 @@ spec fn is_unbeaten<E: Key, S: Score>(
   }
 }
 
+// Nobody ever ranks above an entrant whose score beats theirs, or even level with them.
+pub fn a_better_score_ranks_higher<E: Key + Ordered + Copy + Owned, S: Score>(
+  changes: [Change<E, S>],
+  is_ahead: fn(S, S) -> Bool,
+  places: Rank,
+  ends: Moment?,
+  measure: fn(S) -> Int,
+  closes: [Moment]?,
+  ties: Ties,
+  at: Moment,
+) -> History<E, S> fails Refused<E> {
+  claim if succeeds and is_ordering(is_ahead) {
+    every a in result.careers {
+      every b in result.careers {
+        if a.score_at(at) is some(of_a) and b.score_at(at) is some(of_b) and is_ahead(of_a, of_b) {
+          is_placed_before(a, b, at)
+        }
+      }
+    }
+  }
+
+  history = History.of(changes, is_ahead, places, ends, measure, closes, ties)
+  proof if is_ordering(is_ahead) {
+    ranks_follow_who_is_above(history.careers, changes, history.closes, at, is_ahead, places, ties)
+  }
+
+  history
+}
+
+// If b is in the top places, then so is a, and at a better rank.
+spec fn is_placed_before<E, S>(a: Career<E, S>, b: Career<E, S>, at: Moment) -> Bool {
+  if b.rank_at(at) is some(of_b) { a.rank_at(at) is some(of_a) and of_a < of_b }
+}
+
+// If the earliest wins, drawing level with someone who got there first never takes or shares their
+// place. This doesn't rely on `held_since`, so it would show a mistake there.
+pub fn drawing_level_takes_no_place<E: Key + Ordered + Copy + Owned, S: Score>(
+  changes: [Change<E, S>],
+  is_ahead: fn(S, S) -> Bool,
+  places: Rank,
+  ends: Moment?,
+  measure: fn(S) -> Int,
+  closes: [Moment]?,
+  earlier: Moment,
+  at: Moment,
+) -> History<E, S> fails Refused<E> {
+  claim if succeeds and is_ordering(is_ahead) {
+    spec now = as_of(at, result.closes)
+    every a in result.careers {
+      every b in result.careers {
+        if a.score_at(at) is some(of_a)
+            and b.score_at(at) is some(of_b)
+            and not is_ahead(of_b, of_a)
+            and got_there_first(a.entrant, b.entrant, changes, earlier.micros(), now) {
+          is_placed_before(a, b, at)
+        }
+      }
+    }
+  }
+
+  history = History.of(changes, is_ahead, places, ends, measure, closes, :earliest_wins)
+  proof if is_ordering(is_ahead) {
+    now = as_of(at, history.closes)
+    ranks_follow_who_is_above(
+      history.careers, changes, history.closes, at, is_ahead, places, :earliest_wins,
+    )
+    prove every a in history.careers {
+      every b in history.careers {
+        if b.score_at(at) is not none
+            and got_there_first(a.entrant, b.entrant, changes, earlier.micros(), now) {
+          held_since(changes, a.entrant, now) < held_since(changes, b.entrant, now)
+        }
+      }
+    } by {
+      held_since_is_the_last_difference(changes, a.entrant, earlier.micros(), now)
+      held_since_is_the_last_difference(changes, b.entrant, earlier.micros(), now)
+    }
+  }
+
+  history
+}
+
+// At an earlier time, a already had the score that they've kept until now, and b didn't have
+// theirs.
+spec fn got_there_first<E: Key, S: Score>(
+  a: E,
+  b: E,
+  changes: [Change<E, S>],
+  earlier: Int,
+  now: Int,
+) -> Bool {
+  earlier <= now
+    and (every time in earlier..=now { had_same_score(a, changes, time, now) })
+    and not had_same_score(b, changes, earlier, now)
+}
+
+spec fn had_same_score<E: Key, S: Score>(
+  entrant: E,
+  changes: [Change<E, S>],
+  time: Int,
+  now: Int,
+) -> Bool {
+  have_same_figures(score_after(changes, entrant, time), score_after(changes, entrant, now))
+}
+
+// A call that doesn't mention ties shares them, so the scores alone decide its ranks.
+pub fn ties_are_usually_shared<E: Key + Ordered + Copy + Owned, S: Score>(
+  changes: [Change<E, S>],
+  is_ahead: fn(S, S) -> Bool,
+  places: Rank,
+  ends: Moment?,
+  measure: fn(S) -> Int,
+  closes: [Moment]?,
+) -> History<E, S> fails Refused<E> {
+  claim if succeeds and is_ordering(is_ahead) { are_fresh(result.careers, is_ahead, places) }
+
+  History.of(changes, is_ahead, places, ends, measure, closes)
+}
+
 // No points are lost or made up. If all the changes are additions of Ints, an entrant has a score
 // once their first one counts, and it's the plain sum of those that do.
 pub fn points_add_up<E: Key + Ordered + Copy + Owned>(
@@ -283,6 +402,23 @@ pub fn rounds_keep_refusals<E: Key + Ordered + Copy + Owned, S: Score>(
   (
     answer(changes, is_ahead, places, ends, measure, closes, ties),
     answer(changes, is_ahead, places, ends, measure, none, ties),
+  )
+}
+
+// How ties are settled never changes a refusal, or whether there is one.
+pub fn ties_keep_refusals<E: Key + Ordered + Copy + Owned, S: Score>(
+  changes: [Change<E, S>],
+  is_ahead: fn(S, S) -> Bool,
+  places: Rank,
+  ends: Moment?,
+  measure: fn(S) -> Int,
+  closes: [Moment]?,
+) -> (Answer<E, S>, Answer<E, S>) {
+  claim if result.0 is :refused(_) or result.1 is :refused(_) { identical(result.0, result.1) }
+
+  (
+    answer(changes, is_ahead, places, ends, measure, closes, :shared),
+    answer(changes, is_ahead, places, ends, measure, closes, :earliest_wins),
   )
 }
 

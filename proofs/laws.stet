@@ -54,6 +54,79 @@ proof fn leaders_are_the_unbeaten<E: Key, S: Score>(
   }
 }
 
+proof fn ranks_follow_who_is_above<E: Key, S: Score>(
+  careers: [Career<E, S>],
+  changes: [Change<E, S>],
+  closes: [Moment],
+  at: Moment,
+  is_ahead: fn(S, S) -> Bool,
+  places: Rank,
+  ties: Ties,
+) {
+  require is_ordering(is_ahead), are_careers_of(careers, changes, closes)
+  require are_ranked(careers, changes, closes, is_ahead, places, ties)
+
+  spec time = as_of(at, closes)
+  claim every a in careers {
+    every b in careers {
+      if is_above(a.entrant, b.entrant, changes, time, is_ahead, ties) {
+        is_placed_before(a, b, at)
+      }
+    }
+  } by {
+    fewer_are_above(careers, a.entrant, b.entrant, changes, time, is_ahead, ties)
+  }
+}
+
+// Whoever is above a is above b too, and so is a.
+proof fn fewer_are_above<E: Key, S: Score>(
+  careers: [Career<E, S>],
+  a: E,
+  b: E,
+  changes: [Change<E, S>],
+  time: Int,
+  is_ahead: fn(S, S) -> Bool,
+  ties: Ties,
+) {
+  require is_ordering(is_ahead), is_above(a, b, changes, time, is_ahead, ties)
+  decreases careers.size
+
+  spec (above_a, above_b) = (
+    count_above(careers, a, changes, time, is_ahead, ties),
+    count_above(careers, b, changes, time, is_ahead, ties),
+  )
+  claim above_a <= above_b
+  claim if any career in careers { career.entrant == a } { above_a < above_b }
+
+  if careers.size > 0 {
+    fewer_are_above(careers[..careers.size - 1], a, b, changes, time, is_ahead, ties)
+  }
+}
+
+proof fn held_since_is_the_last_difference<E: Key, S: Score>(
+  changes: [Change<E, S>],
+  entrant: E,
+  earlier: Int,
+  now: Int,
+) {
+  require Int.min_value() <= earlier <= now
+  decreases now - earlier
+
+  claim if every time in earlier..=now { had_same_score(entrant, changes, time, now) } {
+    held_since(changes, entrant, now) <= earlier
+  }
+
+  claim if score_after(changes, entrant, now) is not none
+      and not had_same_score(entrant, changes, earlier, now) {
+    held_since(changes, entrant, now) > earlier
+  }
+
+  unfold held_since(changes, entrant, now)
+  if earlier < now {
+    held_since_is_the_last_difference(changes, entrant, earlier, now - 1)
+  }
+}
+
 proof fn additions_make_a_sum<E: Key>(changes: [Change<E, Int>], entrant: E, time: Int) {
   require every change in changes {
     change.effect is :add(_) and problem(changes, change.entrant, change.at) is none
