@@ -43,7 +43,8 @@ The comparator says whether the first score beats the second, so pass `(a, b) =>
 lowest wins. Two scores tie if neither beats the other. Tied entrants share a rank, as in 1, 1, 3,
 and everyone who ties for the last place is kept. A tie at zero is like any other. So if you start
 everyone there, they all have a best rank of 1, and earn time on top until somebody scores, unless
-you [judge by rounds](#judging-by-rounds).
+you [judge by rounds](#judging-by-rounds). If a prize can't be split, you can
+[let whoever got there first win a tie](#breaking-ties).
 
 | On a History | What it gives |
 |-|-|
@@ -190,6 +191,49 @@ are left, the end closes one more round, so `closes: []` makes the changes one r
 Rounds are numbered from 1, including those in which nothing happened or nobody had started. Without
 `closes` there are none, so the counts are 0 and the other answers are empty.
 
+## Breaking ties
+Pass `ties: :earliest_wins`, and of two entrants whose scores tie, the one who has had their score
+for longer ranks higher. The default is `:shared`.
+
+```stet
+import contests/standings { Change, History }
+
+fn day(number: Int) -> Moment { Moment.epoch() + 24h * number }
+
+fn main() {
+  changes: List<Change<Text, Int>> = [
+    Change { at: day(1), entrant: "Bo", effect: :add(5) },
+    Change { at: day(2), entrant: "Ann", effect: :add(2) },
+    Change { at: day(4), entrant: "Ann", effect: :add(3) },
+  ]
+
+  history = History.of(changes, (a, b) => a > b, places: 3, ties: :earliest_wins)
+
+  for row in history.standings_at(day(4)) {
+    Console.print("{row.rank}. {row.entrant} {row.score}")  // 1. Bo 5, and then 2. Ann 5
+  }
+}
+```
+
+An entrant has had their score since it last became different in any figure, or else since their
+first change.
+- Adding 0, or setting the same total, costs them nothing. Nor do changes that cancel out at one
+  moment.
+- Someone who leaves a score and returns to it has only had it since their return.
+- A figure counts even if your comparator ignores it. If you rank by points alone, a goal that earns
+  no points still makes the score new.
+- With rounds, it goes by the change's own moment and not its close. So the earlier of two changes
+  in one round wins, and leaving a score between closes still starts its time again.
+
+Entrants who got their scores at the very same moment still share a rank, so there can still be no
+winner. That includes those who start at zero together.
+
+Ties are broken for every place, and every answer follows those ranks. So someone who draws level
+with the last of the top places stays outside them, and drawing level with the leader isn't leading
+and doesn't complete a comeback. Someone who trailed only by getting there later, and then led, has
+come back from a deficit of 0, unless your measure tells the two scores apart. Scores are shown,
+measured and refused as they are without the option.
+
 ## Cost
 A million changes among 100,000 entrants take about two seconds for the top ten. Memory grows with
 the changes and the spells, and following more places costs more: the top thousand make ten million
@@ -208,10 +252,15 @@ nothing else. `round_of` is a search of the closes, and `rounds_at_rank` reads t
 with two searches for each at that rank. `most_rounds_on_top` does that for everyone, and
 `longest_runs` reads every spell at the top.
 
+Breaking ties adds a pass over the changes and one over the careers, and a contest that shares them
+does neither. Equal scores that were reached at different moments count as distinct, so a large tie
+in thousands of places is as slow as the race above.
+
 ## What's proved
 These hold from the changes that you pass to the answers that you get, for any type of entrant and
 score. proved.stet and standings.stet have the claims, and spec/ defines the words that they use.
-They hold with and without rounds. With rounds, "up to then" means up to the last close by then.
+They hold with and without rounds, and whether ties are shared or broken. With rounds, "up to then"
+means up to the last close by then.
 
 For any comparator:
 - Listing the changes or the closes in another order gives the very same history, or the very same
@@ -228,15 +277,20 @@ For any comparator:
   with the entrants' careers.
 - The end and the closes that count are as described above, and `round_of` finds the first of those
   at or after a moment. With rounds, places only change at closes.
-- Rounds never change a refusal, or whether there is one.
+- Neither rounds nor breaking ties ever changes a refusal, or whether there is one.
 - An entrant's count of rounds at a rank is the number of closes at which the standings show them
   there, and `most_rounds_on_top` has just the leaders whose count on top nobody beats.
 - `longest_runs` has just the runs of rounds on top that no other is longer than, in order.
 
 For any comparator that orders scores as a sort's has to:
-- The standings at any moment equal a fresh ranking of all the changes up to then.
-- Tied leaders share the spell. An entrant is in a spell at the top just when nobody beats them, and
-  their time on top counts all of that time, up to the end.
+- The standings at any moment equal a fresh ranking of all the changes up to then. Unless you ask to
+  break ties, the scores alone decide it. If you do, a tie goes to whoever has had their score for
+  longer, as described above.
+- Nobody ever ranks above an entrant whose score beats theirs, or level with them.
+- If you break ties, drawing level with someone who got there first never takes or shares their
+  place.
+- Tied leaders share the spell. An entrant is in a spell at the top just when nobody beats them or
+  wins a tie with them, and their time on top counts all of that time, up to the end.
 - The comeback is from a deficit that really stood, by someone who led later, and none was larger.
   There's no comeback only if nobody came back. A deficit here is just the distance from the leader
   in your measure, or else in the first figure, and nothing checks that your comparator agrees.
@@ -263,11 +317,12 @@ and may fail on them if your comparator, measure or `from_figures` could panic, 
 - That a `>=` comparator does panic, and so does comparing two scores that beat each other. Both are
   checked at run time, and so is that the scores which are added together have all their figures.
 - That the deficit of a comeback is dated at a close.
-- Speed. test/large.stet runs a million changes at a time, test/rounds.stet runs a million rounds,
-  and test/questions.stet checks that short answers come quickly. Memory was only measured by hand.
-- That another program can add the package. test/install.sh runs the three programs here in one.
+- Speed. test/large.stet and test/ties.stet run a million changes at a time, test/rounds.stet runs a
+  million rounds, and test/questions.stet checks that short answers come quickly. Memory was only
+  measured by hand.
+- That another program can add the package. test/install.sh runs the four programs here in one.
 
 The tests also compare every answer and refusal with a plain model that shares no code with the
 package or its claims. They use four comparators on random contests, with Int scores and with named
-entrants and a tiebreak, with five measures and with none, and with and without rounds. They use one
-comparator on a full set of very small contests.
+entrants and a tiebreak, with five measures and with none, with and without rounds, and with ties
+shared and broken. They use one comparator on a full set of very small contests.

@@ -296,6 +296,7 @@ fn History.replay(
   }
 }
 
+// The same history, with just the scores and not how long they were held.
 fn without_seniority<E: Key + Ordered + Copy + Owned, S: Copy + Owned>(
   take history: History<E, Held<S>>,
 ) -> History<E, S> {

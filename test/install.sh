@@ -22,6 +22,7 @@ run_example() {
 run_example 1 > printed
 run_example 3 >> printed
 run_example 4 >> printed
+run_example 5 >> printed
 diff - printed <<'END'
 1. Ann 10
 2. Bo 4
@@ -32,4 +33,6 @@ Ann came back from 2 goals behind
 Cy's best rank was 2
 Ann finished 2 rounds on top
 Ann led from round 1 to 2
+1. Bo 5
+2. Ann 5
 END
