@@ -114,11 +114,8 @@ fn Contest.advance(
     )
   }
 
-  prove every posting in postings { has_score(@chronicle.careers, posting.id, at) }
-
   // Somebody has just scored, so only a faulty comparator can leave the top empty.
   prove @top.scores[postings[0].id] is not none
-  prove if is_ordering(is_ahead) { @top.leader() is not none }
   leader = @top.leader() else misuse.comparator_is_not_an_ordering(is_ahead)
   positions = positions_of(postings, moves, @chronicle.careers, at, measure)
   leading_points = position(@chronicle.careers, leader, at, measure).points

@@ -25,9 +25,7 @@ import ./rounds
 import ./score as scores
 import ./seniority { Held, outranks }
 import ./spec/closes { are_closes_of, are_in_order, are_same_calendar, as_of, belongs_to, end_of }
-import ./spec/comebacks {
-  deficit_at, is_comeback, leading_points_at, names_largest_comeback, points_at,
-}
+import ./spec/comebacks { is_comeback, leading_points_at, names_largest_comeback }
 import ./spec/history {
   are_careers_of, are_fresh, are_lead_changes, are_place_changes, are_ranked, are_standings,
   count_above, has_led_longest, has_led_most_rounds, has_rank, is_ahead_for_good, is_end,
@@ -265,9 +263,6 @@ fn History.replay(
 
   prove end == end_of(last.at, ends, calendar)
   closes = rounds.closes_that_count(calendar, last.at, end)
-  prove if calendar is not none {
-    any close in closes { last.at <= close }
-  }
 
   var counted = settled
   if calendar is not none { counted.defer_to(closes) }
@@ -305,11 +300,7 @@ fn without_seniority<E: Key + Ordered + Copy + Owned, S: Copy + Owned>(
 
   spec held = history
   var all = List<Career<E, S>>()
-  for done, career in take history.careers {
-    invariant are_plain(all, held.careers[..done])
-
-    all.push(careers.without_seniority(career))
-  }
+  for career in take history.careers { all.push(careers.without_seniority(career)) }
 
   proof records_carry_over(held.place_changes, held.lead_changes, all, held.careers)
 

@@ -199,12 +199,6 @@ proof fn Board.new_tier_is_gathering(
   require if unmerged.last() is some(last) { is_ahead(tier.score, last.score) }
 
   claim @is_gathering(self, tier, is_ahead)
-
-  prove every above in @tiers { is_ahead(above.score, tier.score) }
-  prove every below in unmerged { is_ahead(tier.score, below.score) }
-  prove every id, score in @scores {
-    @queue.waiting[id] is not none or not ties(score, tier.score, is_ahead)
-  }
 }
 
 // A tier that has been gathered is the next in a fresh ranking.

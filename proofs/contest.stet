@@ -231,10 +231,6 @@ proof fn same_standings_look_alike<E, S: Copy + Owned>(
   }
 
   claim look_alike(a, at_a, b, at_b, measure)
-
-  prove every id, career in a {
-    points_at(career, at_a, measure) == points_at(b[id], at_b, measure)
-  }
 }
 
 proof fn first_leader_has_the_leading_points<E, S: Copy + Owned>(

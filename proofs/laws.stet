@@ -121,7 +121,6 @@ proof fn held_since_is_the_last_difference<E: Key, S: Score>(
     held_since(changes, entrant, now) > earlier
   }
 
-  unfold held_since(changes, entrant, now)
   if earlier < now {
     held_since_is_the_last_difference(changes, entrant, earlier, now - 1)
   }

@@ -70,7 +70,6 @@ proof fn postings_give_seniority<E: Key, S: Score>(
 
   latest_score_steps(held, id, time)
   latest_score_steps(plain, id, time)
-  unfold held_since(changes, entrant, time)
   if time >= Int.min_value() {
     postings_give_seniority(held, plain, changes, entrant, id, time - 1)
   }

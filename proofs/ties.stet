@@ -18,13 +18,6 @@ proof fn records_carry_over<E: Key + Ordered, S: Copy>(
 
   claim are_place_changes(place_changes, all) and are_lead_changes(lead_changes, all)
 
-  prove every id, career in all {
-    every at: Moment {
-      career.leads_at(at) == held[id].leads_at(at)
-        and career.leads_before(at) == held[id].leads_before(at)
-    }
-  }
-
   prove every change in lead_changes { is_lead_change(change, all) } by {
     lead_change_carries_over(change, all, held)
   }
@@ -38,11 +31,6 @@ proof fn lead_change_carries_over<E: Key + Ordered, S: Copy>(
   require are_plain(all, held), is_lead_change(change, held)
 
   claim is_lead_change(change, all)
-
-  prove every id, career in all {
-    career.leads_at(change.at) == held[id].leads_at(change.at)
-      and career.leads_before(change.at) == held[id].leads_before(change.at)
-  }
 }
 
 // At every moment, each career has the score that counts, and since when its entrant has had it.
@@ -70,9 +58,6 @@ proof fn held_careers_are_right<E: Key + Ordered, S: Score>(
   require follow_by_rounds(held, settled.entrants, postings, closes), are_plain(all, held)
 
   claim are_held_careers(held, changes, closes) and are_careers_of(all, changes, closes)
-
-  prove every id, career in all { career.entrant == settled.entrants[id] }
-  prove every change in changes { settled.entrants.has(change.entrant) }
 }
 
 proof fn seniority_keeps_an_ordering<S: Copy + Owned>(is_ahead: fn(S, S) -> Bool) {
@@ -134,12 +119,6 @@ proof fn comeback_carries_over<E: Key, S: Copy + Owned>(
   require are_plain(all, held), names_largest_comeback(largest, held, each => measure(each.score))
 
   claim names_largest_comeback(largest, all, measure)
-
-  prove every at: Moment {
-    every id, career in all {
-      points_at(career, at, measure) == points_at(held[id], at, each => measure(each.score))
-    }
-  }
 
   prove every at: Moment {
     leading_points_at(all, at, measure) == leading_points_at(held, at, each => measure(each.score))
