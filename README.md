@@ -282,7 +282,13 @@ For any comparator:
   there, and `most_rounds_on_top` has just the leaders whose count on top nobody beats.
 - `longest_runs` has just the runs of rounds on top that no other is longer than, in order.
 
-For any comparator that orders scores as a sort's has to:
+The rest needs a sound comparator, as a sort does. No two scores may beat each other. And if a beats
+b, then every other score has to lose to a or beat b. That goes for all the scores that your type
+can hold, and not just those in the contest. So `a.won * b.played > b.won * a.played` isn't sound,
+since a score of 0 from 0 games ties with every other. It can give wrong ranks with no warning. It's
+always sound to work out an Int from each score, and compare those with `>`.
+
+For a sound comparator:
 - The standings at any moment equal a fresh ranking of all the changes up to then. Unless you ask to
   break ties, the scores alone decide it. If you do, a tie goes to whoever has had their score for
   longer, as described above.
@@ -297,17 +303,21 @@ For any comparator that orders scores as a sort's has to:
 - A measure never changes a rank, a spell, a place change or a lead change.
 - Rounds never change the final standings.
 
-Every loop ends, and no index or sum can fail, apart from the counter below. `History.of` panics
-only if the comparator isn't an ordering, a score's figures are missing, or it reaches 2^48 tied
-entrants or 2^63 entries to its queue. `stet add` still reports that counter as a guard, and some
-calls of `panic`. Those are for the misuses above, and for lookups of an id or a close that are
-proved not to fail.
+Every loop ends, and no index or sum can fail, apart from a counter that would take 2^63 steps to
+overflow. `History.of` panics only if the comparator isn't sound, if scores have no figures or
+different numbers of them, or at that counter's limit or 2^48 tied entrants. `stet add` still
+reports the counter as a guard, and some calls of `panic`. Those are for these misuses, and for
+lookups that are proved not to fail.
 
 The proofs stop at your own code. They take it that your comparator, measure, `figures` and
 `from_figures` return, have no effects, and give the same answer each time. A score is whatever your
 `from_figures` makes of the sums, so nothing checks that it undoes `figures`. Running out of memory
-isn't covered. `stet prove` in your own program goes through the package's claims with your code,
-and may fail on them if your comparator, measure or `from_figures` could panic, as by an overflow.
+isn't covered.
+
+`stet prove` and `stet release` in your own program prove the package's claims again, with your
+code. They may fail if your comparator, measure or `from_figures` could panic, as `won * 1000` could
+by an overflow. At present `stet release` fails even if they can't, on guards in the package that it
+doesn't prove there. REVIEWS.md has that bug. `stet run` and `stet build` work.
 
 ## What's only tested
 - That a measure is never taken of a single change.
@@ -320,7 +330,8 @@ and may fail on them if your comparator, measure or `from_figures` could panic, 
 - Speed. test/large.stet and test/ties.stet run a million changes at a time, test/rounds.stet runs a
   million rounds, and test/questions.stet checks that short answers come quickly. Memory was only
   measured by hand.
-- That another program can add the package. test/install.sh runs the four programs here in one.
+- That another program can add the package. test/install.sh runs the four programs here in one, but
+  doesn't release it.
 
 The tests also compare every answer and refusal with a plain model that shares no code with the
 package or its claims. They use four comparators on random contests, with Int scores and with named
