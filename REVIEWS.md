@@ -72,3 +72,77 @@ same project releases if it doesn't call the package. test/install.sh only uses 
 - Each thing that README.md calls proved, against its claims. They hold, but it didn't say how much
   "orders scores as a sort's has to" asks of a comparator (gap 1), or that a release fails. It now
   says both.
+
+## 2027-01-09, at 57a59b1
+A second review, of what the first left out. There's one new bug, which is again in importing the
+package, and the first review's bug is still open. I found no wrong answer.
+
+### Bug: some ordinary types of entrant or score make an importer's `stet prove` fail
+**Input.** Make a project and add the package as above. Put this in src/main.stet, and run
+`stet prove`.
+
+```stet
+import contests/standings { Change, History }
+
+data Team { club: Text, squad: Int }
+
+Team is Ordered
+
+fn main() {
+  team = Team { club: "Albion", squad: 1 }
+  changes: List<Change<Team, Int>> = [Change { at: Moment.epoch(), entrant: team, effect: :add(1) }]
+  Console.print("{History.of(changes, (a, b) => a > b, places: 3).careers.size}")
+}
+```
+
+**The right answer** is a pass, as it is with a Text or an Int for the entrant. README.md says that
+the claims hold "for any type of entrant and score". It only warns that `stet prove` may fail if a
+comparator, measure or `from_figures` could panic, and nothing here can.
+
+**What it did.** `stet run` prints 1, but `stet prove` exits with 3. It fails with `--thorough` too,
+so this importer can't pass a gate like ours. `stet release` stops at the same claim, before it gets
+to the first review's errors. Shortened:
+
+```
+deps/contests.standings/ledger.stet:181: not proved: no proof was found. The search reached its limit
+  This is for `number<Team, Int>`.
+prove: NOT READY: it compiles, but the claim at deps/contests.standings/ledger.stet:181 isn't proved.
+```
+
+Entrants of type `(Text, Int)` and `time.Date` fail at the same line. A score with its own `==`,
+which NOTES.md allows, fails at proofs/deferral.stet:114, even without rounds. Mine was
+`Pts { points: Int, goals: Int }` with an `equals` that compares the points, Text entrants, and the
+`figures` and `from_figures` of README.md's Record.
+
+A user can't tell which types will fail. These entrants pass: `(Int, Int)`, u32, `List<u8>`, a
+refined Text, and records of one Text, one Int, two Texts or two Ints. So do README.md's programs,
+the demo, Usd and Duration, and scores that hold a Text, an array or a float.
+
+### Known gaps, for the owner to decide
+1. **Placing everyone in a large race takes minutes.** 200,000 finishers, one a second and each
+   behind the last, take 99 s with all of them placed, though nobody ever moves. 50,000 take 8 s.
+   Breaking ties has the same cost: placing 50,000 entrants who join at zero, one a second, takes
+   26 ms with ties shared, and 10 s with `:earliest_wins`. README.md warns of both.
+2. **Following everyone panics if there's nobody yet.** `places: names.size`, with no names and no
+   changes, stops at the caller's line with "The value doesn't meet its type's `where` clause". A
+   Rank has to be at least 1, which README.md doesn't say, and `stet build` doesn't warn of it.
+3. **Renaming an entrant can change the largest comeback.** Rank by points and measure by goals. On
+   day 1, Ann has 9 points and 2 goals, Bo 9 and 20, and Cy 3 and 1. Cy goes to 12 points on day 2,
+   and has come back from 1. If Ann is called Zoe, it's from 19. That follows NOTES.md's rule on
+   tied leaders, but README.md doesn't mention it.
+
+### What I tried
+- Answers for entrants that are records, tuples, dates, u64s and odd Unicode, and for scores with
+  their own `==` or a cap, with ties shared and broken. All were right.
+- 300 drawn contests of up to 20,000 changes, on both sides of 1970, with and without rounds and
+  both ways of settling ties. I compared each with its mirror: negated Durations, listed backward,
+  the lowest winning, and 50 more places. They agreed, `spells_at_rank` was in order for eight
+  million spells, and every comeback by rounds was dated at closes.
+- A million changes with long names and scores that own a list, ids that only differ in their high
+  bits, times that are backward or far apart, and all in one moment or one round. None took more
+  than about two seconds. test/large.stet and test/rounds.stet are as fast as before the tie option.
+- The package's own `stet release`, and `stet prove deps` in an importer, which takes four and a
+  half minutes. Both pass.
+- A package that wraps this one. It releases as source, and its Python build gives the same answers
+  from four threads as from one. Its `stet release --lib python` meets the first review's bug. It
+  builds for C, JavaScript and WebAssembly, but I didn't run those.
