@@ -1,28 +1,14 @@
 #!/bin/sh
-# Adds the package to a new program as a user would, and runs the README's programs there. Some
-# mistakes, such as an import from the project's root, only show from outside.
+# Ships each of the README's programs from a new project, as a user would. Some mistakes, such as an
+# import from the project's root or a guard that only our own claims prove, only show from outside.
 set -eu
+. test/importers/project.sh
 
-package=$(pwd)
-program=$(mktemp -d)
-trap 'rm -rf "$program"' EXIT
-cd "$program"
+for example in 1 3 4 5; do
+  use_example $example
+  ship >> printed
+done
 
-stet new . tool empty > /dev/null
-stet add "$package" contests/standings
-rm -f src/*.tests
-
-# Runs the README's nth block of Stet.
-run_example() {
-  awk -v n="$1" '/^```$/ { inside = 0 } inside { print } /^```stet$/ { inside = (++seen == n) }' \
-    "$package/README.md" > src/main.stet
-  stet run src/main.stet
-}
-
-run_example 1 > printed
-run_example 3 >> printed
-run_example 4 >> printed
-run_example 5 >> printed
 diff - printed <<'END'
 1. Ann 10
 2. Bo 4

@@ -1,0 +1,24 @@
+# Moves to a new project that has added the package, as a user's would. A script in the package's
+# top folder reads this with `.`.
+
+package=$(pwd)
+project=$(mktemp -d)
+trap 'rm -rf "$project"' EXIT
+cd "$project"
+
+stet new . tool empty > /dev/null
+stet add "$package" contests/standings
+rm -f src/*.tests
+
+# Makes the README's nth block of Stet the project's program.
+use_example() {
+  awk -v n="$1" '/^```$/ { inside = 0 } inside { print } /^```stet$/ { inside = (++seen == n) }' \
+    "$package/README.md" > src/main.stet
+}
+
+# Proves and releases the program, and then runs what was released.
+ship() {
+  stet prove >&2
+  stet release >&2
+  out/main
+}
