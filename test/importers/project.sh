@@ -2,6 +2,7 @@
 # top folder reads this with `.`.
 
 package=$(pwd)
+importers=$package/test/importers
 project=$(mktemp -d)
 trap 'rm -rf "$project"' EXIT
 cd "$project"
@@ -14,6 +15,12 @@ rm -f src/*.tests
 use_example() {
   awk -v n="$1" '/^```$/ { inside = 0 } inside { print } /^```stet$/ { inside = (++seen == n) }' \
     "$package/README.md" > src/main.stet
+}
+
+# Makes one of this folder's programs the project's.
+use_program() {
+  cp "$importers/questions.stet" src/
+  cp "$importers/$1.stet" src/main.stet
 }
 
 # Proves and releases the program, and then runs what was released.
