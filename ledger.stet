@@ -65,7 +65,8 @@ pub fn settle<E: Key + Ordered + Copy + Owned, S: Score>(changes: [Change<E, S>]
   }
 
   postings = post(unsorted, entrants.size) catch refused {
-    fail Refused { at: refused.at, entrant: entrants[refused.entrant], reason: refused.reason }
+    entrant = by_id(entrants, refused.entrant)
+    fail Refused { at: refused.at, entrant, reason: refused.reason }
   }
 
   prove every id in 0..entrants.size {

@@ -489,3 +489,22 @@ pub fn only_misuse_panics<E: Key + Ordered + Copy + Owned, S: Score>(
 
   History.of(changes, is_ahead, places, ends, measure, closes, ties)
 }
+
+// No question about a history panics.
+pub fn questions_never_panic<E: Key + Ordered + Copy + Owned, S: Score>(
+  history: History<E, S>,
+  entrant: E,
+  rank: Rank,
+  at: Moment,
+) {
+  claim never panics
+
+  _ = (history.standings_at(at), history.leaders_at(at), history.spells_at_rank(rank))
+  _ = (history.longest_leaders(), history.winner())
+  _ = (history.round_of(at), history.rounds_at_rank(entrant, rank), history.rounds_on_top(entrant))
+  _ = (history.most_rounds_on_top(), history.longest_runs())
+
+  career = history.career_of(entrant) else return
+  _ = (career.score_at(at), career.rank_at(at), career.best_rank())
+  _ = (career.time_at_rank(rank), career.time_on_top())
+}

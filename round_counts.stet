@@ -39,7 +39,9 @@ pub fn rounds_at_rank<E, S>(career: Career<E, S>, rank: Rank, closes: [Moment]) 
     invariant count == closes.count(close => is_held(career.spells[..done], rank, close))
 
     proof count_one_more(career, done, rank, closes)
-    if spell.rank == rank { count += rounds_in(spell, closes) }
+    if spell.rank == rank {
+      count = count.checked_add(rounds_in(spell, closes)) else panic("no close is counted twice")
+    }
   }
 
   count
@@ -58,6 +60,9 @@ pub fn run_of<E: Key + Copy + Owned>(entrant: E, spell: Spell, closes: [Moment])
   }
 }
 
+// How many rounds a run has after its first.
+fn span<E>(run: Run<E>) -> i128 { i128(run.last_round) - i128(run.first_round) }
+
 // The longest of the runs that have any rounds, by first round and then entrant.
 pub fn longest<E: Key + Ordered + Copy + Owned>(runs: [Run<E>]) -> List<Run<E>> {
   proved require every run in runs { run.first_round >= 1 and run.last_round >= 0 }
@@ -65,12 +70,12 @@ pub fn longest<E: Key + Ordered + Copy + Owned>(runs: [Run<E>]) -> List<Run<E>> 
 
   claim are_longest_of(result, runs)
 
-  most = runs.map(run => run.last_round - run.first_round).max() else return []
+  most = runs.map(run => span(run)).max() else return []
   if most < 0 { return [] }
 
   prove every run in runs { length(run) <= most + 1 }
   prove any run in runs { length(run) == most + 1 }
-  found = runs.filter(run => run.last_round - run.first_round == most)
+  found = runs.filter(run => span(run) == most)
   prove found.all_distinct(run => (run.first_round, run.entrant))
   found.sorted_by(run => (run.first_round, run.entrant))
 }

@@ -5,6 +5,8 @@
 
 pub module
 
+// An importer's release can't use our claims for a guard in generic code. So where only a claim
+// rules out a failure, the code panics explicitly, and proved.stet claims that it never does.
 must only panic explicitly
 must terminate
 
@@ -354,8 +356,8 @@ pub fn History.standings_at(self, at: Moment) -> List<Standing<E, S>> {
   tenures = @index.covering(at).sorted_by(tenure => (tenure.spell.rank, tenure.id))
   proof sorted_tenures_are_the_ranked(tenures, @index.tenures, @careers, at)
   tenures.map(tenure => {
-    career = @careers[tenure.id]
-    score = career.score_at(at) else never
+    career = by_id(@careers, tenure.id)
+    score = career.score_at(at) else panic("an entrant who has a rank has a score")
     Standing { rank: tenure.spell.rank, entrant: career.entrant, score }
   })
 }
@@ -376,7 +378,7 @@ pub fn History.spells_at_rank(self, rank: Rank) -> List<(E, Spell)> {
   claim result.all_distinct(each => each) and result.sorted((a, b) => a.1.since < b.1.since)
 
   tenures = @by_rank.find(rank, @index.tenures)
-  tenures.map(tenure => (@careers[tenure.id].entrant, tenure.spell))
+  tenures.map(tenure => (by_id(@careers, tenure.id).entrant, tenure.spell))
 }
 
 // Everyone who was in first place at that moment.
@@ -385,7 +387,7 @@ pub fn History.leaders_at(self, at: Moment) -> List<E> {
 
   tenures = @leads.covering(at).sorted_by(tenure => tenure.id)
   proof sorted_leads_are_the_leaders(tenures, @leads.tenures, @index.tenures, @careers, at)
-  tenures.map(tenure => @careers[tenure.id].entrant)
+  tenures.map(tenure => by_id(@careers, tenure.id).entrant)
 }
 
 // Who spent the most time on top, adding up their spells. There are several if they tie on that.
