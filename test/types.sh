@@ -3,7 +3,7 @@
 set -eu
 . test/importers/project.sh
 
-for program in teams dates own_equality; do
+for program in teams dates own_equality many_types; do
   use_program $program
   ship >> printed
 done
@@ -18,4 +18,14 @@ Rounds on top: 1 and 1
 No comeback
 Leaders: ["Ann", "Bo"], and then ["Ann", "Bo"]
 Leaders: ["Bo"], and then ["Ann"]
+record
+tuple
+date
+list
+refined
+distinct
+own equality
+owner of memory
+decimal
+duration
 END

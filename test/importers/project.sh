@@ -23,9 +23,15 @@ use_program() {
   cp "$importers/$1.stet" src/main.stet
 }
 
-# Proves and releases the program, and then runs what was released.
+# Proves and releases the program, and then runs what was released. Whether a proof is found can
+# depend on the program's types, so one that has no claims mustn't have to prove any of ours again.
 ship() {
-  stet prove >&2
+  stet prove -v > verdicts || { cat verdicts >&2; exit 1; }
+  if grep '^deps/.*: proved' verdicts >&2; then
+    echo "the program had to prove those claims of the package's" >&2
+    exit 1
+  fi
+
   stet release >&2
   out/main
 }
