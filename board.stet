@@ -51,7 +51,11 @@ pub fn Board.new(entrants: Size, places: Rank) -> Board<S> {
 
 // Applies one moment's new scores, and returns a move for each entrant whose rank is now different.
 // Every call has to pass the same comparator.
-pub fn Board.update(edit self, postings: [Posting<S>], is_ahead: fn(S, S) -> Bool) -> List<Move> {
+internal fn Board.update(
+  edit self,
+  postings: [Posting<S>],
+  is_ahead: fn(S, S) -> Bool,
+) -> List<Move> {
   proved require every posting in postings { posting.id < @scores.size }
   proved require if is_ordering(is_ahead) { @is_valid(is_ahead) }
 

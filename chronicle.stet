@@ -27,7 +27,7 @@ pub type Chronicle<E: Key + Ordered + Copy + Owned, S: Copy + Owned> {
   claim are_place_changes(@place_changes, @careers)
   claim are_lead_changes(@lead_changes, @careers)
 
-pub fn Chronicle.new(entrants: [E], ends: Moment) -> Chronicle<E, S> {
+internal fn Chronicle.new(entrants: [E], ends: Moment) -> Chronicle<E, S> {
   proved require entrants.strictly_sorted((a, b) => a < b)
 
   claim result.careers.size == entrants.size and result.latest == Int.min_value()
@@ -41,7 +41,7 @@ pub fn Chronicle.new(entrants: [E], ends: Moment) -> Chronicle<E, S> {
 }
 
 // Records the new scores of one moment, and the moves that they caused.
-pub fn Chronicle.record(edit self, at: Moment, postings: [Posting<S>], moves: [Move]) {
+internal fn Chronicle.record(edit self, at: Moment, postings: [Posting<S>], moves: [Move]) {
   proved require @latest < at.micros() and every career in @careers { at <= career.end() }
   proved require every posting in postings { posting.id < @careers.size }
   proved require every later in 0..postings.size {

@@ -52,7 +52,7 @@ pub fn Comebacks.new(entrants: Size) -> Comebacks {
 }
 
 // The positions have to include everyone who scored at this moment, or gained or lost the lead.
-pub fn Comebacks.record(edit self, at: Moment, positions: [Position], leading_points: Int) {
+internal fn Comebacks.record(edit self, at: Moment, positions: [Position], leading_points: Int) {
   proved require @latest < at.micros() and every position in positions { position.id < @entrants() }
   proved require every a in positions {
     every b in positions { a.id != b.id or a == b }

@@ -30,7 +30,7 @@ type Contest<E: Key + Ordered + Copy + Owned, S: Copy + Owned> {
     }
   }
 
-pub fn play<E: Key + Ordered + Copy + Owned, S: Copy + Owned>(
+internal fn play<E: Key + Ordered + Copy + Owned, S: Copy + Owned>(
   ledger: Ledger<E, S>,
   is_ahead: fn(S, S) -> Bool,
   places: Rank,

@@ -102,7 +102,7 @@ pub fn Ledger.with_seniority<E: Ordered, S: Score>(take self) -> Ledger<E, Held<
 
 // Dates each posting at the close that it belongs to, and keeps an entrant's last one in each
 // round. So nothing that comes later sees a score between closes, or a round that had no changes.
-pub fn Ledger.defer_to<E: Ordered, S: Copy + Owned>(edit self, closes: [Moment]) {
+internal fn Ledger.defer_to<E: Ordered, S: Copy + Owned>(edit self, closes: [Moment]) {
   proved require are_in_order(closes)
   proved require every posting in @postings {
     any close in closes { posting.at <= close }

@@ -3,25 +3,25 @@
 import ./score { Score }
 import ./spec/ranking { is_ordering }
 
-pub fn comparator_is_not_strict<S: Copy + Owned>(_is_ahead: fn(S, S) -> Bool) -> never {
+internal fn comparator_is_not_strict<S: Copy + Owned>(_is_ahead: fn(S, S) -> Bool) -> never {
   proved require not is_ordering(_is_ahead)
 
   panic("the comparator has to be false for tied scores: use > and not >=")
 }
 
-pub fn scores_beat_each_other<S: Copy + Owned>(_is_ahead: fn(S, S) -> Bool) -> never {
+internal fn scores_beat_each_other<S: Copy + Owned>(_is_ahead: fn(S, S) -> Bool) -> never {
   proved require not is_ordering(_is_ahead)
 
   panic("two scores beat each other: write a tiebreak as (a.points, a.goals) > (b.points, b.goals)")
 }
 
-pub fn comparator_is_not_an_ordering<S: Copy + Owned>(_is_ahead: fn(S, S) -> Bool) -> never {
+internal fn comparator_is_not_an_ordering<S: Copy + Owned>(_is_ahead: fn(S, S) -> Bool) -> never {
   proved require not is_ordering(_is_ahead)
 
   panic("the comparator has to order scores as a sort's does")
 }
 
-pub fn figures_are_missing<S: Score>() -> never {
+internal fn figures_are_missing<S: Score>() -> never {
   proved require not has_all_figures<S>()
 
   panic("every score has to have the same number of figures, and at least one")

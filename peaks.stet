@@ -25,7 +25,7 @@ pub fn Peaks.new() -> Peaks {
   Peaks {}
 }
 
-pub fn Peaks.add(edit self, reading: Reading) {
+internal fn Peaks.add(edit self, reading: Reading) {
   proved require every earlier in @readings { earlier.at < reading.at }
 
   claim @readings == old @readings + [reading]

@@ -74,7 +74,7 @@ pub proof fn Queue.best_is_unbeaten(self, is_ahead: fn(S, S) -> Bool) {
 }
 
 // Adds an entrant, or gives a new score to one who's already waiting.
-pub fn Queue.put(edit self, id: Id, take score: S, is_ahead: fn(S, S) -> Bool) {
+internal fn Queue.put(edit self, id: Id, take score: S, is_ahead: fn(S, S) -> Bool) {
   proved require id < @waiting.size
 
   claim identical(@waiting, (old @waiting).with_item_at(id, some(old score)))
@@ -90,7 +90,7 @@ pub fn Queue.put(edit self, id: Id, take score: S, is_ahead: fn(S, S) -> Bool) {
   drop_stale(edit @heap, @tickets, is_ahead)
 }
 
-pub fn Queue.remove(edit self, id: Id, is_ahead: fn(S, S) -> Bool) {
+internal fn Queue.remove(edit self, id: Id, is_ahead: fn(S, S) -> Bool) {
   proved require id < @waiting.size
 
   claim identical(@waiting, (old @waiting).with_item_at(id, none))

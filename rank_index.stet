@@ -27,7 +27,7 @@ pub fn RankIndex.of(tenures: [Tenure]) -> RankIndex {
   index
 }
 
-pub fn RankIndex.find(self, rank: Rank, tenures: [Tenure]) -> List<Tenure> {
+internal fn RankIndex.find(self, rank: Rank, tenures: [Tenure]) -> List<Tenure> {
   proved require @is_for(tenures)
 
   claim result == tenures.filter(tenure => tenure.spell.rank == rank)

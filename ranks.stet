@@ -24,7 +24,7 @@ pub fn Ranks.new(entrants: Size) -> Ranks {
   Ranks { current: List.filled(entrants, none), reported: List.filled(entrants, none) }
 }
 
-pub fn Ranks.assign(edit self, id: Id, rank: Rank?) {
+internal fn Ranks.assign(edit self, id: Id, rank: Rank?) {
   proved require id < @current.size
 
   claim @current == (old @current).with_item_at(id, rank) and @reported == old @reported

@@ -29,7 +29,7 @@ fn rounds_in(spell: Spell, closes: [Moment]) -> Int {
   last_round(spell, closes) - closed_before(closes, spell.since)
 }
 
-pub fn rounds_at_rank<E, S>(career: Career<E, S>, rank: Rank, closes: [Moment]) -> Int {
+internal fn rounds_at_rank<E, S>(career: Career<E, S>, rank: Rank, closes: [Moment]) -> Int {
   proved require are_in_order(closes)
 
   claim result == closes.count(close => career.rank_at(close) == rank)
@@ -48,7 +48,7 @@ pub fn rounds_at_rank<E, S>(career: Career<E, S>, rank: Rank, closes: [Moment]) 
 }
 
 // The rounds that closed during a spell. If none did, the last round comes before the first.
-pub fn run_of<E: Key + Copy + Owned>(entrant: E, spell: Spell, closes: [Moment]) -> Run<E> {
+internal fn run_of<E: Key + Copy + Owned>(entrant: E, spell: Spell, closes: [Moment]) -> Run<E> {
   proved require are_in_order(closes)
 
   claim is_run_of(result, entrant, spell, closes)
@@ -64,7 +64,7 @@ pub fn run_of<E: Key + Copy + Owned>(entrant: E, spell: Spell, closes: [Moment])
 fn span<E>(run: Run<E>) -> i128 { i128(run.last_round) - i128(run.first_round) }
 
 // The longest of the runs that have any rounds, by first round and then entrant.
-pub fn longest<E: Key + Ordered + Copy + Owned>(runs: [Run<E>]) -> List<Run<E>> {
+internal fn longest<E: Key + Ordered + Copy + Owned>(runs: [Run<E>]) -> List<Run<E>> {
   proved require every run in runs { run.first_round >= 1 and run.last_round >= 0 }
   proved require start_apart(runs)
 

@@ -12,7 +12,7 @@ pub fn calendar_of(given: [Moment]) -> List<Moment> {
 }
 
 // How many rounds had closed before a moment.
-pub fn closed_before(closes: [Moment], at: Moment) -> Size {
+internal fn closed_before(closes: [Moment], at: Moment) -> Size {
   proved require are_in_order(closes)
 
   claim result <= closes.size and every i, close in closes { (i < result) == (close < at) }
@@ -21,7 +21,7 @@ pub fn closed_before(closes: [Moment], at: Moment) -> Size {
 }
 
 // The close that a moment belongs to, which is the first at or after it.
-pub fn close_of(closes: [Moment], at: Moment) -> Moment? {
+internal fn close_of(closes: [Moment], at: Moment) -> Moment? {
   proved require are_in_order(closes)
 
   claim match result {
@@ -33,7 +33,11 @@ pub fn close_of(closes: [Moment], at: Moment) -> Moment? {
 }
 
 // The closes up to the end, and the end itself if a change comes after all of those.
-pub fn closes_that_count(calendar: [Moment]?, last_change: Moment?, end: Moment) -> List<Moment> {
+internal fn closes_that_count(
+  calendar: [Moment]?,
+  last_change: Moment?,
+  end: Moment,
+) -> List<Moment> {
   proved require are_in_order(calendar else []) and (last_change else end) <= end
 
   claim are_closes_that_count(result, calendar, last_change, end)

@@ -5,6 +5,9 @@
 
 pub module
 
+// A function that has a `proved require` is never `pub`, even in a private module. If it were, each
+// importer would have to prove it again with their own types, and most of our claims with it.
+//
 // An importer's release can't use our claims for a guard in generic code. So where only a claim
 // rules out a failure, the code panics explicitly, and proved.stet claims that it never does.
 must only panic explicitly
