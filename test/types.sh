@@ -3,7 +3,7 @@
 set -eu
 . test/importers/project.sh
 
-for program in teams dates own_equality many_types; do
+for program in teams dates own_equality; do
   use_program $program
   ship >> printed
 done
@@ -18,14 +18,8 @@ Rounds on top: 1 and 1
 No comeback
 Leaders: ["Ann", "Bo"], and then ["Ann", "Bo"]
 Leaders: ["Bo"], and then ["Ann"]
-record
-tuple
-date
-list
-refined
-distinct
-own equality
-owner of memory
-decimal
-duration
 END
+
+use_program many_types
+ship > printed
+diff "$importers/kinds.txt" printed

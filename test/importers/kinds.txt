@@ -1,0 +1,10 @@
+record
+tuple
+date
+list
+refined
+distinct
+own equality
+owner of memory
+decimal
+duration
