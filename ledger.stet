@@ -182,7 +182,12 @@ fn number<E: Key + Ordered + Copy + Owned, S: Score>(
   claim is_numbering(result, changes, entrants)
 
   var ids = Map<E, Id>()
-  for id, entrant in entrants { ids[entrant] = id }
+  for id, entrant in entrants {
+    // Some types of entrant need this, in an importer who proves our claims again.
+    invariant every earlier in 0..id { ids.get(entrants[earlier]) == earlier }
+
+    ids[entrant] = id
+  }
 
   changes.map(change => Change<Id, S> {
     at: change.at,

@@ -113,6 +113,9 @@ proof fn run_ends_its_round<S: Copy + Owned>(
   spec last = run[run.size - 1].posting
   claim ends_its_round(Posting { ..last, at: close }, all, closes)
 
+  // A score that has its own `==` needs this, in an importer who proves our claims again.
+  prove any each in pending { identical(each, run[run.size - 1]) }
+
   // The entrant's postings up to this close are in this run or an earlier round.
   prove every each in pending {
     if each.posting.at <= close and each.posting.id == id { each.posting.at <= last.at }
