@@ -2,7 +2,7 @@
 // without the package.
 
 import random
-import standings { Change, History, Winner }
+import standings { Change, History, Rank, Winner }
 
 const size = 1_000_000
 const entrants = 100_000
@@ -25,12 +25,14 @@ fn timed_history(
   name: Str,
   changes: [Change<Int, Int>],
   closes: [Moment]? = none,
+  places: Rank = 10,
+  limit: Duration = 30s,
 ) -> History<Int, Int> {
   start = Clock.monotonic()
-  history = History.of(changes, (a, b) => a > b, places: 10, closes: closes, ties: :earliest_wins)
+  history = History.of(changes, (a, b) => a > b, places, closes: closes, ties: :earliest_wins)
   taken = Clock.monotonic() - start
   Console.print("{name}: {taken.ms()} ms")
-  check(taken < 30s, "the time that {name} took")
+  check(taken < limit, "the time that {name} took")
   history
 }
 
@@ -72,8 +74,24 @@ fn nobody_moves() {
   check(history.place_changes == [second(0)], "the place changes during the audits")
 }
 
+fn everyone_joins_at_zero() {
+  joiners = 50_000
+  changes = List.filled_by(joiners, i => Change<Int, Int> {
+    at: second(i + 1),
+    entrant: i + 1,
+    effect: :set(0),
+  })
+
+  history = timed_history("placing all who join", changes, places: joiners, limit: 5s)
+  rows = history.standings_at(second(joiners)).map(row => (Int(row.rank), row.entrant))
+  check(rows == List.filled_by(joiners, i => (i + 1, i + 1)), "the ranks of those who joined")
+  check(history.lead_changes.size == 1, "the lead changes as they joined")
+  check(history.winner() == Winner<Int> { entrant: 1, ahead_since: second(1) }, "who joined first")
+}
+
 fn main() {
   deals_closed()
   everyone_draws_level()
   nobody_moves()
+  everyone_joins_at_zero()
 }

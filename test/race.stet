@@ -1,0 +1,58 @@
+// Places every finisher of a large race, in which each comes in behind the last.
+
+import standings { Change, Comeback, History }
+
+const finishers = 200_000
+
+data Wrong { what: Text }
+
+fn check(holds: Bool, what: Str) {
+  if not holds { fail Wrong { what } }
+}
+
+fn second(number: Int) -> Moment { Moment.epoch() + 1s * number }
+
+fn set(at: Int, finisher: Int, time: Int) -> Change<Int, Int> {
+  Change { at: second(at), entrant: finisher, effect: :set(time) }
+}
+
+fn race() -> List<Change<Int, Int>> { List.filled_by(finishers, i => set(i + 1, i + 1, i + 1)) }
+
+fn timed_history(name: Str, changes: [Change<Int, Int>]) -> History<Int, Int> {
+  start = Clock.monotonic()
+  history = History.of(changes, (a, b) => a < b, places: finishers)
+  taken = Clock.monotonic() - start
+  Console.print("{name}: {taken.ms()} ms")
+  check(taken < 5s, "the time that {name} took")
+  check(history.careers.size == finishers, "the number of finishers")
+  history
+}
+
+fn ranks_of(history: History<Int, Int>, finisher: Int) -> List<Int> {
+  career = history.career_of(finisher) else return []
+  career.spells.map(spell => Int(spell.rank))
+}
+
+fn nobody_moves() {
+  history = timed_history("the race", race())
+  for n in 1..=finishers { check(ranks_of(history, n) == [n], "a finisher's one spell") }
+
+  check(history.place_changes.size == finishers, "the place changes")
+  check(history.lead_changes.size == 1, "the lead changes")
+  check(history.largest_comeback is none, "that nobody came back")
+}
+
+fn the_runner_up_wins_on_appeal() {
+  appeal = finishers + 1
+  history = timed_history("the race with an appeal", race() + [set(appeal, 2, 0)])
+  check(ranks_of(history, 1) == [1, 2] and ranks_of(history, 2) == [2, 1], "the first two")
+  for n in 3..=finishers { check(ranks_of(history, n) == [n], "that nobody else moved") }
+
+  comeback = Comeback<Int> { entrant: 2, deficit: 1, trailed_at: second(2), led_at: second(appeal) }
+  check(history.largest_comeback == comeback, "the comeback on appeal")
+}
+
+fn main() {
+  nobody_moves()
+  the_runner_up_wins_on_appeal()
+}
