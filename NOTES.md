@@ -28,6 +28,9 @@ None.
     their place.
 16. Ties are shared unless I ask otherwise, and how they're settled never changes a score or a
     refusal.
+17. If my own code can't panic, adding the package doesn't stop me from proving and releasing my
+    program, within the limits that README.md gives.
+18. A newcomer who lands behind everyone doesn't cost a pass over those who are ahead.
 
 ## Other rules
 - An entrant takes part once their first change counts, and has no score, rank or deficit until
@@ -45,7 +48,7 @@ None.
 - A tie at the start is a shared lead, like any other, even if everyone is at zero. With rounds,
   that's only if it still stands at a close.
 - `from_figures` is trusted, so a type can cap or tidy its totals.
-- Following thousands of places may be as slow as README.md says.
+- A change high up in thousands of places may be as slow as README.md says.
 - Changes that have to be refused are refused before the comparator can cause a panic.
 - Entrants who tie are listed in the order of their type's `<`.
 - A spell lasts as long as the entrant's rank does, whoever joins or leaves a tie with them.

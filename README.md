@@ -240,8 +240,11 @@ the changes and the spells, and following more places costs more: the top thousa
 spells, in about ten seconds and 1.3 GB. Two kinds of contest cost more than their size suggests:
 - **A large tie in the top places.** Each of its members starts a new spell whenever its rank
   changes. If those 100,000 all start at zero, the top hundred already make ten million spells.
-- **Thousands of places.** Each moment takes a pass over the distinct scores in the top places, even
-  if nobody moves. Placing all 50,000 finishers of a race takes about twelve seconds.
+- **Changes high up in thousands of places.** Each moment takes a pass over the distinct scores from
+  the highest place that it affects down to the last, even if nobody moves. If the leader of 50,000
+  who are all placed scores 50,000 times, that takes about twenty seconds. Those who are ahead of a
+  change cost nothing, so placing 200,000 finishers of a race, each behind the last, takes under a
+  second.
 
 Once you have a History, `standings_at`, `leaders_at`, `spells_at_rank` and `winner` take a search
 and time for each row that they find. `longest_leaders` reads every spell, and a career's
@@ -253,8 +256,8 @@ with two searches for each at that rank. `most_rounds_on_top` does that for ever
 `longest_runs` reads every spell at the top.
 
 Breaking ties adds a pass over the changes and one over the careers, and a contest that shares them
-does neither. Equal scores that were reached at different moments count as distinct, so a large tie
-in thousands of places is as slow as the race above.
+does neither. Equal scores that were reached at different moments count as distinct, so a change that's
+ahead of a large tie, or by one of its members, takes a pass over the rest of it that's placed.
 
 ## What's proved
 These hold from the changes that you pass to the answers that you get, for any type of entrant and
@@ -328,8 +331,9 @@ doesn't prove there. REVIEWS.md has that bug. `stet run` and `stet build` work.
   checked at run time, and so is that the scores which are added together have all their figures.
 - That the deficit of a comeback is dated at a close.
 - Speed. test/large.stet and test/ties.stet run a million changes at a time, test/rounds.stet runs a
-  million rounds, and test/questions.stet checks that short answers come quickly. Memory was only
-  measured by hand.
+  million rounds, test/race.stet places 200,000 finishers, and test/questions.stet checks that short
+  answers come quickly. tests/effort.tests checks that a change takes no more comparisons for having
+  many entrants ahead of it. Memory was only measured by hand.
 - That another program can add the package. test/install.sh runs the four programs here in one, but
   doesn't release it.
 

@@ -1,5 +1,6 @@
 // Keeps the top places up to date as scores change, and reports whose rank changed. An update looks
-// at the distinct scores in the top places, but only at the entrants who scored or moved.
+// at the distinct scores from the highest place that it affects down to the last, but only at the
+// entrants who scored or moved.
 
 part proofs/board
 
@@ -16,10 +17,17 @@ import ./spec/ranking { count_ahead, is_fresh_rank, is_ordering }
 type Tier<S: Owned> { score: S, rank: Rank, members: SortedMap<Id, S> }
   claim @members.is_valid()
 
+// The last of the places that the members fill, as three who are second fill up to the fourth.
+fn Tier.last_place(self) -> u64 { u64(@rank - 1) + u64(@members.size) }
+
 // An entrant who has a score is either in one of the tiers, which are best first, or in the queue.
 pub type Board<S: Copy + Owned> {
   pub readonly places: Rank,
   tiers: List<Tier<S>> = [],
+
+  // How many of the top tiers nobody has left since the places were last filled.
+  intact: Size = 0,
+
   queue: Queue<S>,
   pub readonly ranks: Ranks,
   pub readonly scores: ProofOnly<List<S?>>,
@@ -121,15 +129,19 @@ fn Board.leave_tier(edit self, id: Id, is_ahead: fn(S, S) -> Bool) {
     }
   }
 
+  claim @intact <= old @intact
+    and every i, tier in @tiers { i >= @intact or identical(tier, (old @tiers)[i]) }
+
   rank = by_id(@ranks.current, id) else return
-  edit tier = @tiers.get(@tiers.partition_point(tier => tier.rank < rank))
-    else misuse.comparator_is_not_an_ordering(is_ahead)
+  above = @tiers.partition_point(tier => tier.rank < rank)
+  edit tier = @tiers.get(above) else misuse.comparator_is_not_an_ordering(is_ahead)
   _ = tier.members.remove(id)
+  @intact = min(@intact, above)
   @ranks.assign(id, none)
 }
 
-// Merges the best of the queue with the tiers until the places are full, and queues whoever is
-// left.
+// Merges the best of the queue with the unsettled tiers until the places are full, and queues
+// whoever is left.
 fn Board.fill_places(edit self, is_ahead: fn(S, S) -> Bool) {
   spec was_valid = (old self).is_valid(is_ahead)
 
@@ -137,18 +149,24 @@ fn Board.fill_places(edit self, is_ahead: fn(S, S) -> Bool) {
     @is_valid(is_ahead) and @is_fresh(is_ahead) and @is_first_leader(@leader())
   }
 
-  var unmerged = replace(edit @tiers, []), vacancies = Int(@places)
+  var unmerged = @tiers.split_off(@count_settled(is_ahead))
+  var placed: u64 = @tiers.last()?.last_place() else 0
   unmerged.reverse()
-  while vacancies > 0 {
-    invariant if was_valid { @is_merging(unmerged, @places - vacancies, is_ahead) }
-    decreases vacancies + unmerged.size
-
-    vacancies -= @merge_tier(edit unmerged, @places - vacancies, is_ahead) else break
+  proof if was_valid {
+    @settled_tiers_are_merged(old self, unmerged, placed, is_ahead)
   }
 
-  spec placed = @places - vacancies
+  while placed < @places {
+    invariant if was_valid { @is_merging(unmerged, placed, is_ahead) and @fills(placed) }
+    decreases @places - placed + unmerged.size
+
+    placed += u64(@merge_tier(edit unmerged, Int(placed), is_ahead) else break)
+  }
+
   for left, tier in reverse unmerged {
-    invariant if was_valid { @is_merging(unmerged[..left], placed, is_ahead) }
+    invariant if was_valid {
+      @is_merging(unmerged[..left], placed, is_ahead) and @fills(placed)
+    }
 
     spec before = self
     @demote(tier, is_ahead)
@@ -157,10 +175,24 @@ fn Board.fill_places(edit self, is_ahead: fn(S, S) -> Bool) {
     }
   }
 
+  @intact = @tiers.size
   proof if was_valid {
     @merged_is_fresh(placed, is_ahead)
     @first_tier_leads(placed, is_ahead)
   }
+}
+
+// How many of the top tiers stay as they are, because nobody has left them and nobody in the queue
+// has caught up with them. It searches from the back, so it only passes tiers that will change.
+fn Board.count_settled(self, is_ahead: fn(S, S) -> Bool) -> Size {
+  claim result <= @tiers.size and result <= @intact
+  claim if result > 0 and @is_queue_right(is_ahead) { @beats_queue(@tiers[result - 1], is_ahead) }
+
+  intact = @tiers.first_items(@intact)
+  proof @queue.best_is_unbeaten(is_ahead)
+  best = @queue.best() else return intact.size
+  last = intact.find_last_where(tier => beats(tier.score, best.score, is_ahead)) else return 0
+  last + 1
 }
 
 // Ranks the best of those who are left, and returns how many they are. It's none if nobody is left.
@@ -183,6 +215,7 @@ fn Board.merge_tier(
   }
 
   claim if was_merging { @is_merging(unmerged, placed + (result else 0), is_ahead) }
+  claim if (old self).fills(placed) { @fills(placed + (result else 0)) }
 
   var tier = try @next_tier(edit unmerged, placed + 1, is_ahead)
   @rerank(edit tier, placed + 1)

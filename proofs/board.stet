@@ -60,9 +60,26 @@ spec fn ranks_rise<S: Copy + Owned>(tiers: [Tier<S>]) -> Bool {
   }
 }
 
+// Each of the first so many tiers has members, and starts at the place after the one above it.
+spec fn are_stacked<S: Copy + Owned>(tiers: [Tier<S>], count: Int, places: Int) -> Bool {
+  every i, tier in tiers {
+    if i < count {
+      tier.members.size > 0
+        and tier.rank <= places
+        and tier.rank == if i == 0 { 1 } else { tiers[i - 1].last_place() + 1 }
+    }
+  }
+}
+
+// The tiers fill this many places, with no gaps.
+spec fn Board.fills(self, placed: Int) -> Bool {
+  are_stacked(@tiers, @tiers.size, @places)
+    and placed == if @tiers.last() is some(last) { last.last_place() } else { 0 }
+}
+
 // What holds between updates.
 pub spec fn Board.is_valid(self, is_ahead: fn(S, S) -> Bool) -> Bool {
-  @is_divided(@tiers, [], is_ahead)
+  @is_divided(@tiers, [], is_ahead) and are_stacked(@tiers, @intact, @places)
 }
 
 pub spec fn Board.is_fresh(self, is_ahead: fn(S, S) -> Bool) -> Bool {
@@ -185,6 +202,71 @@ pub spec fn Board.is_new(self) -> Bool {
   @tiers.size == 0 and every score in @scores { score is none }
 }
 
+// The tiers that were kept are just as merging them again would leave them.
+proof fn Board.settled_tiers_are_merged(
+  self,
+  before: Board<S>,
+  unmerged: [Tier<S>],
+  placed: Int,
+  is_ahead: fn(S, S) -> Bool,
+) {
+  spec kept = @tiers.size
+
+  require before.is_valid(is_ahead), kept <= before.intact, kept <= before.tiers.size
+  require identical(@scores, before.scores), identical(@queue, before.queue)
+  require identical(@ranks, before.ranks), @places == before.places
+  require identical(@tiers, before.tiers[..kept]),
+    identical(unmerged, before.tiers[kept..].reversed())
+  require if @tiers.last() is some(last) {
+    before.beats_queue(last, is_ahead) and placed == last.last_place()
+  } else {
+    placed == 0
+  }
+
+  claim @is_merging(unmerged, placed, is_ahead) and @fills(placed)
+
+  prove @is_divided(@tiers, unmerged, is_ahead)
+  prove every i in 0..kept { before.beats_queue(before.tiers[i], is_ahead) }
+  prove every i in 0..kept { before.is_counted(before.tiers[i], is_ahead) } by {
+    before.settled_tier_is_counted(i, is_ahead)
+  }
+
+  prove every i in 0..kept { @tiers[i].rank <= placed }
+  prove placed == @scores.count(score => is_placed(score, @tiers, is_ahead))
+}
+
+// The tier's first and last places are what a fresh ranking gives.
+spec fn Board.is_counted(self, tier: Tier<S>, is_ahead: fn(S, S) -> Bool) -> Bool {
+  tier.rank == count_ahead(@scores, tier.score, is_ahead) + 1
+    and tier.last_place()
+      == @scores.count(score => score is some(own) and not is_ahead(tier.score, own))
+}
+
+// Whoever beats an intact tier that's ahead of the queue is in one of the tiers above it.
+proof fn Board.settled_tier_is_counted(self, i: Int, is_ahead: fn(S, S) -> Bool) {
+  require @is_valid(is_ahead), 0 <= i < min(@intact, @tiers.size), @beats_queue(@tiers[i], is_ahead)
+  decreases i
+
+  claim @is_counted(@tiers[i], is_ahead)
+
+  tier = @tiers[i]
+  if i > 0 {
+    above = @tiers[i - 1]
+    @settled_tier_is_counted(i - 1, is_ahead)
+    prove every score in @scores {
+      if score is some(own) { is_ahead(own, tier.score) == not is_ahead(above.score, own) }
+    }
+  } else {
+    prove every score in @scores {
+      if score is some(own) { not is_ahead(own, tier.score) }
+    }
+  }
+
+  prove tier.rank == count_ahead(@scores, tier.score, is_ahead) + 1
+  @members_are_the_ties(tier, is_ahead)
+  count_splits(@scores, tier.score, is_ahead)
+}
+
 // A score from the queue that beats the unmerged tiers ties with nobody outside the queue.
 proof fn Board.new_tier_is_gathering(
   self,
@@ -233,12 +315,21 @@ proof fn Board.gathered_tier_is_right(
     is_placed(score, @tiers, is_ahead) == (score is some(own) and is_ahead(own, tier.score))
   }
 
+  @members_are_the_ties(tier, is_ahead)
+  count_splits(@scores, tier.score, is_ahead)
+}
+
+proof fn Board.members_are_the_ties(self, tier: Tier<S>, is_ahead: fn(S, S) -> Bool) {
+  require @is_queue_right(is_ahead), is_scored(tier, @scores)
+  require @holds(tier, is_ahead), @beats_queue(tier, is_ahead)
+
+  claim tier.members.size == @scores.count(score => ties(score, tier.score, is_ahead))
+
   tier.members.size_counts_entries()
   tier.members.is_ascending_when_valid()
   keys = tier.members.entries().map(member => Int(member.key))
   prove every id, score in @scores { ties(score, tier.score, is_ahead) == keys.has(id) }
   count_by_positions(@scores, keys, score => ties(score, tier.score, is_ahead))
-  count_splits(@scores, tier.score, is_ahead)
 }
 
 proof fn count_splits<S: Copy + Owned>(scores: [S?], score: S, is_ahead: fn(S, S) -> Bool) {
