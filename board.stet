@@ -149,9 +149,9 @@ fn Board.fill_places(edit self, is_ahead: fn(S, S) -> Bool) {
     @is_valid(is_ahead) and @is_fresh(is_ahead) and @is_first_leader(@leader())
   }
 
-  var unmerged = @tiers.split_off(@count_settled(is_ahead))
+  settled = @count_settled(is_ahead)
+  var unmerged = pop_down_to(edit @tiers, settled)
   var placed: u64 = @tiers.last()?.last_place() else 0
-  unmerged.reverse()
   proof if was_valid {
     @settled_tiers_are_merged(old self, unmerged, placed, is_ahead)
   }
@@ -193,6 +193,27 @@ fn Board.count_settled(self, is_ahead: fn(S, S) -> Bool) -> Size {
   best = @queue.best() else return intact.size
   last = intact.find_last_where(tier => beats(tier.score, best.score, is_ahead)) else return 0
   last + 1
+}
+
+// Removes all but the first so many items, and returns them with the last first. It takes one pass,
+// where splitting the list and reversing the part would take two.
+fn pop_down_to<T: Owned>(edit items: List<T>, kept: Size) -> List<T> {
+  require kept <= items.size
+
+  claim identical(items, (old items)[..kept]) and identical(result, (old items)[kept..].reversed())
+
+  var popped = List<T>()
+  popped.reserve(items.size - kept)
+  while items.size > kept and items.pop() is some(item) {
+    invariant kept <= items.size <= old items.size
+    invariant identical(items, (old items)[..items.size])
+    invariant identical(popped, (old items)[items.size..].reversed())
+    decreases items.size
+
+    popped.push(item)
+  }
+
+  popped
 }
 
 // Ranks the best of those who are left, and returns how many they are. It's none if nobody is left.
