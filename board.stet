@@ -395,7 +395,12 @@ fn Board.demote(edit self, tier: Tier<S>, is_ahead: fn(S, S) -> Bool) {
       }
     }
 
+    // Without these two lemmas, the proof is lost for some of an importer's types.
+    proof one_more_member(tier, done, member.key, member.value)
     @queue.put(member.key, member.value, is_ahead)
     @ranks.assign(member.key, none)
   }
+
+  // That was every member.
+  proof all_members(tier)
 }

@@ -178,6 +178,23 @@ spec fn is_among_first<S: Copy + Owned>(tier: Tier<S>, count: Int, id: Int) -> B
   any i, member in tier.members.entries() { i < count and member.key == id }
 }
 
+proof fn one_more_member<S: Copy + Owned>(tier: Tier<S>, done: Int, key: Id, score: S) {
+  spec members = tier.members.entries()
+
+  require 0 <= done < members.size, members[done].key == key, identical(members[done].value, score)
+
+  claim identical(tier.members.get(key), some(score))
+  claim every id: Int {
+    is_among_first(tier, done + 1, id) == (id == key or is_among_first(tier, done, id))
+  }
+}
+
+proof fn all_members<S: Copy + Owned>(tier: Tier<S>) {
+  claim every id: Id {
+    is_among_first(tier, tier.members.entries().size, id) == (tier.members.get(id) is not none)
+  }
+}
+
 // The tier's members have joined the queue, and nobody else has moved.
 spec fn Board.has_demoted(self, before: Board<S>, tier: Tier<S>) -> Bool {
   identical(@scores, before.scores)
