@@ -4,7 +4,7 @@
 set -eu
 . test/importers/project.sh
 
-for example in 1 3 4 5; do
+for example in 1 3 4 5 6; do
   use_example $example
   ship >> printed
 done
@@ -21,4 +21,8 @@ Ann finished 2 rounds on top
 Ann led from round 1 to 2
 1. Bo 5
 2. Ann 5
+Day 2: 1. Bo 1000, 2. Ann 0, 2. Cy 0
+Day 3: 1. Ann 750, 2. Bo 500, 3. Cy 0
+Ann went ahead for good at 1970-01-04T00:00:00.000Z
+Ann came back from 1000 behind at 1970-01-02T00:00:00.000Z
 END
