@@ -4,9 +4,9 @@
 set -eu
 . test/importers/project.sh
 
-for example in 1 3 4 5 6; do
+for example in $(seq "$(grep -c '^```stet$' "$package/README.md")"); do
   use_example $example
-  ship >> printed
+  if grep -q '^fn main' src/main.stet; then ship >> printed; fi
 done
 
 diff - printed <<'END'
