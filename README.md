@@ -124,9 +124,10 @@ fn main() {
 }
 ```
 
-A measure can be any Int that's worked out from a score, such as the share of games won in
-thousandths. It's taken of an entrant's whole score at a moment, and never of a single change. It
-only affects `largest_comeback`, and the comparator still decides who leads, and so who came back.
+A measure can be any Int that's worked out from a score, such as the
+[share of games won](#ranking-by-share). It's taken of an entrant's whole score at a moment, and
+never of a single change. It only affects `largest_comeback`, and the comparator still decides who
+leads, and so who came back.
 
 ## Judging by rounds
 A league's table counts after each round, and not as each result comes in. Pass `closes`, the
@@ -234,6 +235,116 @@ and doesn't complete a comeback. Someone who trailed only by getting there later
 come back from a deficit of 0, unless your measure tells the two scores apart. Scores are shown,
 measured and refused as they are without the option.
 
+## Ranking by share
+To rank by the share of games won, work out each score's share as an Int, and compare those.
+
+```stet
+import contests/standings { Change, Effect, History, Score }
+
+data Games { won: Int, played: Int }
+
+Games is Score {
+  fn figures(self) -> List<Int> { [@won, @played] }
+
+  // A total that has no share, such as more wins than games, is refused.
+  fn from_figures(figures: [Int]) -> Games? {
+    [won, played] = figures else return none
+    if 0 <= won <= played { Games { won, played } } else { none }
+  }
+}
+
+// In thousandths, rounded down. mul_div can't overflow, and only returns none here for no games.
+fn share(games: Games) -> Int { games.won.mul_div(1000, games.played, :floor) else 0 }
+
+fn by_share(a: Games, b: Games) -> Bool { share(a) > share(b) }
+
+fn day(number: Int) -> Moment { Moment.epoch() + 24h * number }
+
+fn change(on: Int, entrant: Str, effect: Effect<Games>) -> Change<Text, Games> {
+  Change { at: day(on), entrant, effect }
+}
+
+fn main() {
+  changes = [
+    change(0, "Ann", :set(Games { won: 0, played: 0 })),
+    change(0, "Bo", :set(Games { won: 0, played: 0 })),
+    change(0, "Cy", :set(Games { won: 0, played: 0 })),
+    change(1, "Ann", :add(Games { won: 0, played: 1 })),
+    change(1, "Bo", :add(Games { won: 1, played: 1 })),
+    change(2, "Bo", :add(Games { won: 1, played: 1 })),
+    change(2, "Cy", :add(Games { won: 0, played: 1 })),
+    change(3, "Ann", :add(Games { won: 3, played: 3 })),
+    change(3, "Bo", :add(Games { won: 0, played: 2 })),
+  ]
+
+  history = History.of(changes, by_share, places: 3, measure: share)
+
+  // Day 2: 1. Bo 1000, 2. Ann 0, 2. Cy 0
+  // Day 3: 1. Ann 750, 2. Bo 500, 3. Cy 0
+  for on in [2, 3] {
+    rows = history.standings_at(day(on)).map(row => "{row.rank}. {row.entrant} {share(row.score)}")
+    Console.print("Day {on}: {rows.join(", ")}")
+  }
+
+  if history.winner() is some(winner) {
+    Console.print("{winner.entrant} went ahead for good at {winner.ahead_since}")  // Ann, on day 3
+  }
+
+  // Ann, from 1000 on day 1
+  if history.largest_comeback is some(found) {
+    Console.print("{found.entrant} came back from {found.deficit} behind at {found.trailed_at}")
+  }
+}
+```
+
+**Don't compare shares by cross-multiplying,** as in `a.won * b.played > b.won * a.played`, or by
+dividing floats. Either way, 0 from 0 ties with every score, so the comparator isn't sound. It gives
+wrong ranks with no warning: someone who won two of two can finish level with two who won nothing.
+
+**Don't write the share as `won * 1000 / played` either.** That product could overflow, which can
+[fail your proofs inside the package](#if-proofs-fail-inside-the-package).
+
+## Proving and releasing your program
+If your own code can't panic, the package doesn't get in the way of `stet prove` or `stet release`.
+That goes for any type of entrant and score that `History.of` accepts, with or without rounds, and
+with ties shared or broken. You can have `must only panic explicitly` too. These are the limits.
+- **An entrant has to be a key that has an order,** as a Text, an Int, a date or a tuple of them is.
+  A record needs a line such as `Team is Ordered`. It can't hold a float or have its own `==`, so
+  for such an entrant, pass its id.
+- **`must not panic` and `must terminate` can't cover calls of the package.** It has calls of
+  `panic` and two loops that only its own claims account for, and Stet doesn't take those for your
+  program. Use `must only panic explicitly`, or keep `must not panic` to modules that don't call it.
+- **A program that has any claim proves about a hundred of the package's again,** with its own types
+  and functions. So does one that has a guard which `stet check` leaves for `stet prove`. That takes
+  a minute or two the first time, where other programs take seconds, and your comparator, measure,
+  `figures` and `from_figures` then have to be proved not to panic. No type is known to fail, but a
+  search can miss a proof. If one does, and the cause isn't the one below, pass an Int or a Text for
+  the entrant, and a record of Ints for the score.
+
+### If proofs fail inside the package
+After some minutes, `stet prove` or `stet release` says that several claims in
+deps/contests.standings/ aren't proved, and that "the cause may be a type, a function or a provider
+that you give it". The cause is most likely a line of your own, though none of those errors names
+it. Your comparator, measure, `figures` or `from_figures` could panic, as `won * 1000` could by an
+overflow, or `figures[1]` by an index that's out of range.
+
+To find the line, run `stet check -v`, which takes seconds. Look for a guard in one of those
+functions, or in what they call:
+
+    src/main.stet:16:67: counted: This arithmetic keeps an overflow guard at run time, …
+
+Then write that line so that it has no guard.
+
+| In place of | Write |
+|-|-|
+| `won * 1000 / played` | `won.mul_div(1000, played, :floor)`, and say what none means, as `share` does above |
+| `a.won - a.lost > b.won - b.lost` | `i128(a.won) - i128(a.lost) > i128(b.won) - i128(b.lost)` |
+| `(a.won, -a.played) > (b.won, -b.played)` | `(a.won, b.played) > (b.won, a.played)` |
+| `figures[0]` and `figures[1]` | `[won, played] = figures else return none` |
+
+A program that doesn't prove the package's claims again is released with such a guard in it, and
+panics if the guard ever fails.
+
 ## Cost
 A million changes among 100,000 entrants take about two seconds for the top ten. Memory grows with
 the changes and the spells, and following more places costs more: the top thousand make ten million
@@ -289,7 +400,8 @@ The rest needs a sound comparator, as a sort does. No two scores may beat each o
 b, then every other score has to lose to a or beat b. That goes for all the scores that your type
 can hold, and not just those in the contest. So `a.won * b.played > b.won * a.played` isn't sound,
 since a score of 0 from 0 games ties with every other. It can give wrong ranks with no warning. It's
-always sound to work out an Int from each score, and compare those with `>`.
+always sound to work out an Int from each score and compare those with `>`, as in
+[Ranking by share](#ranking-by-share).
 
 For a sound comparator:
 - The standings at any moment equal a fresh ranking of all the changes up to then. Unless you ask to
@@ -308,19 +420,17 @@ For a sound comparator:
 
 Every loop ends, and no index or sum can fail, apart from a counter that would take 2^63 steps to
 overflow. `History.of` panics only if the comparator isn't sound, if scores have no figures or
-different numbers of them, or at that counter's limit or 2^48 tied entrants. `stet add` still
-reports the counter as a guard, and some calls of `panic`. Those are for these misuses, and for
-lookups that are proved not to fail.
+different numbers of them, or at that counter's limit or 2^48 tied entrants. No question about a
+History panics. `stet add` still reports the counter as a guard, and some calls of `panic`. Those
+are for these misuses, and for lookups and a sum that are proved not to fail.
 
 The proofs stop at your own code. They take it that your comparator, measure, `figures` and
 `from_figures` return, have no effects, and give the same answer each time. A score is whatever your
 `from_figures` makes of the sums, so nothing checks that it undoes `figures`. Running out of memory
 isn't covered.
 
-`stet prove` and `stet release` in your own program prove the package's claims again, with your
-code. They may fail if your comparator, measure or `from_figures` could panic, as `won * 1000` could
-by an overflow. At present `stet release` fails even if they can't, on guards in the package that it
-doesn't prove there. REVIEWS.md has that bug. `stet run` and `stet build` work.
+The claims are proved here for stand-in types, of which only their traits are known. Your own
+program only proves them again [if it has claims](#proving-and-releasing-your-program).
 
 ## What's only tested
 - That a measure is never taken of a single change.
@@ -334,8 +444,10 @@ doesn't prove there. REVIEWS.md has that bug. `stet run` and `stet build` work.
   million rounds, test/race.stet places 200,000 finishers, and test/questions.stet checks that short
   answers come quickly. tests/effort.tests checks that a change takes no more comparisons for having
   many entrants ahead of it. Memory was only measured by hand.
-- That another program can add the package. test/install.sh runs the four programs here in one, but
-  doesn't release it.
+- That another program can add the package, prove and release. test/install.sh ships each program
+  here, test/shipping.sh one that asks every question, and test/types.sh does that with ten kinds of
+  entrant and score. slow/own_claims.sh ships them all with a claim added, and is only run by hand.
+- That the program which ranks by share gets each share right, in test/shares.sh.
 
 The tests also compare every answer and refusal with a plain model that shares no code with the
 package or its claims. They use four comparators on random contests, with Int scores and with named
