@@ -4,9 +4,9 @@
 set -eu
 . test/importers/project.sh
 
-for example in $(seq "$(grep -c '^```stet$' "$package/README.md")"); do
+for example in $(whole_examples); do
   use_example $example
-  if grep -q '^fn main' src/main.stet; then ship >> printed; fi
+  ship >> printed
 done
 
 diff - printed <<'END'

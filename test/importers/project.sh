@@ -11,6 +11,11 @@ stet new . tool empty > /dev/null
 stet add "$package" contests/standings
 rm -f src/*.tests
 
+# The numbers of the README's blocks of Stet that are whole programs.
+whole_examples() {
+  awk '/^```stet$/ { ++seen } /^fn main/ { print seen }' "$package/README.md"
+}
+
 # Makes the README's nth block of Stet the project's program.
 use_example() {
   awk -v n="$1" '/^```$/ { inside = 0 } inside { print } /^```stet$/ { inside = (++seen == n) }' \
