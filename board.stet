@@ -157,6 +157,7 @@ fn Board.fill_places(edit self, is_ahead: fn(S, S) -> Bool) {
   }
 
   while placed < @places {
+    // The tiers so far have the best `placed` entrants, at their true ranks.
     invariant if was_valid { @is_merging(unmerged, placed, is_ahead) and @fills(placed) }
     decreases @places - placed + unmerged.size
 
@@ -205,9 +206,10 @@ fn pop_down_to<T: Owned>(edit items: List<T>, kept: Size) -> List<T> {
   var popped = List<T>()
   popped.reserve(items.size - kept)
   while items.size > kept and items.pop() is some(item) {
+    // Each item is either where it was, or has been popped.
     invariant kept <= items.size <= old items.size
-    invariant identical(items, (old items)[..items.size])
-    invariant identical(popped, (old items)[items.size..].reversed())
+      and identical(items, (old items)[..items.size])
+      and identical(popped, (old items)[items.size..].reversed())
     decreases items.size
 
     popped.push(item)

@@ -342,7 +342,6 @@ proof fn Board.members_are_the_ties(self, tier: Tier<S>, is_ahead: fn(S, S) -> B
 
   claim tier.members.size == @scores.count(score => ties(score, tier.score, is_ahead))
 
-  tier.members.size_counts_entries()
   tier.members.is_ascending_when_valid()
   keys = tier.members.entries().map(member => Int(member.key))
   prove every id, score in @scores { ties(score, tier.score, is_ahead) == keys.has(id) }

@@ -47,9 +47,7 @@ internal proof fn Career.ranks_decide_spells(self, other: Career<E, S>) {
   prove every spell in @spells { other.spells.has(spell) } by { @spell_carries_over(other, spell) }
 
   // The same holds the other way round, and both lists are in order of time.
-  prove every spell in other.spells { @spells.has(spell) } by {
-    other.spell_carries_over(self, spell)
-  }
+  prove every spell in other.spells { @spells.has(spell) }
 }
 
 proof fn Career.spell_carries_over(self, other: Career<E, S>, spell: Spell) {
