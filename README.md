@@ -313,7 +313,8 @@ with ties shared or broken. You can have `must only panic explicitly` too. These
   for such an entrant, pass its id.
 - **`must not panic` and `must terminate` can't cover calls of the package.** It has calls of
   `panic` and two loops that only its own claims account for, and Stet doesn't take those for your
-  program. Use `must only panic explicitly`, or keep `must not panic` to modules that don't call it.
+  program. Nor can a plain `claim never panics` cover `History.of`, whose counter could overflow
+  after 2^63 steps. Use `must only panic explicitly`, which covers just your own code.
 - **A program that has any claim proves about a hundred of the package's again,** with its own types
   and functions. So does one that has a guard which `stet check` leaves for `stet prove`. That takes
   a minute or two the first time, where other programs take seconds, and your comparator, measure,
