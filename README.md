@@ -368,8 +368,8 @@ with two searches for each at that rank. `most_rounds_on_top` does that for ever
 `longest_runs` reads every spell at the top.
 
 Breaking ties adds a pass over the changes and one over the careers, and a contest that shares them
-does neither. Equal scores that were reached at different moments count as distinct, so a change that's
-ahead of a large tie, or by one of its members, takes a pass over the rest of it that's placed.
+does neither. Equal scores that were reached at different moments count as distinct, so a change
+above or within a large tie takes a pass over those of its members who are placed below it.
 
 ## What's proved
 These hold from the changes that you pass to the answers that you get, for any type of entrant and
