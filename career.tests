@@ -1,4 +1,4 @@
-fn day(number: Int) -> Moment { Moment.epoch() + 24h * number }
+import ./tests/helpers { day }
 
 // Second on day 1, first on day 2, out of the places on day 4, and first again from day 7 to 10.
 fn eventful() -> Career<Text, Int> {

@@ -1,22 +1,12 @@
 import ./score { Score }
-
-fn day(number: Int) -> Moment { Moment.epoch() + 24h * number }
-
-fn change(on: Int, entrant: Str, effect: Effect<Int>) -> Change<Text, Int> {
-  Change { at: day(on), entrant, effect }
-}
+import ./tests/helpers { add, day, set }
 
 fn scores(changes: [Change<Text, Int>]) -> List<Int> {
   settle(changes).postings.map(posting => posting.score)
 }
 
 test "changes are sorted, and those at one moment make one posting for each entrant" {
-  ledger = settle([
-    change(2, "bo", :add(1)),
-    change(1, "bo", :add(5)),
-    change(1, "ann", :add(3)),
-    change(1, "bo", :add(-1)),
-  ])
+  ledger = settle([add(2, "bo", 1), add(1, "bo", 5), add(1, "ann", 3), add(1, "bo", -1)])
 
   expect ledger.entrants == ["ann", "bo"]
   expect ledger.postings == [
@@ -27,15 +17,15 @@ test "changes are sorted, and those at one moment make one posting for each entr
 }
 
 test "a set replaces the score before simultaneous additions, wherever it's listed" {
-  earlier = change(1, "ann", :add(7))
-  expect scores([earlier, change(2, "ann", :set(20)), change(2, "ann", :add(1))]) == [7, 21]
-  expect scores([earlier, change(2, "ann", :add(1)), change(2, "ann", :set(20))]) == [7, 21]
+  earlier = add(1, "ann", 7)
+  expect scores([earlier, set(2, "ann", 20), add(2, "ann", 1)]) == [7, 21]
+  expect scores([earlier, add(2, "ann", 1), set(2, "ann", 20)]) == [7, 21]
 }
 
 test "simultaneous sets have to agree" {
-  first = change(1, "ann", :set(4))
+  first = set(1, "ann", 4)
   expect scores([first, first]) == [4]
-  expect scores([first, change(1, "ann", :set(5))]) fails Refused {
+  expect scores([first, set(1, "ann", 5)]) fails Refused {
     at: day(1),
     entrant: "ann",
     reason: :conflicting_sets,
@@ -43,10 +33,10 @@ test "simultaneous sets have to agree" {
 }
 
 test "a score is refused only if it's out of range once the moment is over" {
-  most = change(1, "ann", :add(Int.max_value()))
-  over = change(2, "ann", :add(1))
-  expect scores([most, over, change(2, "ann", :add(-2))]).last() == Int.max_value() - 1
-  expect scores([most, over, change(3, "ann", :add(-2))]) fails Refused {
+  most = add(1, "ann", Int.max_value())
+  over = add(2, "ann", 1)
+  expect scores([most, over, add(2, "ann", -2)]).last() == Int.max_value() - 1
+  expect scores([most, over, add(3, "ann", -2)]) fails Refused {
     at: day(2),
     entrant: "ann",
     reason: :out_of_range,
@@ -71,12 +61,7 @@ Lap is Score {
 }
 
 test "simultaneous sets conflict if their figures differ, whatever the score's == says" {
-  changes = [0, 1].map(penalties => Change<Text, Lap> {
-    at: day(1),
-    entrant: "ann",
-    effect: :set(Lap { seconds: 60, penalties }),
-  })
-
+  changes = [0, 1].map(penalties => set(1, "ann", Lap { seconds: 60, penalties }))
   listed = if each(false, true) { changes } else { changes.reversed() }
   expect settle(listed) fails Refused { reason: :conflicting_sets, .. }
 }
@@ -88,30 +73,29 @@ fn days_since<S: Score>(changes: [Change<Text, S>]) -> List<Int> {
 }
 
 test "a score has been held since the entrant's first change, even if that adds 0" {
-  expect days_since([change(1, "ann", :add(0)), change(2, "bo", :add(0))]) == [1, 2]
+  expect days_since([add(1, "ann", 0), add(2, "bo", 0)]) == [1, 2]
 }
 
 test "changes that leave a score as it was don't start its time again" {
   expect days_since([
-    change(1, "ann", :add(5)),
-    change(2, "ann", :add(0)),
-    change(3, "ann", :set(5)),
-    change(4, "ann", :set(3)),
-    change(4, "ann", :add(2)),
+    add(1, "ann", 5),
+    add(2, "ann", 0),
+    set(3, "ann", 5),
+    set(4, "ann", 3),
+    add(4, "ann", 2),
   ]) == [1, 1, 1, 1]
 }
 
 test "a score that's left has only been held since the return" {
-  changes = [change(1, "ann", :add(5)), change(2, "ann", :add(2)), change(3, "ann", :add(-2))]
+  changes = [add(1, "ann", 5), add(2, "ann", 2), add(3, "ann", -2)]
   expect days_since(changes) == [1, 2, 3]
 }
 
 test "a score is new if any figure differs, whatever its == says" {
-  changes = [(1, 0), (2, 0), (3, 1)].map(((on, penalties)) => Change<Text, Lap> {
-    at: day(on),
-    entrant: "ann",
-    effect: :set(Lap { seconds: 60, penalties }),
-  })
+  changes = [(1, 0), (2, 0), (3, 1)].map(((on, penalties)) => set(on, "ann", Lap {
+    seconds: 60,
+    penalties,
+  }))
 
   expect days_since(changes) == [1, 1, 3]
 }
@@ -124,11 +108,6 @@ UpToTen is Score {
 }
 
 test "an addition that the score's type caps away doesn't make it new" {
-  changes = [1, 2, 3].map(on => Change<Text, UpToTen> {
-    at: day(on),
-    entrant: "ann",
-    effect: :add(UpToTen { points: 6 }),
-  })
-
+  changes = [1, 2, 3].map(on => add(on, "ann", UpToTen { points: 6 }))
   expect days_since(changes) == [1, 2, 2]
 }

@@ -3,7 +3,8 @@
 import random
 import standings { Change, History, Reason, Score, Ties }
 
-import ./model { Measure, Model, Rule, day }
+import ./helpers { day }
+import ./model { Measure, Model, Rule }
 
 fn history_of<E: Key + Ordered + Copy + Owned, S: Score>(model: Model<E, S>) -> History<E, S> {
   Model { changes, rule, places, ends, calendar, ties, .. } = model

@@ -3,7 +3,7 @@
 import random
 import standings { Change, History, Rank, Ties }
 
-import ./model { day }
+import ./helpers { day }
 
 type Spare = Int where 0 <= it <= 6
 

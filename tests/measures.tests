@@ -1,18 +1,14 @@
 // Comebacks in a measure that the caller gives.
 
-import standings { Change, Comeback, History, Score }
+import standings { Change, History, Score }
 
-import ./model { day }
-import ./records { Record, add, set }
-
-fn comeback(entrant: Str, deficit: u64, trailed_on: Int, led_on: Int) -> Comeback<Text> {
-  Comeback { entrant, deficit, trailed_at: day(trailed_on), led_at: day(led_on) }
-}
+import ./helpers { add, comeback, day, set }
+import ./records { Record }
 
 fn by_goals_then_points(a: Record, b: Record) -> Bool { (a.goals, a.points) > (b.goals, b.points) }
 
 test "in a table by goals, one who's 49 points ahead comes back from 2 goals" {
-  changes = [set(1, "Ann", 50, 1), set(1, "Bo", 1, 3), add(2, "Ann", 0, 3)]
+  changes = [set(1, "Ann", Record(50, 1)), set(1, "Bo", Record(1, 3)), add(2, "Ann", Record(0, 3))]
   measured = History.of(changes, by_goals_then_points, places: 3, measure: score => score.goals)
   plain = History.of(changes, by_goals_then_points, places: 3)
   expect measured.largest_comeback == comeback("Ann", 2, trailed_on: 1, led_on: 2)
@@ -42,30 +38,22 @@ fn has_larger_share(a: Games, b: Games) -> Bool {
 fn thousandths_won(games: Games) -> Int { 1000 * games.won / (games.won + games.lost) }
 
 test "the measure is taken of a whole score, and never of a change" {
-  changes: List<Change<Text, Games>> = [
-    Change { at: day(1), entrant: "Ann", effect: :set(Games { won: 6, lost: 4 }) },
-    Change { at: day(1), entrant: "Bo", effect: :set(Games { won: 3, lost: 1 }) },
-    Change { at: day(2), entrant: "Ann", effect: :add(Games { won: 0, lost: 2 }) },
-    Change { at: day(3), entrant: "Bo", effect: :add(Games { won: 0, lost: 3 }) },
+  var changes: List<Change<Text, Games>> = [
+    set(1, "Ann", Games { won: 6, lost: 4 }),
+    set(1, "Bo", Games { won: 3, lost: 1 }),
+    add(2, "Ann", Games { won: 0, lost: 2 }),
+    add(3, "Bo", Games { won: 0, lost: 3 }),
   ]
 
   // Measuring this change would divide by zero.
-  rained_off: List<Change<Text, Games>> = [
-    Change { at: day(2), entrant: "Bo", effect: :add(Games { won: 0, lost: 0 }) },
-  ]
+  if each(false, true) { changes.push(add(2, "Bo", Games { won: 0, lost: 0 })) }
 
-  season = if each(false, true) { changes + rained_off } else { changes }
-  history = History.of(season, has_larger_share, places: 3, measure: thousandths_won)
+  history = History.of(changes, has_larger_share, places: 3, measure: thousandths_won)
   expect history.largest_comeback == comeback("Ann", 250, trailed_on: 2, led_on: 3)
 }
 
 test "a deficit is a distance, whichever measure is higher" {
-  changes: List<Change<Text, Int>> = [
-    Change { at: day(1), entrant: "Ann", effect: :add(70) },
-    Change { at: day(1), entrant: "Bo", effect: :add(75) },
-    Change { at: day(2), entrant: "Ann", effect: :add(72) },
-    Change { at: day(2), entrant: "Bo", effect: :add(66) },
-  ]
+  changes = [add(1, "Ann", 70), add(1, "Bo", 75), add(2, "Ann", 72), add(2, "Bo", 66)]
 
   plain = History.of(changes, (a, b) => a < b, places: 3)
   negated = History.of(changes, (a, b) => a < b, places: 3, measure: score => -score)
@@ -78,12 +66,7 @@ test "a deficit is a distance, whichever measure is higher" {
 fn threes(score: Int) -> Int { score.floor_div(3) }
 
 test "renaming a tied leader doesn't change a deficit, if the measure agrees with the comparator" {
-  changes: List<Change<Text, Int>> = [
-    Change { at: day(1), entrant: each("Ann", "Zoe"), effect: :set(9) },
-    Change { at: day(1), entrant: "Bo", effect: :set(11) },
-    Change { at: day(1), entrant: "Cy", effect: :set(2) },
-    Change { at: day(2), entrant: "Cy", effect: :set(12) },
-  ]
+  changes = [set(1, each("Ann", "Zoe"), 9), set(1, "Bo", 11), set(1, "Cy", 2), set(2, "Cy", 12)]
 
   history = History.of(changes, (a, b) => threes(a) > threes(b), places: 3, measure: threes)
   expect history.largest_comeback == comeback("Cy", 3, trailed_on: 1, led_on: 2)
@@ -94,11 +77,7 @@ fn extreme(score: Int) -> Int {
 }
 
 test "a deficit is exact for any two measures" {
-  changes: List<Change<Text, Int>> = [
-    Change { at: day(1), entrant: "Ann", effect: :set(1) },
-    Change { at: day(1), entrant: "Bo", effect: :set(0) },
-    Change { at: day(2), entrant: "Bo", effect: :add(1) },
-  ]
+  changes = [set(1, "Ann", 1), set(1, "Bo", 0), add(2, "Bo", 1)]
 
   history = History.of(changes, (a, b) => a > b, places: 3, measure: extreme)
   expect history.largest_comeback

@@ -5,7 +5,7 @@ import standings {
   Change, Comeback, LeadChange, Refused, Run, Score, Spell, Standing, Ties, Winner,
 }
 
-pub fn day(number: Int) -> Moment { Moment.epoch() + 24h * number }
+import ./helpers { day }
 
 pub type Rule = highest | lowest | highest_by_threes | highest_last_figure
 

@@ -1,25 +1,11 @@
 // Contests by rounds, whose answers were worked out by hand.
 
-import standings { Change, Comeback, History, Refused, Run, Winner }
+import standings { Change, History, Refused, Run, Winner }
 
-import ./model { day }
-
-fn add(on: Int, entrant: Str, points: Int) -> Change<Text, Int> {
-  Change { at: day(on), entrant, effect: :add(points) }
-}
-
-fn set(on: Int, entrant: Str, points: Int) -> Change<Text, Int> {
-  Change { at: day(on), entrant, effect: :set(points) }
-}
-
-fn days(numbers: [Int]) -> List<Moment> { numbers.map(day) }
+import ./helpers { add, comeback, day, days, set, table_on }
 
 fn by_rounds(changes: [Change<Text, Int>], closes: [Int], ends: Int? = none) -> History<Text, Int> {
   History.of(changes, (a, b) => a > b, places: 3, ends: ends.map(day), closes: days(closes))
-}
-
-fn table_on(history: History<Text, Int>, on: Int) -> Text {
-  history.standings_at(day(on)).map(row => "{row.entrant} {row.score}").join(", ")
 }
 
 fn early_and_late() -> List<Change<Text, Int>> {
@@ -71,13 +57,12 @@ fn three_weeks() -> List<Change<Text, Int>> {
 test "changes count from their close, and a lead between closes counts for nothing" {
   history = by_rounds(three_weeks(), [7, 14, 21])
   expect table_on(history, 6) == "" and history.careers[0].score_at(day(6)) is none
-  expect table_on(history, 13) == "Ann 5, Bo 3, Cy 0"
+  expect table_on(history, 13) == "1 Ann 5, 2 Bo 3, 3 Cy 0"
   expect history.lead_changes.map(change => change.at) == days([7, 21])
   expect history.careers.map(career => career.best_rank()) == [1, 1, 2]
   expect history.careers.map(career => career.time_on_top()) == [24h * 14, 0s, 0s]
   expect history.winner() == Winner<Text> { entrant: "Bo", ahead_since: day(21) }
-  expect history.largest_comeback
-    == Comeback<Text> { entrant: "Bo", deficit: 8, trailed_at: day(14), led_at: day(21) }
+  expect history.largest_comeback == comeback("Bo", 8, trailed_on: 14, led_on: 21)
 }
 
 test "without rounds, changes count at once and there are no closes" {
@@ -90,7 +75,7 @@ test "without rounds, changes count at once and there are no closes" {
 test "a set replaces what was added earlier in its round, and doesn't conflict with another" {
   anns = [add(1, "Ann", 5), set(2, "Ann", 2), add(3, "Ann", 1)]
   history = by_rounds(anns + [set(1, "Bo", 9), set(7, "Bo", 4)], [7])
-  expect table_on(history, 7) == "Bo 4, Ann 3"
+  expect table_on(history, 7) == "1 Bo 4, 2 Ann 3"
   expect history.largest_comeback is none
 }
 
@@ -107,7 +92,7 @@ test "a change after all the closes counts from the end" {
   history = by_rounds(changes, [7])
   expect history.winner() == Winner<Text> { entrant: "Bo", ahead_since: day(9) }
   expect history.largest_comeback is none
-  expect table_on(by_rounds(changes, [7], ends: 12), 10) == "Ann 5"
+  expect table_on(by_rounds(changes, [7], ends: 12), 10) == "1 Ann 5"
   expect by_rounds(changes, []).careers[0].best_rank() == 2
 }
 

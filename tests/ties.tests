@@ -1,34 +1,23 @@
 // Contests in which the earliest wins a tie, whose answers were worked out by hand.
 
-import standings { Change, Comeback, History, Run, Winner }
+import standings { Change, History, Run, Winner }
 
-import ./model { day }
-import ./records
+import ./helpers { add, comeback, day, days, set, table_on }
+import ./records { Record }
 
-fn add(on: Int, entrant: Str, points: Int) -> Change<Text, Int> {
-  Change { at: day(on), entrant, effect: :add(points) }
-}
-
-fn set(on: Int, entrant: Str, points: Int) -> Change<Text, Int> {
-  Change { at: day(on), entrant, effect: :set(points) }
-}
-
-fn days(numbers: [Int]) -> List<Moment> { numbers.map(day) }
-
-fn earliest_wins(changes: [Change<Text, Int>], ends: Int? = none) -> History<Text, Int> {
-  History.of(changes, (a, b) => a > b, places: 3, ends: ends.map(day), ties: :earliest_wins)
-}
-
-fn by_rounds(changes: [Change<Text, Int>], closes: [Int]) -> History<Text, Int> {
-  History.of(changes, (a, b) => a > b, places: 3, closes: days(closes), ties: :earliest_wins)
-}
-
-fn table_on(history: History<Text, Int>, on: Int) -> Text {
-  history.standings_at(day(on)).map(row => "{row.rank} {row.entrant} {row.score}").join(", ")
-}
-
-fn comeback(entrant: Str, deficit: u64, trailed_on: Int, led_on: Int) -> Comeback<Text> {
-  Comeback { entrant, deficit, trailed_at: day(trailed_on), led_at: day(led_on) }
+fn earliest_wins(
+  changes: [Change<Text, Int>],
+  ends: Int? = none,
+  closes: [Int]? = none,
+) -> History<Text, Int> {
+  History.of(
+    changes,
+    (a, b) => a > b,
+    places: 3,
+    ends: ends.map(day),
+    closes: closes.map(days),
+    ties: :earliest_wins,
+  )
 }
 
 fn ann_draws_level() -> List<Change<Text, Int>> {
@@ -79,7 +68,7 @@ test "someone who draws level with the last of the top places stays outside them
 }
 
 test "a figure that the comparator ignores still makes a score new" {
-  changes = [records.add(1, "Bo", 5, 0), records.add(2, "Ann", 5, 0), records.add(3, "Bo", 0, 1)]
+  changes = [add(1, "Bo", Record(5, 0)), add(2, "Ann", Record(5, 0)), add(3, "Bo", Record(0, 1))]
   history = History.of(changes, (a, b) => a.points > b.points, places: 3, ties: :earliest_wins)
   expect history.leaders_at(day(2)) == ["Bo"] and history.leaders_at(day(3)) == ["Ann"]
   expect history.largest_comeback == comeback("Ann", 0, trailed_on: 2, led_on: 3)
@@ -87,7 +76,7 @@ test "a figure that the comparator ignores still makes a score new" {
 
 test "counts of rounds follow the broken tie" {
   changes = [add(2, "Bo", 5), add(3, "Ann", 1), add(9, "Ann", 4), add(16, "Ann", 1)]
-  history = by_rounds(changes, [7, 14, 21])
+  history = earliest_wins(changes, closes: [7, 14, 21])
   expect table_on(history, 14) == "1 Bo 5, 2 Ann 5"
   expect history.rounds_on_top("Bo") == 2 and history.rounds_on_top("Ann") == 1
   expect history.longest_runs() == [Run<Text> { entrant: "Bo", first_round: 1, last_round: 2 }]
@@ -102,13 +91,13 @@ test "entrants who get there at the same moment still share a rank" {
 }
 
 test "within a round, the earlier change wins" {
-  history = by_rounds([add(2, "Bo", 5), add(3, "Ann", 5)], [7])
+  history = earliest_wins([add(2, "Bo", 5), add(3, "Ann", 5)], closes: [7])
   expect table_on(history, 7) == "1 Bo 5, 2 Ann 5"
 }
 
 test "leaving a score between closes starts its time again" {
   changes = [add(1, "Bo", 5), add(2, "Ann", 5), add(8, "Bo", 2), add(9, "Bo", -2)]
-  history = by_rounds(changes, [7, 14])
+  history = earliest_wins(changes, closes: [7, 14])
   expect table_on(history, 13) == "1 Bo 5, 2 Ann 5"
   expect table_on(history, 14) == "1 Ann 5, 2 Bo 5"
 }
