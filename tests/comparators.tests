@@ -41,6 +41,15 @@ test "two scores that only come to beat each other later panic too" {
     == beat_each_other
 }
 
+test "two scores that only beat each other between closes don't panic" {
+  changes = [set(1, "Ann", Record(9, 2)), set(1, "Bo", Record(3, 5)), set(2, "Bo", Record(3, 1))]
+  history = History.of(changes, points_or_goals, places: 3, closes: [day(7)])
+  expect history.standings_at(day(7)).map(row => "{row.rank} {row.entrant}") == ["1 Ann", "2 Bo"]
+  expect history.winner() == Winner<Text> { entrant: "Ann", ahead_since: day(7) }
+  expect panic_of(() => History.of(changes, points_or_goals, places: 3).careers.size)
+    == beat_each_other
+}
+
 test "a faulty tiebreak doesn't panic if no two scores beat each other" {
   changes = [set(1, "Ann", Record(9, 5)), set(1, "Bo", Record(3, 2)), add(2, "Bo", Record(7, 4))]
   history = History.of(changes, points_or_goals, places: 3)

@@ -37,6 +37,11 @@ test "any number of places can be followed" {
   expect history.careers.map(career => career.best_rank()) == [1, 2]
 }
 
+test "following no places panics, even if there are no changes" {
+  names = List<Text>()
+  expect panic_of(() => highest_wins([], places: names.size).careers.size) is not none
+}
+
 test "a leader's spell carries on through a tie, which both leaders get" {
   changes = [add(1, "ann", 2), add(2, "bo", 2), add(5, "ann", 1), add(6, "ann", 1)]
   history = highest_wins(changes, places: 1)

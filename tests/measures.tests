@@ -3,7 +3,7 @@
 import standings { Change, History, Score }
 
 import ./helpers { add, comeback, day, set }
-import ./records { Record }
+import ./records { Record, by_points }
 
 fn by_goals_then_points(a: Record, b: Record) -> Bool { (a.goals, a.points) > (b.goals, b.points) }
 
@@ -82,4 +82,17 @@ test "a deficit is exact for any two measures" {
   history = History.of(changes, (a, b) => a > b, places: 3, measure: extreme)
   expect history.largest_comeback
     == comeback("Bo", 18_446_744_073_709_551_615, trailed_on: 1, led_on: 2)
+}
+
+test "if the measure tells tied leaders apart, a deficit is from the first, so a name can change it" {
+  (name, deficit) = each(("Ann", u64(1)), ("Zoe", u64(19)))
+  changes = [
+    set(1, name, Record(9, 2)),
+    set(1, "Bo", Record(9, 20)),
+    set(1, "Cy", Record(3, 1)),
+    add(2, "Cy", Record(9, 0)),
+  ]
+
+  history = History.of(changes, by_points, places: 3, measure: score => score.goals)
+  expect history.largest_comeback == comeback("Cy", deficit, trailed_on: 1, led_on: 2)
 }

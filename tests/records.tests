@@ -14,3 +14,5 @@ pub Record is Score {
 pub fn by_points_then_goals(a: Record, b: Record) -> Bool {
   (a.points, a.goals) > (b.points, b.goals)
 }
+
+pub fn by_points(a: Record, b: Record) -> Bool { a.points > b.points }

@@ -1,19 +1,20 @@
 // Contests in which the earliest wins a tie, whose answers were worked out by hand.
 
-import standings { Change, History, Run, Winner }
+import standings { Change, History, Refused, Run, Spell, Winner }
 
 import ./helpers { add, comeback, day, days, set, table_on }
-import ./records { Record }
+import ./records { Record, by_points }
 
 fn earliest_wins(
   changes: [Change<Text, Int>],
   ends: Int? = none,
   closes: [Int]? = none,
+  places: Int = 3,
 ) -> History<Text, Int> {
   History.of(
     changes,
     (a, b) => a > b,
-    places: 3,
+    places,
     ends: ends.map(day),
     closes: closes.map(days),
     ties: :earliest_wins,
@@ -69,7 +70,7 @@ test "someone who draws level with the last of the top places stays outside them
 
 test "a figure that the comparator ignores still makes a score new" {
   changes = [add(1, "Bo", Record(5, 0)), add(2, "Ann", Record(5, 0)), add(3, "Bo", Record(0, 1))]
-  history = History.of(changes, (a, b) => a.points > b.points, places: 3, ties: :earliest_wins)
+  history = History.of(changes, by_points, places: 3, ties: :earliest_wins)
   expect history.leaders_at(day(2)) == ["Bo"] and history.leaders_at(day(3)) == ["Ann"]
   expect history.largest_comeback == comeback("Ann", 0, trailed_on: 2, led_on: 3)
 }
@@ -115,4 +116,61 @@ test "the earliest and the latest moments there are can settle a tie" {
 test "with no changes, there's no tie to settle" {
   history = earliest_wins([], ends: 3)
   expect history.careers.is_empty() and history.winner() is none
+}
+
+test "one who trailed only by getting there later has a deficit, if the measure tells them apart" {
+  changes = [add(1, "Bo", Record(5, 1)), add(2, "Ann", Record(5, 4)), add(3, "Bo", Record(0, 1))]
+  history =
+    History.of(changes, by_points, places: 3, measure: score => score.goals, ties: :earliest_wins)
+  expect history.winner() == Winner<Text> { entrant: "Ann", ahead_since: day(3) }
+  expect history.largest_comeback == comeback("Ann", 3, trailed_on: 2, led_on: 3)
+}
+
+test "with no changes, there are still rounds up to the end, and nothing else" {
+  history = earliest_wins([], ends: 10, closes: [14, 7], places: Int.max_value())
+  expect history.closes == days([7])
+  expect history.round_of(day(7)) == 1 and history.round_of(day(8)) is none
+  expect history.careers.is_empty() and table_on(history, each(7, 10)) == ""
+  expect history.winner() is none and history.largest_comeback is none
+  expect history.most_rounds_on_top().is_empty() and history.longest_runs().is_empty()
+}
+
+test "a tie is settled in the round that the end closes, and a later change is still refused" {
+  changes = [add(1, "Bo", 5), add(8, "Ann", 5), add(9, "Bo", 1), add(10, "Bo", -1)]
+  history = earliest_wins(changes, ends: 12, closes: [7, 14])
+  expect history.closes == days([7, 12])
+  expect table_on(history, 11) == "1 Bo 5"
+  expect table_on(history, 12) == "1 Ann 5, 2 Bo 5"
+  expect history.winner() == Winner<Text> { entrant: "Ann", ahead_since: day(12) }
+  expect history.largest_comeback is none
+  expect history.longest_runs() == [
+    Run<Text> { entrant: "Bo", first_round: 1, last_round: 1 },
+    Run<Text> { entrant: "Ann", first_round: 2, last_round: 2 },
+  ]
+
+  expect earliest_wins(changes, ends: 9, closes: [7, 14]) fails Refused {
+    at: day(10),
+    entrant: "Bo",
+    reason: :after_end,
+  }
+}
+
+test "someone who falls back to the last place shares it, but loses it if the earliest wins" {
+  changes = [
+    set(1, "Ann", 60),
+    set(2, "Bo", 61),
+    set(3, "Cy", 62),
+    set(4, "Di", 63),
+    set(5, "Ed", 64),
+    add(6, "Bo", 3),
+  ]
+
+  tied = History.of(changes, (a, b) => a < b, places: 4)
+  expect table_on(tied, 6) == "1 Ann 60, 2 Cy 62, 3 Di 63, 4 Bo 64, 4 Ed 64"
+  expect tied.place_changes == days([1, 2, 3, 4, 6])
+
+  broken = History.of(changes, (a, b) => a < b, places: 4, ties: :earliest_wins)
+  expect table_on(broken, 6) == "1 Ann 60, 2 Cy 62, 3 Di 63, 4 Ed 64"
+  expect broken.career_of("Bo") is some(bo)
+    and bo.spells == [Spell { rank: 2, since: day(2), until: day(6), is_final: false }]
 }
