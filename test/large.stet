@@ -4,29 +4,9 @@
 import random
 import standings { Change, History }
 
+import ./helpers { check, gain, second, timed_history }
+
 const size = 1_000_000
-
-data Wrong { what: Text }
-
-fn check(holds: Bool, what: Str) {
-  if not holds { fail Wrong { what } }
-}
-
-fn second(number: Int) -> Moment { Moment.epoch() + 1s * number }
-
-fn gain(at: Int, entrant: Int, points: Int) -> Change<Int, Int> {
-  Change { at: second(at), entrant, effect: :add(points) }
-}
-
-fn timed_history(name: Str, changes: [Change<Int, Int>], places: Int) -> History<Int, Int> {
-  start = Clock.monotonic()
-  history = History.of(changes, (a, b) => a > b, places)
-  taken = Clock.monotonic() - start
-  Console.print(
-    "{name}: {history.careers.sum(career => career.spells.size)} spells in {taken.ms()} ms"
-  )
-  history
-}
 
 // Compares the standings with a fresh ranking, ten times along the way.
 fn random_season(entrants: Size, places: Int) {

@@ -3,15 +3,11 @@
 import random
 import standings { Change, History }
 
+import ./helpers { gain, second }
+
 const entrants = 100_000
 
 data TooSlow { question: Text, rows: Int, taken: Duration }
-
-fn second(number: Int) -> Moment { Moment.epoch() + 1s * number }
-
-fn gain(at: Int, entrant: Int, points: Int) -> Change<Int, Int> {
-  Change { at: second(at), entrant, effect: :add(points) }
-}
 
 fn all_at_zero() -> List<Change<Int, Int>> { List.filled_by(entrants, i => gain(0, i, 0)) }
 

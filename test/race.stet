@@ -2,28 +2,14 @@
 
 import standings { Change, Comeback, History }
 
+import ./helpers { check, second, set, timed_history }
+
 const finishers = 200_000
-
-data Wrong { what: Text }
-
-fn check(holds: Bool, what: Str) {
-  if not holds { fail Wrong { what } }
-}
-
-fn second(number: Int) -> Moment { Moment.epoch() + 1s * number }
-
-fn set(at: Int, finisher: Int, time: Int) -> Change<Int, Int> {
-  Change { at: second(at), entrant: finisher, effect: :set(time) }
-}
 
 fn race() -> List<Change<Int, Int>> { List.filled_by(finishers, i => set(i + 1, i + 1, i + 1)) }
 
-fn timed_history(name: Str, changes: [Change<Int, Int>]) -> History<Int, Int> {
-  start = Clock.monotonic()
-  history = History.of(changes, (a, b) => a < b, places: finishers)
-  taken = Clock.monotonic() - start
-  Console.print("{name}: {taken.ms()} ms")
-  check(taken < 5s, "the time that {name} took")
+fn place_everyone(name: Str, changes: [Change<Int, Int>]) -> History<Int, Int> {
+  history = timed_history(name, changes, finishers, limit: 5s, is_ahead: (a, b) => a < b)
   check(history.careers.size == finishers, "the number of finishers")
   history
 }
@@ -34,7 +20,7 @@ fn ranks_of(history: History<Int, Int>, finisher: Int) -> List<Int> {
 }
 
 fn nobody_moves() {
-  history = timed_history("the race", race())
+  history = place_everyone("the race", race())
   for n in 1..=finishers { check(ranks_of(history, n) == [n], "a finisher's one spell") }
 
   check(history.place_changes.size == finishers, "the place changes")
@@ -44,7 +30,7 @@ fn nobody_moves() {
 
 fn the_runner_up_wins_on_appeal() {
   appeal = finishers + 1
-  history = timed_history("the race with an appeal", race() + [set(appeal, 2, 0)])
+  history = place_everyone("the race with an appeal", race() + [set(appeal, 2, 0)])
   check(ranks_of(history, 1) == [1, 2] and ranks_of(history, 2) == [2, 1], "the first two")
   for n in 3..=finishers { check(ranks_of(history, n) == [n], "that nobody else moved") }
 
