@@ -7,7 +7,8 @@ part proofs/board
 import sorted { SortedMap }
 
 import ./comparator { beats }
-import ./ledger { Id, Posting, by_id, latest_score }
+import ./ids { Id, by_id }
+import ./ledger { Posting, latest_score }
 import ./misuse
 import ./queue { Queue }
 import ./ranks { Move, Rank, Ranks, are_moves }

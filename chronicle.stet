@@ -3,7 +3,8 @@
 part proofs/chronicle
 
 import ./career { Career }
-import ./ledger { Id, Posting, by_id, latest_score }
+import ./ids { Id, by_id }
+import ./ledger { Posting, latest_score }
 import ./ranks { Move }
 import ./spec/history { are_lead_changes, are_place_changes, is_lead_change }
 

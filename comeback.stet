@@ -5,7 +5,7 @@
 part proofs/comeback
 
 import ./career { Career }
-import ./ledger { Id }
+import ./ids { Id }
 import ./peaks { Peaks, Reading }
 import ./spec/comebacks {
   deficit_at, is_comeback, is_largest_comeback, is_no_worse, leading_points_at, points_at,

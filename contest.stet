@@ -6,7 +6,8 @@ import ./board { Board }
 import ./career { Career }
 import ./chronicle { Chronicle }
 import ./comeback { Comeback, Comebacks, Position, are_positions, is_one_step, look_alike }
-import ./ledger { Id, Ledger, Posting, by_id, is_in_order, latest_score }
+import ./ids { Id, by_id }
+import ./ledger { Ledger, Posting, is_in_order, latest_score }
 import ./misuse
 import ./proofs/runs { runs_of_sorted }
 import ./ranks { Move, Rank }

@@ -3,6 +3,7 @@
 
 part spec/ledger, proofs/ledger, proofs/deferral, proofs/seniority
 
+import ./ids { Id, by_id }
 import ./proofs/runs { runs_of_sorted }
 import ./rounds { close_of }
 import ./score { Score, order_of_rows_is_ignored, total, total_of, total_of_ints }
@@ -25,14 +26,6 @@ pub table Reason   | explanation: Str {
 
 pub Refused<E: Shown> is Shown {
   fn text(self) -> Text { "{@entrant} at {@at}: {@reason.explanation}" }
-}
-
-// An entrant's position in the sorted list of all of them.
-pub type Id = Size
-
-// An entrant's item, in a list that has one for each. proved.stet claims that this never panics.
-pub inline fn by_id<T>(items: [T], id: Id) -> edit T {
-  items.get(id) else panic("an id is an entrant's position")
 }
 
 // An entrant's score, once all of their changes at a moment have been applied.

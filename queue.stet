@@ -1,7 +1,7 @@
 // The entrants who are waiting for a place, with the best first.
 
 import ./comparator { beats }
-import ./ledger { Id, by_id }
+import ./ids { Id, by_id }
 import ./spec/ranking { is_ordering }
 
 // A heap can't drop an item from its middle, so an entrant whose score changes is queued again with

@@ -1,6 +1,6 @@
 // Each entrant's rank, and whose has changed since that was last asked.
 
-import ./ledger { Id }
+import ./ids { Id }
 
 // One more than the number of entrants who are ahead, so a tie for first makes 1, 1, 3.
 pub type Rank = Int where it >= 1

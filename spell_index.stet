@@ -2,7 +2,7 @@
 // moment would, which matters when thousands of entrants are tied.
 
 import ./career { Spell }
-import ./ledger { Id }
+import ./ids { Id }
 
 pub data Tenure { id: Id, spell: Spell }
 

@@ -19,8 +19,9 @@ import ./career as careers
 import ./chronicle
 import ./comeback
 import ./contest
+import ./ids { Id, by_id }
 import ./ledger {
-  Ledger, Posting, are_held, by_id, is_first_problem, is_held, is_ledger_of, latest_score, problem,
+  Ledger, Posting, are_held, is_first_problem, is_held, is_ledger_of, latest_score, problem,
 }
 import ./misuse
 import ./rank_index { RankIndex }

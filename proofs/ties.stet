@@ -124,7 +124,7 @@ proof fn comeback_carries_over<E: Key, S: Copy + Owned>(
     leading_points_at(all, at, measure) == leading_points_at(held, at, each => measure(each.score))
   }
 
-  prove every found: Comeback<ledger.Id> {
+  prove every found: Comeback<Id> {
     is_comeback(found, all, measure) == is_comeback(found, held, each => measure(each.score))
   }
 }

@@ -2,7 +2,7 @@
 
 import ../career { Career }
 import ../comeback { Comeback }
-import ../ledger { Id }
+import ../ids { Id }
 
 // An entrant's points are the measure of their whole score.
 pub spec fn points_at<E, S: Copy + Owned>(
