@@ -1,13 +1,12 @@
 // Turns the caller's changes into the score that each entrant had after each moment. Nothing that
 // comes later sees a single change, so it can't depend on the order in which they were listed.
 
-part spec/ledger, proofs/ledger, proofs/deferral, proofs/seniority
+part spec/ledger, proofs/ledger, proofs/deferral
 
 import ./ids { Id, by_id }
 import ./proofs/runs { runs_of_sorted }
 import ./rounds { close_of }
 import ./score { Score, order_of_rows_is_ignored, total, total_of, total_of_ints }
-import ./seniority { Held, held_after }
 import ./spec/closes { are_in_order, belongs_to, last_close_by }
 
 pub data Change<E, S> { at: Moment, entrant: E, effect: Effect<S> }
@@ -73,22 +72,14 @@ pub fn settle<E: Key + Ordered + Copy + Owned, S: Score>(changes: [Change<E, S>]
   Ledger { entrants, postings }
 }
 
-// Gives each posting's score the moment since which its entrant has had it.
-pub fn Ledger.with_seniority<E: Ordered, S: Score>(take self) -> Ledger<E, Held<S>> {
-  claim identical(result.entrants, old @entrants) and have_seniority(result.postings, old @postings)
+// The same entrants, with other postings.
+internal fn Ledger.with_postings<E: Ordered, S, T: Owned>(
+  take self,
+  take postings: List<Posting<T>>,
+) -> Ledger<E, T> {
+  proved require is_in_order(postings) and every posting in postings { posting.id < @entrants.size }
 
-  var latest = List<Held<S>?>.filled(@entrants.size, none), postings = List<Posting<Held<S>>>()
-  for done, posting in @postings {
-    invariant have_seniority(postings, @postings[..done])
-    invariant latest.size == @entrants.size and every id in 0..latest.size {
-      identical(latest[id], latest_score(postings, id, Int.max_value()))
-    }
-
-    proof nothing_is_later(postings, posting.id, posting.at.micros() - 1)
-    held = held_after(by_id(latest, posting.id), posting)
-    by_id(edit latest, posting.id) = held
-    postings.push(Posting { at: posting.at, id: posting.id, score: held })
-  }
+  claim identical(result.entrants, old @entrants) and identical(result.postings, old postings)
 
   Ledger { entrants: take @entrants, postings }
 }

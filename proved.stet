@@ -5,9 +5,10 @@ part proofs/laws
 
 import sorted
 
-import ./ledger { effects_at, have_same_figures, held_since, problem, score_after }
+import ./ledger { effects_at, problem, score_after }
 import ./misuse
 import ./queue
+import ./seniority { have_same_figures, held_since }
 import ./spec/closes { are_closes_of, are_same_calendar, as_of, end_of, is_calendar_of }
 import ./spec/comebacks { names_largest_comeback }
 import ./spec/history {

@@ -20,16 +20,14 @@ import ./chronicle
 import ./comeback
 import ./contest
 import ./ids { Id, by_id }
-import ./ledger {
-  Ledger, Posting, are_held, is_first_problem, is_held, is_ledger_of, latest_score, problem,
-}
+import ./ledger { Ledger, Posting, is_first_problem, is_ledger_of, latest_score, problem }
 import ./misuse
 import ./rank_index { RankIndex }
 import ./ranks
 import ./round_counts { is_run_of, start_apart }
 import ./rounds
 import ./score as scores
-import ./seniority { Held, outranks }
+import ./seniority { Held, are_held, is_held, outranks }
 import ./spec/closes { are_closes_of, are_in_order, are_same_calendar, as_of, belongs_to, end_of }
 import ./spec/comebacks { is_comeback, leading_points_at, names_largest_comeback }
 import ./spec/history {
@@ -185,9 +183,9 @@ pub fn History.of<E: Key + Ordered + Copy + Owned, S: Score>(
   // Here each score says how long it's been held, until the history is made. So a contest whose
   // ties are shared doesn't pay for that.
   spec plain = settled
-  held = settled.with_seniority()
+  held = seniority.with_seniority(settled)
   spec held_postings = held.postings
-  proof ledger.seniority_is_right(held_postings, plain, changes)
+  proof seniority.seniority_is_right(held_postings, plain, changes)
   proof if is_ordering(is_ahead) { seniority_keeps_an_ordering(is_ahead) }
   played = History.replay(
     held,

@@ -161,14 +161,14 @@ proof fn run_has_the_effects<S: Score>(
   prove identical(own, changes.filter(change => (change.at, change.entrant) == (at, id)))
 }
 
-proof fn nothing_is_later<S: Copy + Owned>(postings: [Posting<S>], id: Int, time: Int) {
+internal proof fn nothing_is_later<S: Copy + Owned>(postings: [Posting<S>], id: Int, time: Int) {
   require every posting in postings { posting.id != id or posting.at.micros() <= time }
 
   claim identical(latest_score(postings, id, time), latest_score(postings, id, Int.max_value()))
 }
 
 // A posted score changes just at its entrant's postings.
-proof fn latest_score_steps<S: Copy + Owned>(postings: [Posting<S>], id: Int, time: Int) {
+internal proof fn latest_score_steps<S: Copy + Owned>(postings: [Posting<S>], id: Int, time: Int) {
   require is_in_order(postings)
   decreases postings.size
 

@@ -1,6 +1,6 @@
 // Why looking only at an entrant's previous posting tells since when they've had their score.
 
-part of ledger
+part of seniority
 
 // They're the same postings, and each score is as old as the one before it, unless it's different.
 spec fn have_seniority<S: Score>(held: [Posting<Held<S>>], plain: [Posting<S>]) -> Bool {

@@ -2,10 +2,10 @@
 
 import ../career { Career }
 import ../chronicle { LeadChange }
-import ../ledger { Change, Refused, held_since, score_after }
+import ../ledger { Change, Refused, score_after }
 import ../round_counts { Run }
 import ../score { Score }
-import ../seniority { Ties }
+import ../seniority { Ties, held_since }
 import ../standings { Standing }
 
 import ./closes { as_of, end_of }

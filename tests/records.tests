@@ -1,4 +1,4 @@
-// A score with a tiebreak, for contests that are written out by hand.
+// Scores that have two figures, for contests that are written out by hand.
 
 import standings { Score }
 
@@ -16,3 +16,17 @@ pub fn by_points_then_goals(a: Record, b: Record) -> Bool {
 }
 
 pub fn by_points(a: Record, b: Record) -> Bool { a.points > b.points }
+
+// Two laps are equal if they take the same time, however many penalties they have.
+pub type Lap { seconds: Int, penalties: Int }
+
+pub fn Lap.new(seconds: Int, penalties: Int) -> Lap { Lap { seconds, penalties } }
+
+pub Lap is Equal {
+  fn equals(self, other: Lap) -> Bool { @seconds == other.seconds }
+}
+
+pub Lap is Score {
+  fn figures(self) -> List<Int> { [@seconds, @penalties] }
+  fn from_figures(figures: [Int]) -> Lap? { Lap { seconds: figures[0], penalties: figures[1] } }
+}
