@@ -1,13 +1,11 @@
 // Turns the caller's changes into the score that each entrant had after each moment. Nothing that
 // comes later sees a single change, so it can't depend on the order in which they were listed.
 
-part spec/ledger, proofs/ledger, proofs/deferral
+part spec/ledger, proofs/ledger
 
 import ./ids { Id, by_id }
 import ./proofs/runs { runs_of_sorted }
-import ./rounds { close_of }
 import ./score { Score, order_of_rows_is_ignored, total, total_of, total_of_ints }
-import ./spec/closes { are_in_order, belongs_to, last_close_by }
 
 pub data Change<E, S> { at: Moment, entrant: E, effect: Effect<S> }
 
@@ -82,67 +80,6 @@ internal fn Ledger.with_postings<E: Ordered, S, T: Owned>(
   claim identical(result.entrants, old @entrants) and identical(result.postings, old postings)
 
   Ledger { entrants: take @entrants, postings }
-}
-
-// Dates each posting at the close that it belongs to, and keeps an entrant's last one in each
-// round. So nothing that comes later sees a score between closes, or a round that had no changes.
-internal fn Ledger.defer_to<E: Ordered, S: Copy + Owned>(edit self, closes: [Moment]) {
-  proved require are_in_order(closes)
-  proved require every posting in @postings {
-    any close in closes { posting.at <= close }
-  }
-
-  claim identical(@entrants, old @entrants)
-    and every posting in @postings { closes.has(posting.at) }
-  claim every id in 0..@entrants.size {
-    every at: Moment {
-      identical(
-        latest_score(@postings, id, at.micros()),
-        latest_score(old @postings, id, last_close_by(at, closes)),
-      )
-    }
-  } by {
-    deferred_score(@postings, old @postings, closes, id, at)
-  }
-
-  @postings = last_in_each_round(@postings, closes)
-}
-
-// A posting, and the close that it's waiting for.
-type Pending<S> { close: Moment, posting: Posting<S> }
-
-fn last_in_each_round<S: Copy + Owned>(
-  postings: [Posting<S>],
-  closes: [Moment],
-) -> List<Posting<S>> {
-  proved require are_in_order(closes)
-  proved require every posting in postings {
-    any close in closes { posting.at <= close }
-  }
-
-  claim are_deferred(result, postings, closes)
-
-  var pending = postings.map(posting => Pending<S> {
-    close: close_of(closes, posting.at) else panic("every change belongs to a close"),
-    posting,
-  })
-
-  pending.sort_by(each => (each.close, each.posting.id, each.posting.at))
-  prove are_pending(pending, postings, closes)
-  runs = pending.chunks_by(each => (each.close, each.posting.id))
-  proof runs_of_sorted(pending, each => (each.close, each.posting.id))
-  prove every run in runs {
-    ends_its_round(Posting { ..run[run.size - 1].posting, at: run[0].close }, postings, closes)
-  } by {
-    run_ends_its_round(run, pending, postings, closes, run[0].close, run[0].posting.id)
-  }
-
-  kept = runs.map(run => Posting { ..run[run.size - 1].posting, at: run[0].close })
-  prove every each in pending {
-    any posting in kept { posting.id == each.posting.id and posting.at == each.close }
-  }
-
-  kept
 }
 
 fn entrants_of<E: Key + Ordered + Copy + Owned, S>(changes: [Change<E, S>]) -> List<E> {

@@ -268,9 +268,7 @@ fn History.replay(
   prove end == end_of(last.at, ends, calendar)
   closes = rounds.closes_that_count(calendar, last.at, end)
 
-  var counted = settled
-  if calendar is not none { counted.defer_to(closes) }
-
+  counted = if calendar is none { settled } else { rounds.defer_to_closes(settled, closes) }
   (record, largest) = contest.play(counted, is_ahead, places, end, measure)
   largest_comeback = largest.map(found => Comeback<E> {
     entrant: by_id(counted.entrants, found.entrant),

@@ -1,6 +1,6 @@
 // Why each entrant's last posting in each round gives their score as of the last close.
 
-part of ledger
+part of rounds
 
 // The posting is dated at a close, and has the score of the last one that belongs to that close.
 spec fn ends_its_round<S: Copy + Owned>(
