@@ -26,6 +26,7 @@ import ./rank_index { RankIndex }
 import ./ranks
 import ./round_counts { is_run_of, start_apart }
 import ./rounds
+import ./schedule { Schedule }
 import ./score as scores
 import ./seniority { Held, are_held, is_held, outranks }
 import ./spec/closes { are_closes_of, are_in_order, are_same_calendar, as_of, belongs_to, end_of }
@@ -171,8 +172,9 @@ pub fn History.of<E: Key + Ordered + Copy + Owned, S: Score>(
   settled = ledger.settle(changes)
   prove settled.postings.last()?.at == last_change(changes)
   proof same_calendar_makes_same_rounds(calendar, closes, last_change(changes), ends)
+  schedule = Schedule.of(settled, ends, calendar)
   if ties == :shared {
-    history = History.replay(settled, is_ahead, places, ends, measure, calendar)
+    history = History.replay(settled, schedule, is_ahead, places, measure)
     proof if is_ordering(is_ahead) {
       shared_ties_are_ranked(history.careers, changes, history.closes, is_ahead, places)
     }
@@ -189,11 +191,10 @@ pub fn History.of<E: Key + Ordered + Copy + Owned, S: Score>(
   proof if is_ordering(is_ahead) { seniority_keeps_an_ordering(is_ahead) }
   played = History.replay(
     held,
+    schedule,
     (a, b) => outranks(a, b, is_ahead),
     places,
-    ends,
     each => measure(each.score),
-    calendar,
   )
 
   spec held_careers = played.careers
@@ -219,56 +220,28 @@ pub fn first_figure<S: Score>(score: S) -> Int {
 // This never sees the caller's lists of changes and closes, so their order can't affect it.
 fn History.replay(
   take settled: Ledger<E, S>,
+  schedule: Schedule,
   is_ahead: fn(S, S) -> Bool,
   places: Rank,
-  ends: Moment?,
   measure: fn(S) -> Int,
-  calendar: List<Moment>?,
-) -> History<E, S> fails Refused<E> {
+) -> History<E, S> {
   spec entrants = (old settled).entrants
   spec postings = (old settled).postings
 
-  proved require are_in_order(calendar else [])
+  proved require schedule.has_room_for(postings)
+    and (schedule.end is not none or entrants.size == 0)
 
-  claim if succeeds {
-    are_closes_of(result.closes, postings.last()?.at, ends, calendar)
-  }
-
-  claim if succeeds and postings.last() is some(last) {
-    follow_by_rounds(result.careers, entrants, postings, result.closes)
-      and every career in result.careers {
-        last.at <= career.end() and career.end() == end_of(last.at, ends, calendar)
-      }
-  }
-
-  claim if succeeds and postings.size == 0 { result.careers.size == 0 }
-  claim if succeeds and is_ordering(is_ahead) { are_fresh(result.careers, is_ahead, places) }
-  claim if succeeds and is_ordering(is_ahead) {
+  claim result.closes == schedule.closes
+  claim follow_by_rounds(result.careers, entrants, postings, schedule.closes)
+  claim every career in result.careers { career.end() == schedule.end }
+  claim if is_ordering(is_ahead) { are_fresh(result.careers, is_ahead, places) }
+  claim if is_ordering(is_ahead) {
     names_largest_comeback(result.largest_comeback, result.careers, measure)
   }
 
-  claim fails == (postings.last() is some(last) and is_late(last.at, ends))
-  claim if fails refused {
-    postings.last() is some(last)
-      and refused.at == last.at
-      and refused.entrant == entrants[last.id]
-      and refused.reason == :after_end
-  }
-
-  last = settled.postings.last() else {
-    end = ends else return History {}
-    return History { closes: rounds.closes_that_count(calendar, none, end) }
-  }
-
-  end = ends else rounds.close_of(calendar else [], last.at) else last.at
-  if last.at > end {
-    fail Refused { at: last.at, entrant: by_id(settled.entrants, last.id), reason: :after_end }
-  }
-
-  prove end == end_of(last.at, ends, calendar)
-  closes = rounds.closes_that_count(calendar, last.at, end)
-
-  counted = if calendar is none { settled } else { rounds.defer_to_closes(settled, closes) }
+  end = schedule.end else return History {}
+  closes = schedule.closes
+  counted = if closes.is_empty() { settled } else { rounds.defer_to_closes(settled, closes) }
   (record, largest) = contest.play(counted, is_ahead, places, end, measure)
   largest_comeback = largest.map(found => Comeback<E> {
     entrant: by_id(counted.entrants, found.entrant),
