@@ -3,7 +3,6 @@
 part proofs/career
 
 import ./ranks { Rank }
-import ./seniority { Held }
 
 // An unbroken time at one rank, which includes `since` and not `until`. A spell that was still
 // going when the contest ended is final, and its `until` is that end.
@@ -92,13 +91,19 @@ internal fn Career.record_rank<E, S: Copy>(edit self, at: Moment, rank: Rank?) {
   }
 }
 
-// The same career, with just the scores and not how long they were held.
-internal fn without_seniority<E: Key, S: Copy>(take career: Career<E, Held<S>>) -> Career<E, S> {
-  claim result.is_plain(old career)
+// The same career, with each of its scores converted.
+internal fn Career.map_scores<E: Key, S: Copy, T: Copy + Owned>(
+  take self,
+  convert: fn(S) -> T,
+) -> Career<E, T> {
+  claim result.has_the_ranks_of(old self)
+  claim every at: Moment {
+    identical(result.score_at(at), (old self).score_at(at).map(convert))
+  }
 
-  Career { entrant, spells, scores, ends } = take career
-  plain = scores.map(dated => Dated { at: dated.at, score: dated.score.score })
-  Career { entrant, spells, scores: plain, ends }
+  Career { entrant, spells, scores, ends } = take self
+  converted = scores.map(dated => Dated { at: dated.at, score: convert(dated.score) })
+  Career { entrant, spells, scores: converted, ends }
 }
 
 // The score after all the changes that count by that moment, or none if there aren't any.
@@ -221,11 +226,10 @@ internal spec fn Career.continues<E: Key, S: Copy>(
     }
 }
 
-// This is the other career, apart from how long its scores were held.
-internal spec fn Career.is_plain<E: Key, S: Copy>(self, held: Career<E, Held<S>>) -> Bool {
-  @entrant == held.entrant
-    and @ends == held.ends
-    and @spells == held.spells
-    and (every at: Moment { @rank_at(at) == held.rank_at(at) })
-    and every at: Moment { identical(@score_at(at), held.score_at(at)?.score) }
+// This is the other career, apart from its scores.
+internal spec fn Career.has_the_ranks_of<E: Key, S, T>(self, other: Career<E, T>) -> Bool {
+  @entrant == other.entrant
+    and @ends == other.ends
+    and @spells == other.spells
+    and every at: Moment { @rank_at(at) == other.rank_at(at) }
 }

@@ -3,7 +3,7 @@
 part proofs/chronicle
 
 import ./career { Career }
-import ./ids { Id, by_id }
+import ./ids { by_id }
 import ./ledger { Posting, latest_score }
 import ./ranks { Move }
 import ./spec/history { are_lead_changes, are_place_changes, is_lead_change }

@@ -13,7 +13,7 @@ import ./spec/closes { are_closes_of, are_same_calendar, as_of, end_of, is_calen
 import ./spec/comebacks { names_largest_comeback }
 import ./spec/history {
   are_careers_of, are_fresh, are_lead_changes, are_place_changes, are_ranked, are_standings,
-  count_above, has_rank, is_above, is_late, is_lead_change, last_change,
+  count_above, is_above, is_late, is_lead_change, last_change,
 }
 import ./spec/ranking { is_ordering }
 import ./standings {

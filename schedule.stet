@@ -57,3 +57,8 @@ pub spec fn Schedule.has_room_for<S>(self, postings: [Posting<S>]) -> Bool {
         and (@closes.size == 0 or any close in @closes { posting.at <= close })
     }
 }
+
+// Only a contest that has no entrants can do without an end.
+pub spec fn Schedule.can_play<E: Ordered, S>(self, settled: Ledger<E, S>) -> Bool {
+  @has_room_for(settled.postings) and (@end is not none or settled.entrants.size == 0)
+}

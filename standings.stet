@@ -13,29 +13,29 @@ pub module
 must only panic explicitly
 must terminate
 
-part proofs/standings, proofs/ties
+part proofs/standings
 
 import ./career as careers
 import ./chronicle
 import ./comeback
-import ./contest
-import ./ids { Id, by_id }
-import ./ledger { Ledger, Posting, is_first_problem, is_ledger_of, latest_score, problem }
+import ./ids { by_id }
+import ./ledger { Ledger, is_first_problem, is_ledger_of, problem }
 import ./misuse
 import ./rank_index { RankIndex }
 import ./ranks
+import ./results { Results }
 import ./round_counts { is_run_of, start_apart }
 import ./rounds
 import ./schedule { Schedule }
 import ./score as scores
-import ./seniority { Held, are_held, is_held, outranks }
+import ./seniority
 import ./spec/closes { are_closes_of, are_in_order, are_same_calendar, as_of, belongs_to, end_of }
-import ./spec/comebacks { is_comeback, leading_points_at, names_largest_comeback }
+import ./spec/comebacks { names_largest_comeback }
 import ./spec/history {
   are_careers_of, are_fresh, are_lead_changes, are_place_changes, are_ranked, are_standings,
   count_above, has_led_longest, has_led_most_rounds, has_rank, is_ahead_for_good, is_end,
-  is_last_and_late, is_late, is_lead_change, is_run, length, last_change, leads_alone, lists_just,
-  rounds_led, scores_at,
+  is_last_and_late, is_late, is_run, length, last_change, leads_alone, lists_just, rounds_led,
+  scores_at,
 }
 import ./spec/ranking { count_ahead, is_ordering }
 import ./spell_index { SpellIndex, Tenure }
@@ -64,26 +64,26 @@ pub data Winner<E> { entrant: E, ahead_since: Moment }
 // they're listed in the order of E's `<`.
 pub type History<E: Key + Ordered + Copy + Owned, S: Copy + Owned> {
   // One for each entrant who has a change, in order of entrant.
-  pub readonly careers: List<Career<E, S>> = [],
+  pub readonly careers: List<Career<E, S>>,
 
   // The moments at which somebody entered, left or changed rank in the top places, in order.
-  pub readonly place_changes: List<Moment> = [],
+  pub readonly place_changes: List<Moment>,
 
   // The moments at which the set of leaders changed, in order. The first is the opening lead.
-  pub readonly lead_changes: List<LeadChange<E>> = [],
+  pub readonly lead_changes: List<LeadChange<E>>,
 
   // The largest deficit from which anyone came back to lead, alone or tied. Of equal ones, it's the
   // first to be completed. It's none if nobody led after having been behind.
-  pub readonly largest_comeback: Comeback<E>? = none,
+  pub readonly largest_comeback: Comeback<E>?,
 
   // The moments at which rounds closed, in order. There are none unless rounds were asked for.
-  pub readonly closes: List<Moment> = [],
+  pub readonly closes: List<Moment>,
 
-  index: SpellIndex = SpellIndex.of([]),
-  by_rank: RankIndex = RankIndex.of([]),
+  index: SpellIndex,
+  by_rank: RankIndex,
 
   // Just the spells at the top, so that finding the leaders doesn't take a look at anyone else.
-  leads: SpellIndex = SpellIndex.of([]),
+  leads: SpellIndex,
 }
   claim @careers.strictly_sorted((a, b) => a.entrant < b.entrant)
 
@@ -170,44 +170,20 @@ pub fn History.of<E: Key + Ordered + Copy + Owned, S: Score>(
 
   calendar = closes.map(rounds.calendar_of)
   settled = ledger.settle(changes)
-  prove settled.postings.last()?.at == last_change(changes)
-  proof same_calendar_makes_same_rounds(calendar, closes, last_change(changes), ends)
+  proof schedule_carries_over(settled, calendar, changes, closes, ends)
+
+  // From here on, nothing sees the caller's lists, so their order can't affect the answer.
   schedule = Schedule.of(settled, ends, calendar)
-  if ties == :shared {
-    history = History.replay(settled, schedule, is_ahead, places, measure)
-    proof if is_ordering(is_ahead) {
-      shared_ties_are_ranked(history.careers, changes, history.closes, is_ahead, places)
-    }
-
-    return history
+  found = match ties {
+    :shared => Results.of(settled, schedule, is_ahead, places, measure)
+    :earliest_wins => seniority.play_breaking_ties(settled, schedule, is_ahead, places, measure)
   }
 
-  // Here each score says how long it's been held, until the history is made. So a contest whose
-  // ties are shared doesn't pay for that.
-  spec plain = settled
-  held = seniority.with_seniority(settled)
-  spec held_postings = held.postings
-  proof seniority.seniority_is_right(held_postings, plain, changes)
-  proof if is_ordering(is_ahead) { seniority_keeps_an_ordering(is_ahead) }
-  played = History.replay(
-    held,
-    schedule,
-    (a, b) => outranks(a, b, is_ahead),
-    places,
-    each => measure(each.score),
-  )
-
-  spec held_careers = played.careers
-  history = without_seniority(played)
-  proof held_careers_are_right(
-    history.careers, held_careers, plain, held_postings, changes, history.closes,
-  )
-  proof if is_ordering(is_ahead) {
-    broken_ties_are_ranked(history.careers, held_careers, changes, history.closes, is_ahead, places)
-    comeback_carries_over(history.largest_comeback, history.careers, held_careers, measure)
+  proof if ties == :shared and is_ordering(is_ahead) {
+    shared_ties_are_ranked(found.careers, changes, schedule.closes, is_ahead, places)
   }
 
-  history
+  History.indexed(found, schedule)
 }
 
 // The measure of deficits, unless the caller gives another.
@@ -217,77 +193,25 @@ pub fn first_figure<S: Score>(score: S) -> Int {
   score.figures().first() else misuse.figures_are_missing<S>()
 }
 
-// This never sees the caller's lists of changes and closes, so their order can't affect it.
-fn History.replay(
-  take settled: Ledger<E, S>,
-  schedule: Schedule,
-  is_ahead: fn(S, S) -> Bool,
-  places: Rank,
-  measure: fn(S) -> Int,
-) -> History<E, S> {
-  spec entrants = (old settled).entrants
-  spec postings = (old settled).postings
+// Adds the indexes that let a question be answered by a search.
+fn History.indexed(take found: Results<E, S>, take schedule: Schedule) -> History<E, S> {
+  proved require found.keep_to(schedule)
 
-  proved require schedule.has_room_for(postings)
-    and (schedule.end is not none or entrants.size == 0)
+  claim identical(result.careers, old found.careers) and result.closes == old schedule.closes
+  claim identical(result.largest_comeback, old found.largest_comeback)
 
-  claim result.closes == schedule.closes
-  claim follow_by_rounds(result.careers, entrants, postings, schedule.closes)
-  claim every career in result.careers { career.end() == schedule.end }
-  claim if is_ordering(is_ahead) { are_fresh(result.careers, is_ahead, places) }
-  claim if is_ordering(is_ahead) {
-    names_largest_comeback(result.largest_comeback, result.careers, measure)
-  }
-
-  end = schedule.end else return History {}
-  closes = schedule.closes
-  counted = if closes.is_empty() { settled } else { rounds.defer_to_closes(settled, closes) }
-  (record, largest) = contest.play(counted, is_ahead, places, end, measure)
-  largest_comeback = largest.map(found => Comeback<E> {
-    entrant: by_id(counted.entrants, found.entrant),
-    deficit: found.deficit,
-    trailed_at: found.trailed_at,
-    led_at: found.led_at,
-  })
-
-  (all, place_changes, lead_changes) = record.into_lists()
-  index = index_spells(all)
+  index = index_spells(found.careers)
   by_rank = RankIndex.of(index.tenures)
   leads = SpellIndex.of(by_rank.find(1, index.tenures))
   History {
-    careers: all,
-    place_changes,
-    lead_changes,
-    largest_comeback,
-    closes,
+    careers: take found.careers,
+    place_changes: take found.place_changes,
+    lead_changes: take found.lead_changes,
+    largest_comeback: take found.largest_comeback,
+    closes: take schedule.closes,
     index,
     by_rank,
     leads,
-  }
-}
-
-// The same history, with just the scores and not how long they were held.
-fn without_seniority<E: Key + Ordered + Copy + Owned, S: Copy + Owned>(
-  take history: History<E, Held<S>>,
-) -> History<E, S> {
-  claim are_plain(result.careers, old history.careers) and result.closes == old history.closes
-  claim identical(result.largest_comeback, old history.largest_comeback)
-
-  spec held = history
-  var all = List<Career<E, S>>()
-  for career in take history.careers { all.push(careers.without_seniority(career)) }
-
-  proof records_carry_over(held.place_changes, held.lead_changes, all, held.careers)
-
-  History {
-    careers: all,
-    place_changes: take history.place_changes,
-    lead_changes: take history.lead_changes,
-    largest_comeback: take history.largest_comeback,
-    closes: take history.closes,
-    index: take history.index,
-    by_rank: take history.by_rank,
-    leads: take history.leads,
   }
 }
 

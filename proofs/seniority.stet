@@ -21,7 +21,7 @@ spec fn follows<S: Score>(posting: Posting<Held<S>>, before: Held<S>?) -> Bool {
 }
 
 // The postings give each entrant's score at every time, and since when they've had it.
-pub spec fn are_held<E: Key, S: Score>(
+spec fn are_held<E: Key, S: Score>(
   postings: [Posting<Held<S>>],
   entrants: [E],
   changes: [Change<E, S>],
@@ -33,7 +33,7 @@ pub spec fn are_held<E: Key, S: Score>(
   }
 }
 
-pub proof fn seniority_is_right<E: Key + Ordered, S: Score>(
+proof fn seniority_is_right<E: Key + Ordered, S: Score>(
   held: [Posting<Held<S>>],
   settled: Ledger<E, S>,
   changes: [Change<E, S>],

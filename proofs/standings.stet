@@ -1,6 +1,46 @@
-// Why the answers that come from the index and the lead changes agree with the careers.
+// Why the steps of `History.of` add up to its claims, and why the answers that come from the index
+// and the lead changes agree with the careers.
 
 part of standings
+
+// The ledger and the calendar make the same schedule as the caller's changes and closes do.
+proof fn schedule_carries_over<E: Key + Ordered, S: Score>(
+  settled: Ledger<E, S>,
+  calendar: [Moment]?,
+  changes: [Change<E, S>],
+  given: [Moment]?,
+  ends: Moment?,
+) {
+  require is_ledger_of(settled, changes), are_same_calendar(calendar, given)
+
+  spec last = last_change(changes)
+  claim settled.postings.last()?.at == last
+  claim end_of(last, ends, calendar) == end_of(last, ends, given)
+  claim every closes: List<Moment> {
+    are_closes_of(closes, last, ends, calendar) == are_closes_of(closes, last, ends, given)
+  }
+}
+
+proof fn shared_ties_are_ranked<E: Key, S: Score>(
+  all: [Career<E, S>],
+  changes: [Change<E, S>],
+  closes: [Moment],
+  is_ahead: fn(S, S) -> Bool,
+  places: Int,
+) {
+  require are_careers_of(all, changes, closes), are_fresh(all, is_ahead, places)
+
+  claim are_ranked(all, changes, closes, is_ahead, places, :shared)
+
+  prove every at: Moment {
+    every career in all {
+      if career.score_at(at) is some(own) {
+        count_above(all, career.entrant, changes, as_of(at, closes), is_ahead, :shared)
+          == count_ahead(scores_at(all, at), own, is_ahead)
+      }
+    }
+  }
+}
 
 // There's one tenure for each spell of each career, and no other.
 spec fn is_index_of<E, S>(tenures: [Tenure], all: [Career<E, S>]) -> Bool {
@@ -100,29 +140,6 @@ proof fn sole_leader<E: Key + Ordered, S>(leaders: [E], all: [Career<E, S>], at:
   claim if leaders.size == 1 { leads_alone(leaders[0], at, all) }
   claim every career in all {
     if leads_alone(career.entrant, at, all) { leaders.size == 1 and leaders[0] == career.entrant }
-  }
-}
-
-// There's a career for each entrant, which has the scores that were posted, as far as those count.
-spec fn follow_by_rounds<E: Key, S: Copy + Owned>(
-  all: [Career<E, S>],
-  entrants: [E],
-  postings: [Posting<S>],
-  closes: [Moment],
-) -> Bool {
-  all.size == entrants.size and every id, career in all {
-    career.entrant == entrants[id] and every at: Moment {
-      identical(career.score_at(at), latest_score(postings, id, as_of(at, closes)))
-    }
-  }
-}
-
-proof fn same_calendar_makes_same_rounds(a: [Moment]?, b: [Moment]?, last: Moment?, ends: Moment?) {
-  require are_same_calendar(a, b)
-
-  claim end_of(last, ends, a) == end_of(last, ends, b)
-  claim every closes: List<Moment> {
-    are_closes_of(closes, last, ends, a) == are_closes_of(closes, last, ends, b)
   }
 }
 

@@ -1,10 +1,16 @@
 // Why a contest that's played with held scores ranks its entrants as the changes say, and keeps its
 // answers once the scores are plain again.
 
-part of standings
+part of seniority
+
+// This is the other career, apart from how long its scores were held.
+spec fn is_plain<E: Key, S: Copy>(career: Career<E, S>, held: Career<E, Held<S>>) -> Bool {
+  career.has_the_ranks_of(held)
+    and every at: Moment { identical(career.score_at(at), held.score_at(at)?.score) }
+}
 
 spec fn are_plain<E: Key, S: Copy>(all: [Career<E, S>], held: [Career<E, Held<S>>]) -> Bool {
-  all.size == held.size and every id, career in all { career.is_plain(held[id]) }
+  all.size == held.size and every id, career in all { is_plain(career, held[id]) }
 }
 
 proof fn records_carry_over<E: Key + Ordered, S: Copy>(
@@ -46,6 +52,65 @@ spec fn are_held_careers<E: Key, S: Score>(
   }
 }
 
+spec fn are_plain_results<E: Key, S: Copy>(
+  found: Results<E, S>,
+  held: Results<E, Held<S>>,
+) -> Bool {
+  are_plain(found.careers, held.careers)
+    and found.place_changes == held.place_changes
+    and identical(found.lead_changes, held.lead_changes)
+    and identical(found.largest_comeback, held.largest_comeback)
+}
+
+// What `Results.of` claims of the held scores gives all that `play_breaking_ties` claims.
+proof fn ties_are_broken<E: Key + Ordered, S: Score>(
+  found: Results<E, S>,
+  held: Results<E, Held<S>>,
+  settled: Ledger<E, S>,
+  postings: [Posting<Held<S>>],
+  schedule: Schedule,
+  is_ahead: fn(S, S) -> Bool,
+  places: Int,
+  measure: fn(S) -> Int,
+) {
+  spec closes = schedule.closes
+
+  require have_seniority(postings, settled.postings), are_plain_results(found, held)
+  require held.keep_to(schedule), follow_by_rounds(held.careers, settled.entrants, postings, closes)
+  require if is_ordering<Held<S>>((a, b) => outranks(a, b, is_ahead)) {
+    are_fresh(held.careers, (a, b) => outranks(a, b, is_ahead), places)
+      and names_largest_comeback(held.largest_comeback, held.careers, each => measure(each.score))
+  }
+
+  claim found.keep_to(schedule)
+  claim every changes: List<Change<E, S>> {
+    if is_ledger_of(settled, changes) { are_careers_of(found.careers, changes, closes) }
+  } by {
+    seniority_is_right(postings, settled, changes)
+    held_careers_are_right(found.careers, held.careers, settled, postings, changes, closes)
+  }
+
+  claim every changes: List<Change<E, S>> {
+    if is_ledger_of(settled, changes) and is_ordering(is_ahead) {
+      are_ranked(found.careers, changes, closes, is_ahead, places, :earliest_wins)
+    }
+  } by {
+    seniority_is_right(postings, settled, changes)
+    held_careers_are_right(found.careers, held.careers, settled, postings, changes, closes)
+    broken_ties_are_ranked(found.careers, held.careers, changes, closes, is_ahead, places)
+  }
+
+  claim if is_ordering(is_ahead) {
+    names_largest_comeback(found.largest_comeback, found.careers, measure)
+  }
+
+  records_carry_over(held.place_changes, held.lead_changes, found.careers, held.careers)
+  if is_ordering(is_ahead) {
+    seniority_keeps_an_ordering(is_ahead)
+    comeback_carries_over(held.largest_comeback, found.careers, held.careers, measure)
+  }
+}
+
 proof fn held_careers_are_right<E: Key + Ordered, S: Score>(
   all: [Career<E, S>],
   held: [Career<E, Held<S>>],
@@ -64,27 +129,6 @@ proof fn seniority_keeps_an_ordering<S: Copy + Owned>(is_ahead: fn(S, S) -> Bool
   require is_ordering(is_ahead)
 
   claim is_ordering<Held<S>>((a, b) => outranks(a, b, is_ahead))
-}
-
-proof fn shared_ties_are_ranked<E: Key, S: Score>(
-  all: [Career<E, S>],
-  changes: [Change<E, S>],
-  closes: [Moment],
-  is_ahead: fn(S, S) -> Bool,
-  places: Int,
-) {
-  require are_careers_of(all, changes, closes), are_fresh(all, is_ahead, places)
-
-  claim are_ranked(all, changes, closes, is_ahead, places, :shared)
-
-  prove every at: Moment {
-    every career in all {
-      if career.score_at(at) is some(own) {
-        count_above(all, career.entrant, changes, as_of(at, closes), is_ahead, :shared)
-          == count_ahead(scores_at(all, at), own, is_ahead)
-      }
-    }
-  }
 }
 
 proof fn broken_ties_are_ranked<E: Key, S: Score>(

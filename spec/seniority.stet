@@ -21,7 +21,7 @@ pub spec fn have_same_figures<S: Score>(a: S?, b: S?) -> Bool {
 }
 
 // It's the entrant's score at that time, with the moment since which they've had it.
-pub spec fn is_held<E: Key, S: Score>(
+spec fn is_held<E: Key, S: Score>(
   held: Held<S>?,
   changes: [Change<E, S>],
   entrant: E,
