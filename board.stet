@@ -8,7 +8,7 @@ import sorted { SortedMap }
 
 import ./comparator { beats }
 import ./ids { Id, by_id }
-import ./ledger { Posting, latest_score }
+import ./ledger { Posting, last_posted_score }
 import ./misuse
 import ./queue { Queue }
 import ./ranks { Move, Rank, Ranks, are_moves }
@@ -70,7 +70,7 @@ internal fn Board.update(
 
   claim @ranks.reported == @ranks.current and are_moves(result, old @ranks.reported, @ranks.current)
   claim every id, score in @scores {
-    identical(score, latest_score(postings, id, Int.max_value()) else (old @scores)[id])
+    identical(score, last_posted_score(postings, id) else (old @scores)[id])
   }
 
   // Every rank is what a fresh ranking of all the scores would give.

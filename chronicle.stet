@@ -4,7 +4,7 @@ part proofs/chronicle
 
 import ./career { Career }
 import ./ids { by_id }
-import ./ledger { Posting, latest_score }
+import ./ledger { Posting, last_posted_score }
 import ./ranks { Move }
 import ./spec/history { are_lead_changes, are_place_changes, is_lead_change }
 
@@ -45,22 +45,16 @@ internal fn Chronicle.new(entrants: [E], ends: Moment) -> Chronicle<E, S> {
 internal fn Chronicle.record(edit self, at: Moment, postings: [Posting<S>], moves: [Move]) {
   proved require @latest < at.micros() and every career in @careers { at <= career.end() }
   proved require every posting in postings { posting.id < @careers.size }
-  proved require every later in 0..postings.size {
-    every earlier in 0..later { postings[earlier].id != postings[later].id }
-  }
-
+  proved require postings.all_distinct(posting => posting.id)
   proved require every move in moves {
     move.id < @careers.size
       and move.before == @careers[move.id].rank_at(at)
       and move.before != move.after
       and (move.after is none
-        or (latest_score(postings, move.id, Int.max_value()) else @careers[move.id].score_at(at))
-          is not none)
+        or (last_posted_score(postings, move.id) else @careers[move.id].score_at(at)) is not none)
   }
 
-  proved require every later in 0..moves.size {
-    every earlier in 0..later { moves[earlier].id != moves[later].id }
-  }
+  proved require moves.all_distinct(move => move.id)
 
   claim @latest == at.micros() and @careers.size == old @careers.size
   claim every id, career in @careers {
@@ -68,7 +62,7 @@ internal fn Chronicle.record(edit self, at: Moment, postings: [Posting<S>], move
     career.continues(
       before,
       at,
-      latest_score(postings, id, Int.max_value()) else before.score_at(at),
+      last_posted_score(postings, id) else before.score_at(at),
       rank_after(moves, id, before.rank_at(at)),
     )
   }
@@ -113,17 +107,15 @@ fn record_scores<E: Key, S: Copy + Owned>(
 ) {
   proved require every career in careers { career.is_recorded_by(at.micros() - 1) }
   proved require every posting in postings { posting.id < careers.size }
-  proved require every later in 0..postings.size {
-    every earlier in 0..later { postings[earlier].id != postings[later].id }
-  }
+  proved require postings.all_distinct(posting => posting.id)
 
   claim careers.size == old careers.size and every id, career in careers {
-    has_posted(career, (old careers)[id], at, latest_score(postings, id, Int.max_value()))
+    has_posted(career, (old careers)[id], at, last_posted_score(postings, id))
   }
 
   for done, posting in postings {
     invariant careers.size == old careers.size and every id, career in careers {
-      has_posted(career, (old careers)[id], at, latest_score(postings[..done], id, Int.max_value()))
+      has_posted(career, (old careers)[id], at, last_posted_score(postings[..done], id))
     }
 
     invariant every i in done..postings.size {
@@ -151,9 +143,7 @@ fn record_ranks<E: Key, S: Copy + Owned>(
       and (move.after is none or careers[move.id].score_at(at) is not none)
   }
 
-  proved require every later in 0..moves.size {
-    every earlier in 0..later { moves[earlier].id != moves[later].id }
-  }
+  proved require moves.all_distinct(move => move.id)
 
   claim careers.size == old careers.size and every id, career in careers {
     has_moved(career, (old careers)[id], at, rank_after(moves, id, (old careers)[id].rank_at(at)))
@@ -185,9 +175,7 @@ fn entrants_of<E: Key + Ordered + Copy + Owned, S: Copy + Owned>(
 ) -> List<E> {
   proved require careers.strictly_sorted((a, b) => a.entrant < b.entrant)
   proved require every move in moves { move.id < careers.size }
-  proved require every later in 0..moves.size {
-    every earlier in 0..later { moves[earlier].id != moves[later].id }
-  }
+  proved require moves.all_distinct(move => move.id)
 
   claim result.strictly_sorted((a, b) => a < b)
   claim every entrant in result {

@@ -7,7 +7,7 @@ import ./career { Career }
 import ./chronicle { Chronicle }
 import ./comeback { Comeback, Comebacks, Position, are_positions, is_one_step, look_alike }
 import ./ids { Id, by_id }
-import ./ledger { Ledger, Posting, is_in_order, latest_score }
+import ./ledger { Ledger, Posting, is_in_order, last_posted_score, latest_score }
 import ./misuse
 import ./proofs/runs { runs_of_sorted }
 import ./ranks { Move, Rank }

@@ -144,9 +144,8 @@ fn post<S: Score>(take unsorted: List<Change<Id, S>>, entrants: Size) -> List<Po
     }
 
     invariant every posting in postings { is_right(posting, changes) }
-    invariant scores.size == entrants and every id in 0..entrants {
-      identical(scores[id], latest_score(postings, id, Int.max_value()))
-    }
+    invariant scores.size == entrants
+      and every id in 0..entrants { identical(scores[id], last_posted_score(postings, id)) }
 
     at = together[0].at
     id = together[0].entrant

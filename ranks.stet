@@ -67,7 +67,5 @@ pub spec fn are_moves(moves: [Move], before: [Rank?], after: [Rank?]) -> Bool {
     and (every id, rank in after {
       rank == before[id] or any move in moves { move.id == id }
     })
-    and every later in 0..moves.size {
-      every earlier in 0..later { moves[earlier].id != moves[later].id }
-    }
+    and moves.all_distinct(move => move.id)
 }

@@ -9,8 +9,8 @@ import ./chronicle { LeadChange }
 import ./comeback { Comeback }
 import ./ids { Id, by_id }
 import ./ledger {
-  Change, Ledger, Posting, is_in_order, is_ledger_of, latest_score, latest_score_steps,
-  nothing_is_later, score_after,
+  Change, Ledger, Posting, is_in_order, is_ledger_of, last_posted_score, latest_score,
+  latest_score_steps, nothing_is_later, score_after,
 }
 import ./ranks { Rank }
 import ./results { Results, follow_by_rounds }
@@ -89,9 +89,8 @@ fn with_seniority<E: Ordered, S: Score>(take settled: Ledger<E, S>) -> Ledger<E,
   var postings = List<Posting<Held<S>>>()
   for done, posting in settled.postings {
     invariant have_seniority(postings, settled.postings[..done])
-    invariant latest.size == settled.entrants.size and every id in 0..latest.size {
-      identical(latest[id], latest_score(postings, id, Int.max_value()))
-    }
+    invariant latest.size == settled.entrants.size
+      and every id in 0..latest.size { identical(latest[id], last_posted_score(postings, id)) }
 
     proof nothing_is_later(postings, posting.id, posting.at.micros() - 1)
     held = held_after(by_id(latest, posting.id), posting)

@@ -47,7 +47,7 @@ spec fn have_posted<E: Key, S: Copy + Owned>(
       and career.continues(
         before[id],
         at,
-        latest_score(postings, id, Int.max_value()) else before[id].score_at(at),
+        last_posted_score(postings, id) else before[id].score_at(at),
         career.rank_at(at),
       )
   }
@@ -154,7 +154,7 @@ proof fn latest_score_of_both<S: Copy + Owned>(
   spec earlier = latest_score(played, id, moment.micros())
   claim identical(
     latest_score(played + run, id, moment.micros()),
-    if moment < at { earlier } else { latest_score(run, id, Int.max_value()) else earlier },
+    if moment < at { earlier } else { last_posted_score(run, id) else earlier },
   )
 
   if run.size > 0 {

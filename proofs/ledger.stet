@@ -164,7 +164,7 @@ proof fn run_has_the_effects<S: Score>(
 internal proof fn nothing_is_later<S: Copy + Owned>(postings: [Posting<S>], id: Int, time: Int) {
   require every posting in postings { posting.id != id or posting.at.micros() <= time }
 
-  claim identical(latest_score(postings, id, time), latest_score(postings, id, Int.max_value()))
+  claim identical(latest_score(postings, id, time), last_posted_score(postings, id))
 }
 
 // A posted score changes just at its entrant's postings.

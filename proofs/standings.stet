@@ -74,9 +74,7 @@ proof fn sorted_tenures_are_the_ranked<E, S: Copy + Owned>(
     career.rank_at(at) is none or any tenure in found { tenure.id == id }
   }
 
-  claim every later in 0..found.size {
-    every earlier in 0..later { found[earlier].id != found[later].id }
-  }
+  claim found.all_distinct(tenure => tenure.id)
 
   prove found.all_distinct(each => each)
   prove every tenure in found { tenures.has(tenure) and tenure.spell.covers(at) }
@@ -100,9 +98,7 @@ proof fn sorted_leads_are_the_leaders<E, S: Copy + Owned>(
     }
   }
 
-  claim every later in 0..found.size {
-    every earlier in 0..later { found[earlier].id != found[later].id }
-  }
+  claim found.all_distinct(tenure => tenure.id)
 
   prove leads.all_distinct(each => each)
   prove found.all_distinct(each => each)

@@ -117,6 +117,11 @@ pub spec fn latest_score<S: Copy + Owned>(postings: [Posting<S>], id: Int, time:
   latest_score(postings[..postings.size - 1], id, time)
 }
 
+// The score in an entrant's last posting, however late that is. No Moment is past the largest Int.
+pub spec fn last_posted_score<S: Copy + Owned>(postings: [Posting<S>], id: Int) -> S? {
+  latest_score(postings, id, Int.max_value())
+}
+
 // In order of time, and then of entrant, with no repeats.
 pub spec fn is_in_order<S>(postings: [Posting<S>]) -> Bool {
   every later in 0..postings.size {
