@@ -34,8 +34,7 @@ import ./spec/comebacks { names_largest_comeback }
 import ./spec/history {
   are_careers_of, are_fresh, are_lead_changes, are_place_changes, are_ranked, are_standings,
   count_above, has_led_longest, has_led_most_rounds, has_rank, is_ahead_for_good, is_end,
-  is_last_and_late, is_late, is_run, length, last_change, leads_alone, lists_just, rounds_led,
-  scores_at,
+  is_last_and_late, is_late, is_run, length, last_change, leads_alone, lists_just, scores_at,
 }
 import ./spec/ranking { count_ahead, is_ordering }
 import ./spell_index { SpellIndex, Tenure }
@@ -291,20 +290,31 @@ pub fn History.leaders_at(self, at: Moment) -> List<E> {
 pub fn History.longest_leaders(self) -> List<E> {
   claim lists_just(result, @careers, career => has_led_longest(career, @careers))
 
-  longest = @careers.map(career => career.time_on_top()).max() else return []
-  prove every career in @careers { career.micros_at_rank(1) <= longest.micros() }
-  prove any career in @careers { career.micros_at_rank(1) == longest.micros() }
+  entrants_with_most(@careers, career => {
+    if career.best_rank() == 1 { career.time_on_top().micros() } else { none }
+  })
+}
 
-  var leaders = List<E>()
-  for done, career in @careers {
-    invariant lists_just(leaders, @careers[..done], each => has_led_longest(each, @careers))
+// Everyone who ties for the most of something. The amount is none for anyone who's out of the
+// running.
+fn entrants_with_most<E: Key + Ordered + Copy + Owned, S>(
+  all: [Career<E, S>],
+  amount_of: fn(Career<E, S>) -> Int?,
+) -> List<E> {
+  proved require all.strictly_sorted((a, b) => a.entrant < b.entrant)
 
-    prove has_led_longest(career, @careers)
-      == (career.best_rank() == 1 and career.micros_at_rank(1) == longest.micros())
-    if career.best_rank() == 1 and career.time_on_top() == longest { leaders.push(career.entrant) }
+  claim lists_just(result, all, career => has_most(career, all, amount_of))
+
+  amounts = all.map(amount_of)
+  most = amounts.filter_map(amount => amount).max() else return []
+  var found = List<E>()
+  for id, career in all {
+    invariant lists_just(found, all[..id], each => has_most(each, all, amount_of))
+
+    if amounts[id] == most { found.push(career.entrant) }
   }
 
-  leaders
+  found
 }
 
 // Who finished first, and when they went ahead for good, so that nobody was even level with them
@@ -386,26 +396,10 @@ pub fn History.rounds_on_top(self, entrant: E) -> Int {
 pub fn History.most_rounds_on_top(self) -> List<E> {
   claim lists_just(result, @careers, career => has_led_most_rounds(career, @careers, @closes))
 
-  counts = @careers.map(career => round_counts.rounds_at_rank(career, 1, @closes))
-  most = counts.max() else return []
-  prove every id, career in @careers { counts[id] == rounds_led(career, @closes) }
-  prove every career in @careers { rounds_led(career, @closes) <= most }
-  prove any career in @careers { rounds_led(career, @closes) == most }
-  if most == 0 { return [] }
-
-  var leaders = List<E>()
-  for id, career in @careers {
-    invariant lists_just(
-      leaders,
-      @careers[..id],
-      each => has_led_most_rounds(each, @careers, @closes),
-    )
-
-    prove has_led_most_rounds(career, @careers, @closes) == (counts[id] == most)
-    if counts[id] == most { leaders.push(career.entrant) }
-  }
-
-  leaders
+  entrants_with_most(@careers, career => {
+    count = round_counts.rounds_at_rank(career, 1, @closes)
+    if count > 0 { count } else { none }
+  })
 }
 
 // The longest run of consecutive rounds on top, alone or tied. Equal runs are all listed, by first
