@@ -8,26 +8,27 @@ import ./career { Career }
 import ./ids { Id }
 import ./peaks { Peaks, Reading }
 import ./spec/comebacks {
-  deficit_at, is_comeback, is_largest_comeback, is_no_worse, leading_points_at, points_at,
+  deficit_at, is_comeback, is_largest_comeback, is_no_worse, leading_measurement_at, measurement_at,
 }
 
 // The entrant was `deficit` from the leader at `trailed_at`, and was next on top at `led_at`. The
 // deficit is in the contest's measure, and is a u64 because two Ints can be that far apart.
 pub data Comeback<E> { entrant: E, deficit: u64, trailed_at: Moment, led_at: Moment }
 
-// Where an entrant stands after a moment's changes. Their points are the measure of their score.
-pub data Position { id: Id, points: Int, is_leading: Bool }
+// Where an entrant stands after a moment's changes. The measurement is what the contest's measure
+// gives for their score, which may be points, goals or a share.
+pub data Position { id: Id, measurement: Int, is_leading: Bool }
 
 type Deficit { size: u64, at: Moment }
 
-// A time during which an entrant isn't leading, and their points stay the same.
-type Stretch { since: Moment, points: Int }
+// A time during which an entrant isn't leading, and their measurement stays the same.
+type Stretch { since: Moment, measurement: Int }
 
 // The worst deficit is since the entrant last led, and leaves out the current stretch.
 type Chase { stretch: Stretch? = none, worst: Deficit? = none }
 
-// The leader's points may be above or below a chaser's, depending on the comparator. So `lows` has
-// them too, with their bits flipped, which reverses their order and can't overflow.
+// The leader's measurement may be above or below a chaser's, depending on the comparator. So `lows`
+// has each one too, with its bits flipped, which reverses their order and can't overflow.
 pub type Comebacks {
   highs: Peaks = Peaks.new(),
   lows: Peaks = Peaks.new(),
@@ -52,14 +53,19 @@ pub fn Comebacks.new(entrants: Size) -> Comebacks {
 }
 
 // The positions have to include everyone who scored at this moment, or gained or lost the lead.
-internal fn Comebacks.record(edit self, at: Moment, positions: [Position], leading_points: Int) {
+internal fn Comebacks.record(
+  edit self,
+  at: Moment,
+  positions: [Position],
+  leading_measurement: Int,
+) {
   proved require @latest < at.micros() and every position in positions { position.id < @entrants() }
   proved require every a in positions {
     every b in positions { a.id != b.id or a == b }
   }
 
   claim @latest == at.micros() and @entrants() == (old self).entrants()
-  claim @has_recorded(old self, at, positions, leading_points)
+  claim @has_recorded(old self, at, positions, leading_measurement)
 
   for done, position in positions {
     invariant has_chased(@chases, old self, at, positions[..done])
@@ -72,8 +78,8 @@ internal fn Comebacks.record(edit self, at: Moment, positions: [Position], leadi
     }
   }
 
-  @highs.add(Reading { at, value: leading_points })
-  @lows.add(Reading { at, value: ~leading_points })
+  @highs.add(Reading { at, value: leading_measurement })
+  @lows.add(Reading { at, value: ~leading_measurement })
   @latest = proof_only(at.micros())
 }
 
@@ -81,7 +87,7 @@ fn chase_from(position: Position, at: Moment, worst: Deficit?) -> Chase {
   if position.is_leading {
     Chase {}
   } else {
-    Chase { stretch: Stretch { since: at, points: position.points }, worst }
+    Chase { stretch: Stretch { since: at, measurement: position.measurement }, worst }
   }
 }
 
@@ -113,8 +119,8 @@ fn worst_in(stretch: Stretch, highs: Peaks, lows: Peaks) -> Deficit? {
   high = try highs.highest_since(stretch.since)
   low = try lows.highest_since(stretch.since)
   worse(
-    Deficit { size: distance(high.value, stretch.points), at: high.at },
-    Deficit { size: distance(~low.value, stretch.points), at: low.at },
+    Deficit { size: distance(high.value, stretch.measurement), at: high.at },
+    Deficit { size: distance(~low.value, stretch.measurement), at: low.at },
   )
 }
 

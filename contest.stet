@@ -11,7 +11,7 @@ import ./ledger { Ledger, Posting, is_in_order, last_posted_score, latest_score 
 import ./misuse
 import ./proofs/runs { runs_of_sorted }
 import ./ranks { Move, Rank }
-import ./spec/comebacks { is_largest_comeback, leading_points_at, points_at }
+import ./spec/comebacks { is_largest_comeback, leading_measurement_at, measurement_at }
 import ./spec/history { are_fresh, scores_at }
 import ./spec/ranking { is_fresh_rank, is_ordering }
 
@@ -119,8 +119,8 @@ fn Contest.advance(
   prove @top.scores[postings[0].id] is not none
   leader = @top.leader() else misuse.comparator_is_not_an_ordering(is_ahead)
   positions = positions_of(postings, moves, @chronicle.careers, at, measure)
-  leading_points = position(@chronicle.careers, leader, at, measure).points
-  @comebacks.record(at, positions, leading_points)
+  leading_measurement = position(@chronicle.careers, leader, at, measure).measurement
+  @comebacks.record(at, positions, leading_measurement)
   proof if (old self).is_right(is_ahead, measure) {
     careers_take_one_step(@chronicle.careers, old @chronicle.careers, postings, at, measure)
     positions_are_complete(
@@ -132,14 +132,14 @@ fn Contest.advance(
       at,
       measure,
     )
-    first_leader_has_the_leading_points(@chronicle.careers, leader, at, measure)
+    first_leader_has_the_leading_measurement(@chronicle.careers, leader, at, measure)
     @comebacks.stays_right(
       old @comebacks,
       @chronicle.careers,
       old @chronicle.careers,
       at,
       positions,
-      leading_points,
+      leading_measurement,
       measure,
     )
   }
@@ -174,5 +174,5 @@ fn position<E, S: Copy + Owned>(
 
   career = by_id(careers, id)
   score = career.score_at(at) else panic("an entrant who scored or moved has a score")
-  Position { id, points: measure(score), is_leading: career.rank_at(at) == 1 }
+  Position { id, measurement: measure(score), is_leading: career.rank_at(at) == 1 }
 }

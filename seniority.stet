@@ -17,7 +17,7 @@ import ./results { Results, follow_by_rounds }
 import ./schedule { Schedule }
 import ./score { Score }
 import ./spec/closes { as_of }
-import ./spec/comebacks { is_comeback, leading_points_at, names_largest_comeback }
+import ./spec/comebacks { is_comeback, leading_measurement_at, names_largest_comeback }
 import ./spec/history {
   are_careers_of, are_fresh, are_lead_changes, are_place_changes, are_ranked, count_above,
   is_lead_change, scores_at,

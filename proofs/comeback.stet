@@ -20,11 +20,11 @@ spec fn is_worst_reading(worst: Deficit?, stretch: Stretch, readings: [Reading])
   (worst is none or any reading in readings {
     worst is some(deficit)
       and stretch.since <= reading.at == deficit.at
-      and deficit.size == gap(reading.value, stretch.points)
+      and deficit.size == gap(reading.value, stretch.measurement)
   })
     and every reading in readings {
       if reading.at >= stretch.since {
-        is_as_bad(worst, gap(reading.value, stretch.points), reading.at)
+        is_as_bad(worst, gap(reading.value, stretch.measurement), reading.at)
       }
     }
 }
@@ -46,7 +46,7 @@ pub spec fn Comebacks.has_recorded(
   before: Comebacks,
   at: Moment,
   positions: [Position],
-  leading_points: Int,
+  leading_measurement: Int,
 ) -> Bool {
   has_chased(@chases, before, at, positions)
     and has_offered(@largest, before, at, positions)
@@ -54,7 +54,7 @@ pub spec fn Comebacks.has_recorded(
     and before.highs.readings.is_prefix_of(@highs.readings)
     and @highs.readings.last() is some(last)
     and last.at == at
-    and last.value == leading_points
+    and last.value == leading_measurement
 }
 
 spec fn has_chased(chases: [Chase], before: Comebacks, at: Moment, positions: [Position]) -> Bool {
@@ -144,26 +144,27 @@ spec fn is_chase_right<E, S: Copy + Owned>(
     and is_worst(chase.worst, careers, id, stretch.since.micros(), measure)
     and every at: Moment {
       if at >= stretch.since {
-        points_at(careers[id], at, measure) == stretch.points and not careers[id].leads_at(at)
+        measurement_at(careers[id], at, measure) == stretch.measurement
+          and not careers[id].leads_at(at)
       }
     }
 }
 
-// Each reading has the leader's points, which stay the same until the next.
+// Each reading has the leader's measurement, which stays the same until the next.
 spec fn are_readings_right<E, S: Copy + Owned>(
   readings: [Reading],
   careers: [Career<E, S>],
   measure: fn(S) -> Int,
 ) -> Bool {
   (every reading in readings {
-    leading_points_at(careers, reading.at, measure) == reading.value
+    leading_measurement_at(careers, reading.at, measure) == reading.value
   })
     and every at: Moment {
       every earlier in readings {
         if earlier.at <= at {
           any reading in readings {
             earlier.at <= reading.at <= at
-              and leading_points_at(careers, at, measure) == reading.value
+              and leading_measurement_at(careers, at, measure) == reading.value
           }
         }
       }
@@ -173,7 +174,8 @@ spec fn are_readings_right<E, S: Copy + Owned>(
 spec fn is_always_led<E, S: Copy + Owned>(careers: [Career<E, S>], measure: fn(S) -> Int) -> Bool {
   every at: Moment {
     every career in careers {
-      points_at(career, at, measure) is none or leading_points_at(careers, at, measure) is not none
+      measurement_at(career, at, measure) is none
+        or leading_measurement_at(careers, at, measure) is not none
     }
   }
 }
@@ -191,7 +193,7 @@ pub spec fn Comebacks.is_right<E, S: Copy + Owned>(
     and is_largest_comeback(@largest, careers, measure)
 }
 
-// Two moments of two sets of careers have the same points and the same leaders.
+// Two moments of two sets of careers have the same measurements and the same leaders.
 pub spec fn look_alike<E, S: Copy + Owned>(
   a: [Career<E, S>],
   at_a: Moment,
@@ -200,9 +202,9 @@ pub spec fn look_alike<E, S: Copy + Owned>(
   measure: fn(S) -> Int,
 ) -> Bool {
   a.size == b.size
-    and leading_points_at(a, at_a, measure) == leading_points_at(b, at_b, measure)
+    and leading_measurement_at(a, at_a, measure) == leading_measurement_at(b, at_b, measure)
     and every id, career in a {
-      points_at(career, at_a, measure) == points_at(b[id], at_b, measure)
+      measurement_at(career, at_a, measure) == measurement_at(b[id], at_b, measure)
         and career.leads_at(at_a) == b[id].leads_at(at_b)
     }
 }
@@ -225,11 +227,11 @@ pub spec fn is_one_step<E, S: Copy + Owned>(
       if moment >= at { look_alike(before, moment, before, at - 1us, measure) }
     })
     and (at - 1us < at or every career in before {
-      points_at(career, at, measure) is none and not career.leads_at(at)
+      measurement_at(career, at, measure) is none and not career.leads_at(at)
     })
 }
 
-// The positions are right, and include everyone whose points or lead changed.
+// The positions are right, and include everyone whose measurement or lead changed.
 pub spec fn are_positions<E, S: Copy + Owned>(
   positions: [Position],
   careers: [Career<E, S>],
@@ -240,12 +242,12 @@ pub spec fn are_positions<E, S: Copy + Owned>(
   careers.size == before.size
     and (every position in positions {
       position.id < careers.size
-        and points_at(careers[position.id], at, measure) == position.points
+        and measurement_at(careers[position.id], at, measure) == position.measurement
         and careers[position.id].leads_at(at) == position.is_leading
     })
     and every id, career in careers {
       (any position in positions { position.id == id })
-        or (points_at(career, at, measure) == points_at(before[id], at, measure)
+        or (measurement_at(career, at, measure) == measurement_at(before[id], at, measure)
           and career.leads_at(at) == before[id].leads_at(at))
     }
 }
@@ -270,14 +272,14 @@ pub proof fn Comebacks.stays_right<E, S: Copy + Owned>(
   before: [Career<E, S>],
   at: Moment,
   positions: [Position],
-  leading_points: Int,
+  leading_measurement: Int,
   measure: fn(S) -> Int,
 ) {
   require was.is_right(before, measure), was.latest < at.micros(), was.entrants() == careers.size
-  require @has_recorded(was, at, positions, leading_points)
+  require @has_recorded(was, at, positions, leading_measurement)
   require is_one_step(careers, before, at, measure),
     are_positions(positions, careers, before, at, measure)
-  require leading_points_at(careers, at, measure) == leading_points
+  require leading_measurement_at(careers, at, measure) == leading_measurement
 
   claim @is_right(careers, measure)
 
@@ -323,7 +325,7 @@ proof fn readings_stay_right<E, S: Copy + Owned>(
     readings.size == earlier.size + 1,
     every reading in earlier { reading.at < at }
   require readings[earlier.size].at == at,
-    leading_points_at(careers, at, measure) == readings[earlier.size].value
+    leading_measurement_at(careers, at, measure) == readings[earlier.size].value
 
   claim are_readings_right(readings, careers, measure)
 }
@@ -368,7 +370,7 @@ proof fn open_deficits_after<E, S: Copy + Owned>(
   claim every moment: Moment {
     if moment >= at {
       careers[id].leads_at(moment) == careers[id].leads_at(at)
-        and points_at(careers[id], moment, measure) == points_at(careers[id], at, measure)
+        and measurement_at(careers[id], moment, measure) == measurement_at(careers[id], at, measure)
     }
   }
 }
@@ -386,7 +388,7 @@ proof fn new_chase_is_right<E, S: Copy + Owned>(
     position.id < careers.size,
     any reading in readings { reading.at == at }
   require is_worst(worst, before, position.id, at.micros(), measure)
-  require points_at(careers[position.id], at, measure) == position.points,
+  require measurement_at(careers[position.id], at, measure) == position.measurement,
     careers[position.id].leads_at(at) == position.is_leading
 
   claim is_chase_right(chase_from(position, at, worst), readings, careers, position.id, measure)
@@ -409,7 +411,7 @@ proof fn idle_chase_is_right<E, S: Copy + Owned>(
     is_chase_right(chase, earlier, before, id, measure),
     is_always_led(before, measure)
   require earlier.is_prefix_of(readings), every reading in earlier { reading.at < at }
-  require points_at(careers[id], at, measure) == points_at(before[id], at, measure),
+  require measurement_at(careers[id], at, measure) == measurement_at(before[id], at, measure),
     careers[id].leads_at(at) == before[id].leads_at(at)
 
   claim is_chase_right(chase, readings, careers, id, measure)

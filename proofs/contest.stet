@@ -64,7 +64,7 @@ spec fn is_position<E, S: Copy + Owned>(
   measure: fn(S) -> Int,
 ) -> Bool {
   found.id < careers.size
-    and points_at(careers[found.id], at, measure) == found.points
+    and measurement_at(careers[found.id], at, measure) == found.measurement
     and careers[found.id].leads_at(at) == found.is_leading
 }
 
@@ -233,7 +233,7 @@ proof fn same_standings_look_alike<E, S: Copy + Owned>(
   claim look_alike(a, at_a, b, at_b, measure)
 }
 
-proof fn first_leader_has_the_leading_points<E, S: Copy + Owned>(
+proof fn first_leader_has_the_leading_measurement<E, S: Copy + Owned>(
   careers: [Career<E, S>],
   leader: Id,
   at: Moment,
@@ -243,7 +243,7 @@ proof fn first_leader_has_the_leading_points<E, S: Copy + Owned>(
     careers[leader].leads_at(at),
     every other in 0..leader { not careers[other].leads_at(at) }
 
-  claim leading_points_at(careers, at, measure) == points_at(careers[leader], at, measure)
+  claim leading_measurement_at(careers, at, measure) == measurement_at(careers[leader], at, measure)
 }
 
 proof fn positions_are_complete<E: Key, S: Copy + Owned>(

@@ -165,7 +165,8 @@ proof fn comeback_carries_over<E: Key, S: Copy + Owned>(
   claim names_largest_comeback(largest, all, measure)
 
   prove every at: Moment {
-    leading_points_at(all, at, measure) == leading_points_at(held, at, each => measure(each.score))
+    leading_measurement_at(all, at, measure)
+      == leading_measurement_at(held, at, each => measure(each.score))
   }
 
   prove every found: Comeback<Id> {

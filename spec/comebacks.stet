@@ -4,8 +4,8 @@ import ../career { Career }
 import ../comeback { Comeback }
 import ../ids { Id }
 
-// An entrant's points are the measure of their whole score.
-pub spec fn points_at<E, S: Copy + Owned>(
+// What the measure gives for an entrant's whole score.
+pub spec fn measurement_at<E, S: Copy + Owned>(
   career: Career<E, S>,
   at: Moment,
   measure: fn(S) -> Int,
@@ -13,13 +13,13 @@ pub spec fn points_at<E, S: Copy + Owned>(
   measure(try career.score_at(at))
 }
 
-// The points of the first of the entrants who are on top.
-pub spec fn leading_points_at<E, S: Copy + Owned>(
+// The measurement of the first of the entrants who are on top.
+pub spec fn leading_measurement_at<E, S: Copy + Owned>(
   careers: [Career<E, S>],
   at: Moment,
   measure: fn(S) -> Int,
 ) -> Int? {
-  points_at(careers[try first_leader(careers, at)], at, measure)
+  measurement_at(careers[try first_leader(careers, at)], at, measure)
 }
 
 // It's this that is opaque, and not the functions that take a measure, because a proof has to look
@@ -41,7 +41,7 @@ pub spec fn deficit_at<E, S: Copy + Owned>(
 ) -> Int? {
   if not 0 <= id < careers.size or careers[id].leads_at(at) { return none }
   (own, leading) =
-    (try points_at(careers[id], at, measure), try leading_points_at(careers, at, measure))
+    (try measurement_at(careers[id], at, measure), try leading_measurement_at(careers, at, measure))
   max(leading - own, own - leading)
 }
 
