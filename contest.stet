@@ -9,7 +9,7 @@ import ./comeback { Comeback, Comebacks, Position, are_positions, is_one_step, l
 import ./ids { Id, by_id }
 import ./ledger { Ledger, Posting, is_in_order, last_posted_score, latest_score }
 import ./misuse
-import ./proofs/runs { runs_of_sorted }
+import ./proofs/chunks { chunks_of_sorted }
 import ./ranks { Move, Rank }
 import ./spec/comebacks { is_largest_comeback, leading_measurement_at, measurement_at }
 import ./spec/history { are_fresh, scores_at }
@@ -54,24 +54,24 @@ internal fn play<E: Key + Ordered + Copy + Owned, S: Copy + Owned>(
 
   proof contest.top.new_is_valid(is_ahead)
   proof contest.comebacks.new_is_right(contest.chronicle.careers, measure)
-  runs = ledger.postings.chunks_by(posting => posting.at)
-  proof runs_of_sorted(ledger.postings, posting => posting.at)
-  prove identical(runs.flat_map(run => run), ledger.postings)
-  for done, postings in runs {
+  chunks = ledger.postings.chunks_by(posting => posting.at)
+  proof chunks_of_sorted(ledger.postings, posting => posting.at)
+  prove identical(chunks.flat_map(chunk => chunk), ledger.postings)
+  for done, postings in chunks {
     invariant follow(
       contest.chronicle.careers,
       ledger.entrants,
-      runs[..done].flat_map(run => run),
+      chunks[..done].flat_map(chunk => chunk),
       end,
     )
-    invariant every i in done..runs.size { contest.chronicle.latest < runs[i][0].at.micros() }
+    invariant every i in done..chunks.size { contest.chronicle.latest < chunks[i][0].at.micros() }
     invariant only_move_when_posted(contest.chronicle.careers, ledger.postings)
     invariant contest.top.places == places
     invariant if is_ordering(is_ahead) { contest.is_right(is_ahead, measure) }
 
     at = postings[0].at
-    proof run_is_one_moment(ledger.postings, postings, at)
-    spec (before, played) = (contest.chronicle.careers, runs[..done].flat_map(run => run))
+    proof chunk_is_one_moment(ledger.postings, postings, at)
+    spec (before, played) = (contest.chronicle.careers, chunks[..done].flat_map(chunk => chunk))
     contest.advance(at, postings, is_ahead, measure)
     proof careers_follow_on(
       contest.chronicle.careers, before, ledger.entrants, played, postings, at, end,

@@ -4,7 +4,7 @@
 part spec/ledger, proofs/ledger
 
 import ./ids { Id, by_id }
-import ./proofs/runs { runs_of_sorted }
+import ./proofs/chunks { chunks_of_sorted }
 import ./score { Score, order_of_rows_is_ignored, total, total_of, total_of_ints }
 
 pub data Change<E, S> { at: Moment, entrant: E, effect: Effect<S> }
@@ -136,11 +136,11 @@ fn post<S: Score>(take unsorted: List<Change<Id, S>>, entrants: Size) -> List<Po
   var scores = List<S?>.filled(entrants, none), postings = List<Posting<S>>()
   var sorted = unsorted
   sorted.sort_by(change => (change.at, change.entrant))
-  runs = sorted.chunks_by(change => (change.at, change.entrant))
-  proof runs_of_sorted(sorted, change => (change.at, change.entrant))
-  for done, together in runs {
+  chunks = sorted.chunks_by(change => (change.at, change.entrant))
+  proof chunks_of_sorted(sorted, change => (change.at, change.entrant))
+  for done, together in chunks {
     invariant postings.size == done and every i, posting in postings {
-      posting.at == runs[i][0].at and posting.id == runs[i][0].entrant
+      posting.at == chunks[i][0].at and posting.id == chunks[i][0].entrant
     }
 
     invariant every posting in postings { is_right(posting, changes) }
@@ -161,7 +161,7 @@ fn post<S: Score>(take unsorted: List<Change<Id, S>>, entrants: Size) -> List<Po
 
     prove is_permutation(effects, effects_at(changes, id, at.micros())) by {
       prove identical(together, sorted.filter(change => (change.at, change.entrant) == (at, id)))
-      run_has_the_effects(changes, sorted, together, at, id)
+      chunk_has_the_effects(changes, sorted, together, at, id)
     }
 
     proof order_of_effects_is_ignored(scores[id], effects, effects_at(changes, id, at.micros()))

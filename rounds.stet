@@ -5,7 +5,7 @@ part proofs/deferral
 
 import ./ids { Id }
 import ./ledger { Ledger, Posting, is_in_order, latest_score }
-import ./proofs/runs { runs_of_sorted }
+import ./proofs/chunks { chunks_of_sorted }
 import ./spec/closes {
   are_closes_that_count, are_in_order, belongs_to, is_calendar_of, last_close_by,
 }
@@ -104,15 +104,19 @@ fn last_in_each_round<S: Copy + Owned>(
 
   pending.sort_by(each => (each.close, each.posting.id, each.posting.at))
   prove are_pending(pending, postings, closes)
-  runs = pending.chunks_by(each => (each.close, each.posting.id))
-  proof runs_of_sorted(pending, each => (each.close, each.posting.id))
-  prove every run in runs {
-    ends_its_round(Posting { ..run[run.size - 1].posting, at: run[0].close }, postings, closes)
+  chunks = pending.chunks_by(each => (each.close, each.posting.id))
+  proof chunks_of_sorted(pending, each => (each.close, each.posting.id))
+  prove every chunk in chunks {
+    ends_its_round(
+      Posting { ..chunk[chunk.size - 1].posting, at: chunk[0].close },
+      postings,
+      closes,
+    )
   } by {
-    run_ends_its_round(run, pending, postings, closes, run[0].close, run[0].posting.id)
+    chunk_ends_its_round(chunk, pending, postings, closes, chunk[0].close, chunk[0].posting.id)
   }
 
-  kept = runs.map(run => Posting { ..run[run.size - 1].posting, at: run[0].close })
+  kept = chunks.map(chunk => Posting { ..chunk[chunk.size - 1].posting, at: chunk[0].close })
   prove every each in pending {
     any posting in kept { posting.id == each.posting.id and posting.at == each.close }
   }

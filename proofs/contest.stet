@@ -96,12 +96,16 @@ spec fn have_only_moved<E, S>(
   }
 }
 
-proof fn run_is_one_moment<S: Copy + Owned>(postings: [Posting<S>], run: [Posting<S>], at: Moment) {
+proof fn chunk_is_one_moment<S: Copy + Owned>(
+  postings: [Posting<S>],
+  chunk: [Posting<S>],
+  at: Moment,
+) {
   require is_in_order(postings),
-    run.size > 0,
-    identical(run, postings.filter(posting => posting.at == at))
+    chunk.size > 0,
+    identical(chunk, postings.filter(posting => posting.at == at))
 
-  claim are_at_one_moment(run, at)
+  claim are_at_one_moment(chunk, at)
 }
 
 proof fn careers_follow_on<E: Key, S: Copy + Owned>(
@@ -109,22 +113,22 @@ proof fn careers_follow_on<E: Key, S: Copy + Owned>(
   before: [Career<E, S>],
   entrants: [E],
   played: [Posting<S>],
-  run: [Posting<S>],
+  chunk: [Posting<S>],
   at: Moment,
   end: Moment,
 ) {
   require follow(before, entrants, played, end),
-    have_posted(careers, before, run, at),
-    are_at_one_moment(run, at)
+    have_posted(careers, before, chunk, at),
+    are_at_one_moment(chunk, at)
 
-  claim follow(careers, entrants, played + run, end)
+  claim follow(careers, entrants, played + chunk, end)
 
   prove every id, career in careers {
     every moment: Moment {
-      identical(career.score_at(moment), latest_score(played + run, id, moment.micros()))
+      identical(career.score_at(moment), latest_score(played + chunk, id, moment.micros()))
     }
   } by {
-    latest_score_of_both(played, run, id, at, moment)
+    latest_score_of_both(played, chunk, id, at, moment)
   }
 }
 
@@ -132,10 +136,10 @@ proof fn nobody_moves_later<E: Key, S: Copy + Owned>(
   careers: [Career<E, S>],
   before: [Career<E, S>],
   postings: [Posting<S>],
-  run: [Posting<S>],
+  chunk: [Posting<S>],
   at: Moment,
 ) {
-  require only_move_when_posted(before, postings), have_posted(careers, before, run, at)
+  require only_move_when_posted(before, postings), have_posted(careers, before, chunk, at)
   require any posting in postings { posting.at == at }
 
   claim only_move_when_posted(careers, postings)
@@ -143,22 +147,22 @@ proof fn nobody_moves_later<E: Key, S: Copy + Owned>(
 
 proof fn latest_score_of_both<S: Copy + Owned>(
   played: [Posting<S>],
-  run: [Posting<S>],
+  chunk: [Posting<S>],
   id: Int,
   at: Moment,
   moment: Moment,
 ) {
-  require every posting in run { posting.at == at }
-  decreases run.size
+  require every posting in chunk { posting.at == at }
+  decreases chunk.size
 
   spec earlier = latest_score(played, id, moment.micros())
   claim identical(
-    latest_score(played + run, id, moment.micros()),
-    if moment < at { earlier } else { last_posted_score(run, id) else earlier },
+    latest_score(played + chunk, id, moment.micros()),
+    if moment < at { earlier } else { last_posted_score(chunk, id) else earlier },
   )
 
-  if run.size > 0 {
-    latest_score_of_both(played, run[..run.size - 1], id, at, moment)
+  if chunk.size > 0 {
+    latest_score_of_both(played, chunk[..chunk.size - 1], id, at, moment)
   }
 }
 

@@ -95,8 +95,8 @@ spec fn are_pending<S: Copy + Owned>(
     }
 }
 
-proof fn run_ends_its_round<S: Copy + Owned>(
-  run: [Pending<S>],
+proof fn chunk_ends_its_round<S: Copy + Owned>(
+  chunk: [Pending<S>],
   pending: [Pending<S>],
   all: [Posting<S>],
   closes: [Moment],
@@ -107,16 +107,16 @@ proof fn run_ends_its_round<S: Copy + Owned>(
   require pending.sorted(
     (a, b) => (a.close, a.posting.id, a.posting.at) < (b.close, b.posting.id, b.posting.at)
   )
-  require run.size > 0,
-    identical(run, pending.filter(each => (each.close, each.posting.id) == (close, id)))
+  require chunk.size > 0,
+    identical(chunk, pending.filter(each => (each.close, each.posting.id) == (close, id)))
 
-  spec last = run[run.size - 1].posting
+  spec last = chunk[chunk.size - 1].posting
   claim ends_its_round(Posting { ..last, at: close }, all, closes)
 
   // A score that has its own `==` needs this, in an importer who proves our claims again.
-  prove any each in pending { identical(each, run[run.size - 1]) }
+  prove any each in pending { identical(each, chunk[chunk.size - 1]) }
 
-  // The entrant's postings up to this close are in this run or an earlier round.
+  // The entrant's postings up to this close are in this chunk or an earlier round.
   prove every each in pending {
     if each.posting.at <= close and each.posting.id == id { each.posting.at <= last.at }
   }

@@ -145,17 +145,17 @@ proof fn numbering_keeps_changes<E: Key + Ordered, S: Score>(
   }
 }
 
-proof fn run_has_the_effects<S: Score>(
+proof fn chunk_has_the_effects<S: Score>(
   changes: [Change<Id, S>],
   sorted: [Change<Id, S>],
-  run: [Change<Id, S>],
+  chunk: [Change<Id, S>],
   at: Moment,
   id: Id,
 ) {
   require is_permutation(sorted, changes)
-  require identical(run, sorted.filter(change => (change.at, change.entrant) == (at, id)))
+  require identical(chunk, sorted.filter(change => (change.at, change.entrant) == (at, id)))
 
-  claim is_permutation(run.map(change => change.effect), effects_at(changes, id, at.micros()))
+  claim is_permutation(chunk.map(change => change.effect), effects_at(changes, id, at.micros()))
 
   own = changes.filter(change => change.entrant == id and change.at.micros() == at.micros())
   prove identical(own, changes.filter(change => (change.at, change.entrant) == (at, id)))
