@@ -80,8 +80,8 @@ internal fn Chronicle.record(edit self, at: Moment, postings: [Posting<S>], move
   if not moves.is_empty() { @place_changes.push(at) }
 
   prove are_moves_at(moves, @careers, at)
-  gained = entrants_of(moves, @careers, move => move.after == 1)
-  lost = entrants_of(moves, @careers, move => move.before == 1)
+  gained = entrants_who_moved(moves, @careers, move => move.after == 1)
+  lost = entrants_who_moved(moves, @careers, move => move.before == 1)
   if gained.size + lost.size > 0 {
     prove is_lead_change(LeadChange { at, gained, lost }, @careers)
     @lead_changes.push(LeadChange { at, gained, lost })
@@ -168,7 +168,7 @@ fn record_ranks<E: Key, S: Copy + Owned>(
 }
 
 // The entrants whose moves pass a test, in order.
-fn entrants_of<E: Key + Ordered + Copy + Owned, S: Copy + Owned>(
+fn entrants_who_moved<E: Key + Ordered + Copy + Owned, S: Copy + Owned>(
   moves: [Move],
   careers: [Career<E, S>],
   passes: fn(Move) -> Bool,

@@ -36,7 +36,7 @@ internal fn rounds_at_rank<E, S>(career: Career<E, S>, rank: Rank, closes: [Mome
 
   var count = 0
   for done, spell in career.spells {
-    invariant count == closes.count(close => is_held(career.spells[..done], rank, close))
+    invariant count == closes.count(close => is_at_rank(career.spells[..done], rank, close))
 
     proof count_one_more(career, done, rank, closes)
     if spell.rank == rank {

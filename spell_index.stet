@@ -18,11 +18,11 @@ pub type SpellIndex { pub readonly tenures: List<Tenure> = [], over_by: List<Int
   claim every i, time in @over_by { are_over(@tenures, block_start(i + 1), i + 1, time) }
 
 spec fn are_over(tenures: [Tenure], start: Int, end: Int, time: Int) -> Bool {
-  0 <= start <= end <= tenures.size and every i in start..end { end_of(tenures[i].spell) <= time }
+  0 <= start <= end <= tenures.size and every i in start..end { over_at(tenures[i].spell) <= time }
 }
 
 // When a spell is over, in microseconds. A final spell outlasts every Moment.
-fn end_of(spell: Spell) -> Int {
+fn over_at(spell: Spell) -> Int {
   if spell.is_final { Int.max_value() } else { spell.until.micros() }
 }
 
@@ -45,7 +45,7 @@ pub fn SpellIndex.of(take unsorted: List<Tenure>) -> SpellIndex {
     invariant over_by.size == i
       and every done, time in over_by { are_over(tenures, block_start(done + 1), done + 1, time) }
 
-    var start = i, latest = end_of(tenure.spell)
+    var start = i, latest = over_at(tenure.spell)
     while start > block_start(i + 1) {
       invariant start <= i and are_over(tenures, start, i + 1, latest)
       decreases start

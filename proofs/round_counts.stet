@@ -2,7 +2,7 @@
 
 part of round_counts
 
-spec fn is_held(spells: [Spell], rank: Int, at: Moment) -> Bool {
+spec fn is_at_rank(spells: [Spell], rank: Int, at: Moment) -> Bool {
   any spell in spells { spell.rank == rank and spell.covers(at) }
 }
 
@@ -11,8 +11,8 @@ proof fn count_one_more<E, S>(career: Career<E, S>, done: Int, rank: Int, closes
   require 0 <= done < career.spells.size
 
   spec spell = career.spells[done]
-  claim closes.count(close => is_held(career.spells[..done + 1], rank, close))
-    == closes.count(close => is_held(career.spells[..done], rank, close))
+  claim closes.count(close => is_at_rank(career.spells[..done + 1], rank, close))
+    == closes.count(close => is_at_rank(career.spells[..done], rank, close))
       + if spell.rank == rank { closes.count(close => spell.covers(close)) } else { 0 }
 }
 
