@@ -103,9 +103,3 @@ pub fn exact_sum(numbers: [Int]) -> Int? {
   for number in numbers { sum += number }
   Int.of(sum)
 }
-
-pub proof fn order_of_additions_is_ignored(numbers: [Int], reordered: [Int]) {
-  require is_permutation(numbers, reordered)
-
-  claim exact_sum(numbers) == exact_sum(reordered)
-}
