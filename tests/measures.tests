@@ -31,11 +31,11 @@ Games is Score {
   fn from_figures(figures: [Int]) -> Games? { Games { won: figures[0], lost: figures[1] } }
 }
 
-fn has_larger_share(a: Games, b: Games) -> Bool {
-  a.won * (b.won + b.lost) > b.won * (a.won + a.lost)
+fn thousandths_won(games: Games) -> Int {
+  games.won.mul_div(1000, games.won + games.lost, :floor) else panic("no games were played")
 }
 
-fn thousandths_won(games: Games) -> Int { 1000 * games.won / (games.won + games.lost) }
+fn has_larger_share(a: Games, b: Games) -> Bool { thousandths_won(a) > thousandths_won(b) }
 
 test "the measure is taken of a whole score, and never of a change" {
   var changes: List<Change<Text, Games>> = [
@@ -45,7 +45,7 @@ test "the measure is taken of a whole score, and never of a change" {
     add(3, "Bo", Games { won: 0, lost: 3 }),
   ]
 
-  // Measuring this change would divide by zero.
+  // Measuring this change would panic.
   if each(false, true) { changes.push(add(2, "Bo", Games { won: 0, lost: 0 })) }
 
   history = History.of(changes, has_larger_share, places: 3, measure: thousandths_won)
