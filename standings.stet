@@ -290,28 +290,42 @@ pub fn History.leaders_at(self, at: Moment) -> List<E> {
 pub fn History.longest_leaders(self) -> List<E> {
   claim lists_just(result, @careers, career => has_led_longest(career, @careers))
 
-  entrants_with_most(@careers, career => {
-    if career.best_rank() == 1 { career.time_on_top().micros() } else { none }
-  })
+  entrants_with_most(
+    @careers,
+    career => career.time_on_top().micros(),
+    (career, _) => career.best_rank() == 1,
+  )
 }
 
-// Everyone who ties for the most of something. The amount is none for anyone who's out of the
-// running.
+// Everyone who ties for the most of something, if they qualify with that amount.
 fn entrants_with_most<E: Key + Ordered + Copy + Owned, S>(
   all: [Career<E, S>],
-  amount_of: fn(Career<E, S>) -> Int?,
+  amount_of: fn(Career<E, S>) -> Int,
+  qualifies: fn(Career<E, S>, Int) -> Bool,
 ) -> List<E> {
   proved require all.strictly_sorted((a, b) => a.entrant < b.entrant)
 
-  claim lists_just(result, all, career => has_most(career, all, amount_of))
+  claim lists_just(
+    result,
+    all,
+    career => has_most(career, all, amount_of) and qualifies(career, amount_of(career)),
+  )
 
   amounts = all.map(amount_of)
-  most = amounts.filter_map(amount => amount).max() else return []
+  most = amounts.max() else return []
+  prove every career in all {
+    has_most(career, all, amount_of) == (amount_of(career) == most)
+  }
+
   var found = List<E>()
   for id, career in all {
-    invariant lists_just(found, all[..id], each => has_most(each, all, amount_of))
+    invariant lists_just(
+      found,
+      all[..id],
+      each => amount_of(each) == most and qualifies(each, most),
+    )
 
-    if amounts[id] == most { found.push(career.entrant) }
+    if amounts[id] == most and qualifies(career, most) { found.push(career.entrant) }
   }
 
   found
@@ -396,10 +410,11 @@ pub fn History.rounds_on_top(self, entrant: E) -> Int {
 pub fn History.most_rounds_on_top(self) -> List<E> {
   claim lists_just(result, @careers, career => has_led_most_rounds(career, @careers, @closes))
 
-  entrants_with_most(@careers, career => {
-    count = round_counts.rounds_at_rank(career, 1, @closes)
-    if count > 0 { count } else { none }
-  })
+  entrants_with_most(
+    @careers,
+    career => round_counts.rounds_at_rank(career, 1, @closes),
+    (_, count) => count > 0,
+  )
 }
 
 // The longest run of consecutive rounds on top, alone or tied. Equal runs are all listed, by first

@@ -111,13 +111,12 @@ proof fn sorted_leads_are_the_leaders<E, S: Copy + Owned>(
   }
 }
 
-// The career is in the running, and no other has more.
 spec fn has_most<E, S>(
   career: Career<E, S>,
   all: [Career<E, S>],
-  amount_of: fn(Career<E, S>) -> Int?,
+  amount_of: fn(Career<E, S>) -> Int,
 ) -> Bool {
-  amount_of(career) is some(own) and every other in all { (amount_of(other) else own) <= own }
+  every other in all { amount_of(other) <= amount_of(career) }
 }
 
 proof fn the_last_lead_change_stands<E: Key + Ordered, S>(
