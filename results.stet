@@ -64,6 +64,8 @@ internal fn Results.of<E: Key + Ordered + Copy + Owned, S: Copy + Owned>(
 // The careers run to the end, and the place changes and lead changes are theirs. With rounds,
 // places only change at closes.
 pub spec fn Results.keep_to<E: Key + Ordered, S>(self, schedule: Schedule) -> Bool {
+  opaque
+
   @careers.strictly_sorted((a, b) => a.entrant < b.entrant)
     and (every career in @careers { career.end() == schedule.end })
     and are_place_changes(@place_changes, @careers)
@@ -79,6 +81,8 @@ pub spec fn follow_by_rounds<E: Key, S: Copy + Owned>(
   postings: [Posting<S>],
   closes: [Moment],
 ) -> Bool {
+  opaque
+
   all.size == entrants.size and every id, career in all {
     career.entrant == entrants[id] and every at: Moment {
       identical(career.score_at(at), latest_score(postings, id, as_of(at, closes)))

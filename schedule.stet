@@ -48,7 +48,7 @@ internal fn Schedule.of<E: Key + Ordered + Copy + Owned, S>(
   Schedule { end, closes: rounds.closes_that_count(calendar, last.at, end) }
 }
 
-// No posting comes after the end, and with rounds, each has a close to wait for.
+// No close or posting comes after the end, and with rounds, each posting has a close to wait for.
 pub spec fn Schedule.has_room_for<S>(self, postings: [Posting<S>]) -> Bool {
   are_in_order(@closes)
     and (every close in @closes { @end is some(end) and close <= end })

@@ -23,7 +23,7 @@ import ./ledger { Ledger, is_first_problem, is_ledger_of, problem }
 import ./misuse
 import ./rank_index { RankIndex }
 import ./ranks
-import ./results { Results }
+import ./results { Results, follow_by_rounds }
 import ./round_counts { is_run_of, start_apart }
 import ./rounds
 import ./schedule { Schedule }
@@ -169,6 +169,7 @@ pub fn History.of<E: Key + Ordered + Copy + Owned, S: Score>(
 
   calendar = closes.map(rounds.calendar_of)
   settled = ledger.settle(changes)
+  spec plain = settled
   proof schedule_carries_over(settled, calendar, changes, closes, ends)
 
   // From here on, nothing sees the caller's lists, so their order can't affect the answer.
@@ -178,8 +179,8 @@ pub fn History.of<E: Key + Ordered + Copy + Owned, S: Score>(
     :earliest_wins => seniority.play_breaking_ties(settled, schedule, is_ahead, places, measure)
   }
 
-  proof if ties == :shared and is_ordering(is_ahead) {
-    shared_ties_are_ranked(found.careers, changes, schedule.closes, is_ahead, places)
+  proof if ties == :shared {
+    ties_are_shared(found.careers, plain, changes, schedule.closes, is_ahead, places)
   }
 
   History.indexed(found, schedule)
@@ -198,6 +199,7 @@ fn History.indexed(take found: Results<E, S>, take schedule: Schedule) -> Histor
 
   claim identical(result.careers, old found.careers) and result.closes == old schedule.closes
   claim identical(result.largest_comeback, old found.largest_comeback)
+  claim every career in result.careers { career.end() == old schedule.end }
 
   index = index_spells(found.careers)
   by_rank = RankIndex.of(index.tenures)

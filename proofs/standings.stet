@@ -3,7 +3,8 @@
 
 part of standings
 
-// The ledger and the calendar make the same schedule as the caller's changes and closes do.
+// What `Schedule.of` claims of the ledger and the calendar holds for the caller's changes and
+// closes.
 proof fn schedule_carries_over<E: Key + Ordered, S: Score>(
   settled: Ledger<E, S>,
   calendar: [Moment]?,
@@ -13,11 +14,66 @@ proof fn schedule_carries_over<E: Key + Ordered, S: Score>(
 ) {
   require is_ledger_of(settled, changes), are_same_calendar(calendar, given)
 
-  spec last = last_change(changes)
-  claim settled.postings.last()?.at == last
-  claim end_of(last, ends, calendar) == end_of(last, ends, given)
+  spec latest = last_change(changes)
+  spec has_late = settled.postings.last() is some(last) and is_late(last.at, ends)
+
+  claim settled.postings.last()?.at == latest
+  claim end_of(latest, ends, calendar) == end_of(latest, ends, given)
   claim every closes: List<Moment> {
-    are_closes_of(closes, last, ends, calendar) == are_closes_of(closes, last, ends, given)
+    are_closes_of(closes, latest, ends, calendar) == are_closes_of(closes, latest, ends, given)
+  }
+
+  claim if end_of(latest, ends, given) is some(end) {
+    has_late or is_end(end, changes, ends, given)
+  } else {
+    settled.entrants.size == 0
+  }
+
+  claim has_late == any change in changes { is_late(change.at, ends) }
+  claim if settled.postings.last() is some(last) and has_late {
+    is_last_and_late(
+      Refused { at: last.at, entrant: settled.entrants[last.id], reason: :after_end },
+      changes,
+      ends,
+    )
+  }
+
+  same_calendar_makes_same_rounds(calendar, given, latest, ends)
+}
+
+proof fn same_calendar_makes_same_rounds(a: [Moment]?, b: [Moment]?, last: Moment?, ends: Moment?) {
+  require are_same_calendar(a, b)
+
+  claim end_of(last, ends, a) == end_of(last, ends, b)
+  claim every closes: List<Moment> {
+    are_closes_of(closes, last, ends, a) == are_closes_of(closes, last, ends, b)
+  }
+
+  // Only one close can be the first at or after a moment, wherever it's listed.
+  if last is some(at) {
+    (of_a, of_b) = (a else [], b else [])
+    prove every close: Moment { belongs_to(at, close, of_a) == belongs_to(at, close, of_b) }
+  }
+}
+
+// What `Results.of` claims of the ledger holds for the caller's changes.
+proof fn ties_are_shared<E: Key + Ordered, S: Score>(
+  all: [Career<E, S>],
+  settled: Ledger<E, S>,
+  changes: [Change<E, S>],
+  closes: [Moment],
+  is_ahead: fn(S, S) -> Bool,
+  places: Int,
+) {
+  require is_ledger_of(settled, changes)
+  require follow_by_rounds(all, settled.entrants, settled.postings, closes)
+  require if is_ordering(is_ahead) { are_fresh(all, is_ahead, places) }
+
+  claim are_careers_of(all, changes, closes)
+  claim if is_ordering(is_ahead) { are_ranked(all, changes, closes, is_ahead, places, :shared) }
+
+  if is_ordering(is_ahead) {
+    shared_ties_are_ranked(all, changes, closes, is_ahead, places)
   }
 }
 
