@@ -4,7 +4,7 @@
 set -eu
 . test/importers/project.sh
 
-use_example 6
+readme_block "Ranking by share" stet > src/main.stet
 cp "$importers/share.tests" src/main.tests
 stet test --thorough
 rm src/main.tests
@@ -14,7 +14,7 @@ sed -i '1i must only panic explicitly\n' src/main.stet
 ship > exact
 
 # With the obvious arithmetic it still ships, and `stet check -v` names the line that could overflow.
-use_example 6
+readme_block "Ranking by share" stet > src/main.stet
 sed -i 's|games.won.mul_div(.* else 0|if games.played == 0 { 0 } else { games.won * 1000 / games.played }|' \
   src/main.stet
 ship > obvious

@@ -11,6 +11,16 @@ stet new . tool empty > /dev/null
 stet add "$package" contests/standings
 rm -f src/*.tests
 
+# Prints the first block in a language under one of the README's headings.
+readme_block() {
+  awk -v heading="## $1" -v fence='```'"$2" '
+    inside && /^```$/ { exit }
+    inside { print }
+    /^## / { is_under = ($0 == heading) }
+    is_under && $0 == fence { inside = 1 }
+  ' "$package/README.md"
+}
+
 # The numbers of the README's blocks of Stet that are whole programs.
 whole_examples() {
   awk '/^```stet$/ { ++seen } /^fn main/ { print seen }' "$package/README.md"
