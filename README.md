@@ -1,8 +1,25 @@
 # standings
-A Stet package that turns a list of dated score changes into the history of the top places: who led
-and when, each entrant's spells at each rank, and the standings at any moment.
+This Stet package tells you who led a contest, and when. You give it the dated changes to each
+entrant's score, from a season or a sales contest, say. It works out the standings at any moment,
+each entrant's spells at each rank, who led longest, when the winner went ahead for good, and the
+largest comeback.
 
-Add it to your program with `stet add DIR contests/standings`, where DIR is this folder.
+Its main rules are [proved](#whats-proved) for every contest. Scores are exact, the order in which
+you list the changes makes no difference, and an entrant's spells never overlap. If your comparator
+is one that a sort could use, the standings at any moment equal a fresh ranking of the changes up to
+then, tied leaders share the spell, and no comeback was larger than the one that's reported. Its
+speed, its messages and that your program can be released with it are
+[only tested](#whats-only-tested).
+
+## Getting started
+Run these commands in an empty folder, with the path of this package's folder in place of DIR.
+
+```sh
+stet new . tool empty
+stet add DIR contests/standings
+```
+
+Replace what's in src/main.stet with this program.
 
 ```stet
 import contests/standings { Change, History }
@@ -22,22 +39,37 @@ fn main() {
   history = History.of(changes, (a, b) => a > b, places: 3, ends: day(8))
 
   for row in history.standings_at(day(5)) {
-    Console.print("{row.rank}. {row.entrant} {row.score}")  // 1. Ann 10, and then 2. Bo 4
+    Console.print("{row.rank}. {row.entrant} {row.score}")
   }
 
-  Console.print("{history.longest_leaders().join(" and ")} led longest")  // Ann
+  Console.print("{history.longest_leaders().join(" and ")} led longest")
   if history.winner() is some(winner) {
-    Console.print("{winner.entrant} went ahead for good at {winner.ahead_since}")  // Bo, on day 6
+    Console.print("{winner.entrant} went ahead for good at {winner.ahead_since}")
   }
 
   if history.largest_comeback is some(comeback) {
-    Console.print("{comeback.entrant} came back from {comeback.deficit} behind")  // Bo, from 10
+    Console.print("{comeback.entrant} came back from {comeback.deficit} behind")
   }
 }
 ```
 
+Then run `stet run`, which prints this.
+
+```text
+1. Ann 10
+2. Bo 4
+Ann led longest
+Bo went ahead for good at 1970-01-07T00:00:00.000Z
+Bo came back from 10 behind
+```
+
+## Making a History and asking it questions
 The changes can be in any order. Those at the same moment are applied together, with a `:set` before
 any `:add`. Without `ends`, the contest ends at its last change.
+
+`places` says how many of the top places to follow, and has to be at least 1. So
+`places: names.size` panics at your call if there are no names. To follow everyone, pass the largest
+Int, which is `Int.max_value()`.
 
 The comparator says whether the first score beats the second, so pass `(a, b) => a < b` if the
 lowest wins. Two scores tie if neither beats the other. Tied entrants share a rank, as in 1, 1, 3,
@@ -128,6 +160,14 @@ A measure can be any Int that's worked out from a score, such as the
 [share of games won](#ranking-by-share). It's taken of an entrant's whole score at a moment, and
 never of a single change. It only affects `largest_comeback`, and the comparator still decides who
 leads, and so who came back.
+
+The default measure is the function `first_figure`. You can import it from the package, and pass it
+or call it in a measure of your own.
+
+If several entrants lead, a deficit is from the first of them, in the order of their type's `<`. So
+if the measure tells their scores apart, a name can change the deficit. Say that you rank by points
+alone and measure by goals, and that Ann leads with 2 goals, level on points with Bo, who has 20.
+Then someone who has 1 goal is 1 behind. If Ann is called Zoe, they're 19 behind.
 
 ## Judging by rounds
 A league's table counts after each round, and not as each result comes in. Pass `closes`, the
@@ -434,6 +474,7 @@ The claims are proved here for stand-in types, of which only their traits are kn
 program only proves them again [if it has claims](#proving-and-releasing-your-program).
 
 ## What's only tested
+The tests check these, and no proof covers them.
 - That a measure is never taken of a single change.
 - That Durations are turned into figures and back correctly, and the wording of a refusal.
 - That a score which can't be worked out is reported ahead of a change that's too late.
@@ -441,10 +482,12 @@ program only proves them again [if it has claims](#proving-and-releasing-your-pr
 - That a `>=` comparator does panic, and so does comparing two scores that beat each other. Both are
   checked at run time, and so is that the scores which are added together have all their figures.
 - That the deficit of a comeback is dated at a close.
-- Speed. test/large.stet and test/ties.stet run a million changes at a time, test/rounds.stet runs a
-  million rounds, test/race.stet places 200,000 finishers, and test/questions.stet checks that short
-  answers come quickly. tests/effort.tests checks that a change takes no more comparisons for having
-  many entrants ahead of it. Memory was only measured by hand.
+- That following no places panics, which is checked on every call.
+- That it's fast. test/large.stet and test/ties.stet run a million changes at a time,
+  test/rounds.stet runs a million rounds, test/race.stet places 200,000 finishers, and
+  test/questions.stet checks that short answers come quickly. tests/effort.tests checks that a
+  change takes no more comparisons for having many entrants ahead of it. Memory was only measured by
+  hand.
 - That another program can add the package, prove and release. test/install.sh ships each program
   here, test/shipping.sh one that asks every question, and test/types.sh does that with ten kinds of
   entrant and score. slow/own_claims.sh ships them all with a claim added, and is only run by hand.

@@ -4,6 +4,10 @@
 set -eu
 . test/importers/project.sh
 
+readme_block "Getting started" stet > src/main.stet
+stet run > first_run
+readme_block "Getting started" text | diff - first_run
+
 for example in $(whole_examples); do
   use_example $example
   ship >> printed

@@ -1,15 +1,11 @@
-# Moves to a new project that has added the package, as a user's would. A script in the package's
-# top folder reads this with `.`.
+# Moves to a new project that has added the package, by the README's own commands. A script in the
+# package's top folder reads this with `.`.
 
 package=$(pwd)
 importers=$package/test/importers
 project=$(mktemp -d)
 trap 'rm -rf "$project"' EXIT
 cd "$project"
-
-stet new . tool empty > /dev/null
-stet add "$package" contests/standings
-rm -f src/*.tests
 
 # Prints the first block in a language under one of the README's headings.
 readme_block() {
@@ -20,6 +16,8 @@ readme_block() {
     is_under && $0 == fence { inside = 1 }
   ' "$package/README.md"
 }
+
+readme_block "Getting started" sh | sed 's/DIR/"$package"/' | package=$package sh -e > /dev/null
 
 # The numbers of the README's blocks of Stet that are whole programs.
 whole_examples() {
