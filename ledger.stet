@@ -138,6 +138,14 @@ fn post<S: Score>(take unsorted: List<Change<Id, S>>, entrants: Size) -> List<Po
   sorted.sort_by(change => (change.at, change.entrant))
   chunks = sorted.chunks_by(change => (change.at, change.entrant))
   proof chunks_of_sorted(sorted, change => (change.at, change.entrant))
+
+  // Each chunk makes one posting, so this is why no change is left out.
+  prove every change in changes {
+    any chunk in chunks {
+      chunk[0].at == change.at and chunk[0].entrant == change.entrant
+    }
+  }
+
   for done, together in chunks {
     invariant postings.size == done and every i, posting in postings {
       posting.at == chunks[i][0].at and posting.id == chunks[i][0].entrant
