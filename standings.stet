@@ -104,8 +104,9 @@ pub type History<E: Key + Ordered + Copy + Owned, S: Copy + Owned> {
 //
 // `is_ahead(a, b)` says whether score a beats score b. It has to order scores as a sort's
 // comparator does, and two scores tie if neither beats the other. It's a panic if a score beats
-// itself, or if two that are compared beat each other. Ranks from 1 to `places` are followed,
-// however many entrants share them. The contest ends at `ends`, or else at its last change.
+// itself, or if two that are compared beat each other. Ranks from 1 to `places`, which has to be at
+// least 1, are followed however many entrants share them. The contest ends at `ends`, or else at
+// its last change.
 //
 // A deficit is the distance between the `measure` of the leader's whole score and of the entrant's.
 // Give one whenever the comparator doesn't rank by the first figure. It only affects the largest
