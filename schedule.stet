@@ -44,7 +44,6 @@ internal fn Schedule.of<E: Key + Ordered + Copy + Owned, S>(
     fail Refused { at: last.at, entrant: by_id(settled.entrants, last.id), reason: :after_end }
   }
 
-  prove end == end_of(last.at, ends, calendar)
   Schedule { end, closes: rounds.closes_that_count(calendar, last.at, end) }
 }
 

@@ -86,7 +86,6 @@ proof fn ties_are_broken<E: Key + Ordered, S: Score>(
   claim every changes: List<Change<E, S>> {
     if is_ledger_of(settled, changes) { are_careers_of(found.careers, changes, closes) }
   } by {
-    seniority_is_right(postings, settled, changes)
     held_careers_are_right(found.careers, held.careers, settled, postings, changes, closes)
   }
 
@@ -96,6 +95,8 @@ proof fn ties_are_broken<E: Key + Ordered, S: Score>(
     }
   } by {
     seniority_is_right(postings, settled, changes)
+
+    // What the postings say of how long each score was held is in the careers too.
     held_careers_are_right(found.careers, held.careers, settled, postings, changes, closes)
     broken_ties_are_ranked(found.careers, held.careers, changes, closes, is_ahead, places)
   }
@@ -106,6 +107,7 @@ proof fn ties_are_broken<E: Key + Ordered, S: Score>(
 
   records_carry_over(held.place_changes, held.lead_changes, found.careers, held.careers)
   if is_ordering(is_ahead) {
+    // A sound comparator is still sound once seniority breaks its ties.
     seniority_keeps_an_ordering(is_ahead)
     comeback_carries_over(held.largest_comeback, found.careers, held.careers, measure)
   }
